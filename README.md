@@ -1,0 +1,3 @@
+# Escorted Visitor Passes
+
+An HTTP service for an office's front desk. SPEC.md says what it's for.
