@@ -1,5 +1,6 @@
 // These tests run the real server on a simulated network, disk and clock.
-import server/scenarios { TestClient, anonymous, as_user, kill, start }
+import json
+import server/scenarios { Reply, TestClient, anonymous, as_user, kill, start }
 
 fn with_server(scene: fn()) {
   scenarios.run(main, settings: ["ADMIN_NAME=olive", "ADMIN_PASSWORD=olive password"], scene)
@@ -19,5 +20,79 @@ test "the owner is added once, and can log in and out" with scenarios {
     expect staff.int_at("staff.size") == 1 and staff.text_at("staff.0.role") == "owner"
     expect olive.post("/logout", "").status() == 204
     expect olive.get("/staff").status() == 401
+  })
+}
+
+data Colleague { id: Text, client: TestClient }
+
+fn invite(admin: TestClient, name: Str, role: Str) -> Reply {
+  body = json.object().put("login", name).put("name", name).put("role", role).finish()
+  admin.post("/staff", body)
+}
+
+fn join(name: Str, invitation: Reply) -> Reply {
+  body = json.object().put("code", invitation.text_at("code")).put("password", "{name} password")
+  anonymous().post("/join", body.finish())
+}
+
+fn hire(admin: TestClient, name: Str, role: Str) -> Colleague {
+  invitation = invite(admin, name, role)
+  expect join(name, invitation).status() == 204
+  Colleague { id: invitation.text_at("id"), client: log_in(name) }
+}
+
+test "an invitation works once, and a login belongs to one employee" with scenarios {
+  with_server(() => {
+    olive = log_in("olive")
+    invitation = invite(olive, "ann", "host")
+    expect invite(olive, "ann", "reception").status() == 409
+    expect join("ann", invitation).status() == 204
+    expect join("thief", invitation).status() == 403
+    expect invite(olive, "Ann", "host").status() == 409
+    expect log_in("ann").get("/staff").text_at("staff.1.role") == "host"
+  })
+}
+
+test "only an administrator manages staff, and only those of a lower role" with scenarios {
+  with_server(() => {
+    olive = log_in("olive")
+    (ada, abe) = (hire(olive, "ada", "admin"), hire(olive, "abe", "admin"))
+    rita = hire(ada.client, "rita", "reception")
+    expect invite(rita.client, "ann", "host").status() == 403
+    expect invite(ada.client, "oz", "owner").status() == 403
+    expect ada.client.post("/staff/{abe.id}/dismiss", "").status() == 403
+    expect ada.client.post("/staff/{abe.id}/invitation", "").status() == 403
+    expect ada.client.post("/staff/nobody/dismiss", "").status() == 404
+    expect olive.put("/staff/{abe.id}/role", `{"role":"host"}`).status() == 204
+    expect invite(abe.client, "ann", "host").status() == 403
+  })
+}
+
+test "a dismissal ends someone's sessions and the invitations that they made" with scenarios {
+  with_server(() => {
+    olive = log_in("olive")
+    ada = hire(olive, "ada", "admin")
+    spare = invite(ada.client, "spare", "admin")
+    expect olive.post("/staff/{ada.id}/dismiss", "").status() == 204
+    expect ada.client.get("/staff").status() == 401
+    expect olive.get("/staff").json_at("staff.1.is_dismissed") == "true"
+    expect join("spare", spare).status() == 403
+    expect olive.post("/staff/{ada.id}/reinstate", "").status() == 204
+    expect log_in("ada").get("/staff").json_at("staff.1.is_dismissed") == "false"
+  })
+}
+
+test "a password can be changed, or replaced by a new invitation" with scenarios {
+  with_server(() => {
+    olive = log_in("olive")
+    ann = hire(olive, "ann", "host")
+    changed =
+      ann.client.put("/password", `{"old_password":"ann password","password":"forgettable"}`)
+    session = as_user("ann").with_login(changed)
+    expect ann.client.get("/staff").status() == 401 and session.get("/staff").status() == 200
+    invitation = olive.post("/staff/{ann.id}/invitation", "")
+    expect session.get("/staff").status() == 401
+    expect join("ann", invitation).status() == 204
+    expect log_in("ann").get("/staff").status() == 200
   })
 }

@@ -1,13 +1,24 @@
-// The routes for the office's employees.
+// The routes for the office's employees. An administrator invites each of them, and hands over a
+// code with which they choose a password.
+import error
 import json { Json }
-import server/http { Request, SignedIn }
+import server/auth
+import server/http { Created, Reply, Request, Response, SignedIn, Staff }
 import server/members
+import server/password_reset
 import server/verbs { Verbs }
 import ./access { Role }
-import ./people { Person }
-import ./state { database }
+import ./people { Employee, Name, Person }
+import ./state { database, State }
 
-pub fn add_routes(edit router: http.Router<Text>) { router.read("GET /staff", list) }
+pub fn add_routes(edit router: http.Router<Text>) {
+  router.read("GET /staff", list)
+  router.write("POST /staff", invite)
+  router.write("POST /staff/:id/invitation", invite_again)
+  router.write("PUT /staff/:id/role", set_role)
+  router.write("POST /staff/:id/dismiss", dismiss)
+  router.write("POST /staff/:id/reinstate", reinstate)
+}
 
 // Adds the administrator whom the settings name, unless they were added before.
 pub fn add_owner() {
@@ -16,29 +27,83 @@ pub fn add_owner() {
     "ADMIN_PASSWORD",
     database,
     role: Role.owner.rank,
-    (draft, owner) => draft.state.people.insert(owner.id, Person { name: owner.name }),
+    (draft, owner) => {
+      kind = people.Kind.employee(Employee { invited_by: none })
+      draft.state.people.insert(owner.id, Person { name: owner.name, kind })
+    },
   )
 }
 
-data EmployeeView is Json { id: Text, name: Text, login: Text, role: Role }
+data EmployeeView is Json { id: Text, name: Text, login: Text, role: Role, is_dismissed: Bool }
 data StaffList is Json { staff: List<EmployeeView> }
 
-fn view(account: members.Member, person: Person) -> EmployeeView {
+fn view(state: State, account: members.Member) -> EmployeeView {
   EmployeeView {
     id: account.id,
-    name: person.name,
+    name: state.person(account.id).name,
     login: account.name,
     role: access.role_of(account.role),
+    is_dismissed: not state.is_employed(account.id),
   }
 }
 
 fn list(_: SignedIn<Text>, request: Request) -> StaffList {
   accounts = database.members().list().items
-  database.read(request, state => {
-    staff = accounts.map(account => {
-      view(account, state.people.get(account.id) else panic("every account has a record"))
-    })
+  database.read(request, state => StaffList { staff: accounts.map(each => view(state, each)) })
+}
 
-    StaffList { staff }
+data NewEmployee is Json { login: Text, name: Name, role: Role }
+
+fn invite(admin: Staff<Text>, request: Request, new: NewEmployee) -> Response {
+  code = auth.new_token()
+  database.write(request, admin, (state, tx) => {
+    permission = members.as_staff(admin)
+    id = password_reset.invite_by_hand(edit tx, new.login, code, permission, database).id
+    if state.people.has(id) { fail error.conflict("That login is taken.", code: "taken") }
+    members.set_role(edit tx, id, new.role.rank, permission, database)
+    kind = people.Kind.employee(Employee { invited_by: tx.user_id })
+    state.people.insert(id, Person { name: new.name, kind })
+    account = tx.members.get(id) else panic("the account was just added")
+    Created(view(state, account)).respond().with_token("code", code)
+  })
+}
+
+// For a forgotten password or a lost code. The old password and sessions end at once.
+fn invite_again(admin: Staff<Text>, request: Request, id: Str) -> Response {
+  code = auth.new_token()
+  database.write(request, admin, (state, tx) => {
+    account = error.found(tx.members.get(id))
+    permission = members.as_staff(admin)
+    members.set_password(edit tx, id, members.no_password(), permission, database)
+    _ = password_reset.invite_by_hand(edit tx, account.name, code, permission, database)
+    state.edit_employee(id, employee => employee.invited_by = tx.user_id)
+    Created(view(state, account)).respond().with_token("code", code)
+  })
+}
+
+data NewRole is Json { role: Role }
+
+fn set_role(admin: Staff<Text>, request: Request, id: Str, new: NewRole) -> Response {
+  database.write(request, admin, (_, tx) => {
+    members.set_role(edit tx, id, new.role.rank, members.as_staff(admin), database)
+    http.empty(204)
+  })
+}
+
+// Their record stays, since they may still be inside or have guests.
+fn dismiss(admin: Staff<Text>, request: Request, id: Str) -> Response {
+  database.write(request, admin, (state, tx) => {
+    tx.allow_when_full()
+    members.disable(edit tx, id, members.as_staff(admin), database)
+    state.edit_employee(id, employee => employee.is_dismissed = true)
+    http.empty(204)
+  })
+}
+
+fn reinstate(admin: Staff<Text>, request: Request, id: Str) -> Response {
+  database.write(request, admin, (state, tx) => {
+    members.enable(edit tx, id, members.as_staff(admin), database)
+    state.edit_employee(id, employee => employee.is_dismissed = false)
+    http.empty(204)
   })
 }
