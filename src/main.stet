@@ -9,12 +9,14 @@ import server/members
 import server/saved_state
 import ./access { Role }
 import ./accounts
+import ./building
 import ./staff
 import ./state { database }
 
 fn add_routes(edit router: http.Router<Text>) {
   accounts.add_routes(edit router)
   staff.add_routes(edit router)
+  building.add_routes(edit router)
   router.health("/healthz", () => true)
 }
 

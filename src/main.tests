@@ -96,3 +96,42 @@ test "a password can be changed, or replaced by a new invitation" with scenarios
     expect log_in("ann").get("/staff").status() == 200
   })
 }
+
+// outside - lobby - hall - lab, with a fire exit from the lab. The vault is off the hall, and has a
+// sideways door to the lab.
+const office_plan = `
+  {
+    "areas": {
+      "lobby": {"name": "Lobby", "is_restricted": false},
+      "hall": {"name": "Hall", "is_restricted": true},
+      "lab": {"name": "Lab", "is_restricted": true},
+      "vault": {"name": "Vault", "is_restricted": true}
+    },
+    "doors": {
+      "front": {"inner": "lobby", "outer": "outside"},
+      "hall": {"inner": "hall", "outer": "lobby"},
+      "lab": {"inner": "lab", "outer": "hall"},
+      "fire": {"inner": "lab", "outer": "outside"},
+      "vault": {"inner": "vault", "outer": "hall"},
+      "side": {"inner": "vault", "outer": "lab", "is_sideways": true}
+    }
+  }
+  `
+
+test "an administrator replaces the plan, unless the new one would trap someone" with scenarios {
+  with_server(() => {
+    olive = log_in("olive")
+    rita = hire(olive, "rita", "reception").client
+    expect rita.put("/plan", office_plan).status() == 403
+    expect olive.put("/plan", office_plan).status() == 204
+    saved = rita.get("/plan")
+    expect saved.text_at("doors.fire.inner") == "lab"
+    expect olive.put("/plan", saved.body).status() == 204
+
+    refused =
+      olive.put("/plan", `{"areas":{"cell":{"name":"Cell","is_restricted":true}},"doors":{}}`)
+    expect refused.status() == 400 and refused.text_at("error") == "no_way_out"
+    expect refused.text_at("field") == "areas.cell"
+    expect rita.get("/plan").body == saved.body
+  })
+}

@@ -2,9 +2,12 @@
 import error
 import server/saved_state { Tx }
 import server/store
+import ./floor_plan { FloorPlan }
 import ./people { Employee, Person }
 
 pub type State {
+  pub plan: FloorPlan = FloorPlan(),
+
   // An employee's key is the id of their account.
   pub people: store.Table<Text, Person> = store.Table(),
 }
@@ -42,7 +45,7 @@ pub State is saved_state.Stored {
 
   fn rules(before: State, after: State, edit tx: Tx) {
     // A new table won't compile until it's listed here.
-    State { people } = after
+    State { plan: _, people } = after
 
     nobody_removed = people.all_changes(before.people, (_, _, person) => person is not none)
     tx.guard_rule("nobody's record is removed", nobody_removed)

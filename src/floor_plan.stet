@@ -1,0 +1,115 @@
+// The building's areas, and the doors between them. The tables are only edited here, so a stored
+// plan always has a way out of every area.
+import error
+import json { Json }
+import server/store
+import ./people { Name }
+
+const id_characters = ascii_set("abcdefghijklmnopqrstuvwxyz0123456789-_")
+
+// An area's or a door's id, which the administrator chooses.
+pub type Id = Text
+  where 1 <= it.size <= 64 and it.bytes.all(byte => id_characters.has(byte)),
+    "must be 1 to 64 lower-case letters, digits, - or _"
+
+// The place beyond the outermost doors. It isn't an area.
+pub const outside = "outside"
+
+pub data Area { name: Name, is_restricted: Bool }
+
+// Going from `inner` to `outer` is toward the exit, unless the door is sideways, as between two
+// labs. Then it's an entry in both directions.
+pub data Door { inner: Id, outer: Id, is_sideways: Bool = false }
+
+// Every field of these is for an administrator to set, and for any employee to see.
+pub Area is Json
+pub Door is Json
+
+// A whole plan as an administrator writes it, which may not make sense yet.
+pub data Drawing is Json { areas: Map<Id, Area>, doors: Map<Id, Door> }
+
+pub type FloorPlan {
+  pub readonly areas: store.Table<Text, Area> = store.Table(),
+  pub readonly doors: store.Table<Text, Door> = store.Table(),
+}
+
+pub FloorPlan is store.Tables
+
+pub fn FloorPlan.new() -> FloorPlan { FloorPlan {} }
+
+pub fn FloorPlan.replace(edit self, drawing: Drawing) {
+  if drawing.flaw() is some(flaw) { fail flaw.refusal() }
+
+  for id in @areas.all().keys() { @areas.remove(id) }
+  for id in @doors.all().keys() { @doors.remove(id) }
+  for id, area in drawing.areas { @areas.put(id, area) }
+  for id, door in drawing.doors { @doors.put(id, door) }
+}
+
+pub fn FloorPlan.drawing(self) -> Drawing {
+  var drawing = Drawing { areas: Map(), doors: Map() }
+  for row in @areas.all() { drawing.areas[row.key()] = row.value() }
+  for row in @doors.all() { drawing.doors[row.key()] = row.value() }
+  drawing
+}
+
+// Each case holds the id of the door or the area that's at fault.
+type Flaw = area_named_outside | bad_sides(Text) | sideways_exit(Text) | no_way_out(Text)
+
+fn Flaw.refusal(self) -> error.Error {
+  match self {
+    :area_named_outside => refuse("areas.outside", "No area can be called outside.", "reserved_id")
+    :bad_sides(door) => {
+      refuse("doors.{door}", "A door joins an area to another, or to outside.", "bad_sides")
+    }
+    :sideways_exit(door) => {
+      refuse("doors.{door}", "A door that leads outside can't be sideways.", "sideways_exit")
+    }
+    :no_way_out(area) => {
+      refuse("areas.{area}", "It has no way out, or one that goes in a circle.", "no_way_out")
+    }
+  }
+}
+
+fn refuse(field: Str, reason: error.Sentence, code: error.Sentence) -> error.Error {
+  error.with_field(error.bad_request(reason, code), field)
+}
+
+fn Drawing.flaw(self) -> Flaw? {
+  if @areas.has(outside) { return :area_named_outside }
+  for id, door in @doors {
+    has_both_sides = @areas.has(door.inner) and (door.outer == outside or @areas.has(door.outer))
+    if not has_both_sides or door.inner == door.outer { return :bad_sides(id) }
+    if door.is_sideways and door.outer == outside { return :sideways_exit(id) }
+  }
+
+  leading_out = @places_leading_out()
+  for id, _ in @areas {
+    if not leading_out.has(id) { return :no_way_out(id) }
+  }
+
+  none
+}
+
+// The places from which every walk toward the exit ends outside. One such walk wouldn't be enough:
+// exits are never refused, so a circle of them would lead a lone guest back in.
+fn Drawing.places_leading_out(self) -> Set<Text> {
+  var exits_in_doubt = Map<Text, Int>(), areas_behind = Map<Text, List<Text>>()
+  for _, door in @doors {
+    if door.is_sideways { continue }
+    exits_in_doubt.increment(door.inner)
+    areas_behind.get_or_insert(door.outer, []).push(door.inner)
+  }
+
+  var found = Set<Text>(), pending: List<Text> = [outside]
+  while pending.pop() is some(place) {
+    found.add(place)
+    for area in areas_behind.get(place) else continue {
+      edit in_doubt = exits_in_doubt.get(area) else panic("each exit was counted")
+      in_doubt -= 1
+      if in_doubt == 0 { pending.push(area) }
+    }
+  }
+
+  found
+}
