@@ -2,6 +2,8 @@
 import error
 import json { Json }
 import server/saved_state { Tx }
+import server/verbs
+import ./people { Pass }
 import ./state { State }
 
 // Each role includes those above it. The owner is the administrator named in the server's settings,
@@ -17,6 +19,18 @@ pub Role is Json
 
 pub fn role_of(rank: Int) -> Role {
   Role.all.first_where(role => role.rank == rank) else panic("accounts only get a Role's rank")
+}
+
+// A handler's first parameter, for a route that's for reception and the roles over it.
+pub type Reception = verbs.HasRole<Text, 1>
+
+pub fn works_the_desk(rank: Int) -> Bool { rank >= Role.reception.rank }
+
+// Reception sees every pass, and a host sees those of their own guests. Any other gets 404.
+pub fn pass_for(state: State, user_id: Str, rank: Int, id: Str) -> Pass {
+  pass = error.found(state.pass(id))
+  if not (works_the_desk(rank) or pass.host == user_id) { fail error.not_found() }
+  pass
 }
 
 // An invitation ends with its maker's right to make it. Otherwise an administrator could keep a

@@ -2,6 +2,7 @@
 import cores
 import settings
 import system
+import tzdata
 import server/auth
 import server/config
 import server/http
@@ -10,6 +11,8 @@ import server/saved_state
 import ./access { Role }
 import ./accounts
 import ./building
+import ./front_desk
+import ./passes
 import ./staff
 import ./state { database }
 
@@ -17,6 +20,8 @@ fn add_routes(edit router: http.Router<Text>) {
   accounts.add_routes(edit router)
   staff.add_routes(edit router)
   building.add_routes(edit router)
+  passes.add_routes(edit router)
+  front_desk.add_routes(edit router)
   router.health("/healthz", () => true)
 }
 
@@ -28,11 +33,16 @@ fn main() {
   system.private_file_modes()  // so that this machine's other users can't read what it saves
   host = settings.host("HOST") else "127.0.0.1"
   port = settings.port("PORT") else 8080
+  office_zone = settings.parsed("TIME_ZONE", tzdata.load, "a zone such as Europe/Berlin")
+    else fail settings.invalid(
+      "TIME_ZONE",
+      "is required, since passes end at the office's midnight",
+    )
   http_config = http.Config { max_body: 65_536, logged_params: ["id"], staff_role: Role.admin.rank }
 
   // Check the settings first, since opening the data may upgrade it, and that can't be undone.
   http_config.validate(host)
-  with saved_state.Store = database.open() {
+  with saved_state.Store = database.open(), settings.Given = settings.give(office_zone) {
     staff.add_owner()
     cores.each(config.core_count(port), _ => {
       http.serve(

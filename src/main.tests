@@ -1,9 +1,15 @@
 // These tests run the real server on a simulated network, disk and clock.
 import json
-import server/scenarios { Reply, TestClient, anonymous, as_user, kill, start }
+import tasks
+import server/scenarios { Reply, TestClient, anonymous, as_user, kill, start, wait }
 
 fn with_server(scene: fn()) {
-  scenarios.run(main, settings: ["ADMIN_NAME=olive", "ADMIN_PASSWORD=olive password"], scene)
+  // A scene starts at 10:00 on 1 March 2027 in this zone.
+  scenarios.run(
+    main,
+    settings: ["TIME_ZONE=Europe/Berlin", "ADMIN_NAME=olive", "ADMIN_PASSWORD=olive password"],
+    scene,
+  )
 }
 
 fn log_in(name: Str) -> TestClient {
@@ -133,5 +139,82 @@ test "an administrator replaces the plan, unless the new one would trap someone"
     expect refused.status() == 400 and refused.text_at("error") == "no_way_out"
     expect refused.text_at("field") == "areas.cell"
     expect rita.get("/plan").body == saved.body
+  })
+}
+
+// Olive is the owner, Rita is at reception, and Ann and Bo are hosts. A badge's code is its
+// holder's name.
+data Office { olive: TestClient, rita: TestClient, ann: Colleague, bo: Colleague }
+
+fn open_office() -> Office {
+  olive = log_in("olive")
+  expect olive.put("/plan", office_plan).status() == 204
+  rita = hire(olive, "rita", "reception").client
+  office = Office { olive, rita, ann: hire(olive, "ann", "host"), bo: hire(olive, "bo", "host") }
+  expect office.give_badge(office.ann.id, "ann").status() == 204
+  expect office.give_badge(office.bo.id, "bo").status() == 204
+  office
+}
+
+fn Office.give_badge(self, id: Str, badge: Str) -> Reply {
+  @rita.put("/people/{id}/badge", json.object().put("badge", badge).finish())
+}
+
+fn new_pass(name: Str, host: Str, needs_escort: Bool = true) -> Text {
+  body = json.object().put("name", name).put("badge", name).put("host", host)
+  body.put("needs_escort", needs_escort).finish()
+}
+
+// Returns the id of a pass for a guest of Ann's.
+fn Office.issue(self, name: Str, needs_escort: Bool = true) -> Text {
+  @rita.post("/passes", new_pass(name, @ann.id, needs_escort)).text_at("id")
+}
+
+test "a pass lasts until the office's midnight, unless it's canceled" with scenarios {
+  with_server(() => {
+    office = open_office()
+    (gus, gwen) = (office.issue("gus"), office.issue("gwen"))
+    expect office.rita.post("/passes/{gwen}/cancel", "").status() == 204
+    expect office.rita.get("/passes/{gwen}").text_at("status") == "canceled"
+    wait(13h + 55m)
+    expect office.rita.get("/passes/{gus}").text_at("status") == "valid"
+    wait(5m)
+    expect office.rita.get("/passes/{gus}").text_at("status") == "expired"
+  })
+}
+
+test "only reception issues a pass, and only for a current employee's guest" with scenarios {
+  with_server(() => {
+    office = open_office()
+    expect office.ann.client.post("/passes", new_pass("gus", office.ann.id)).status() == 403
+    expect office.olive.post("/staff/{office.bo.id}/dismiss", "").status() == 204
+    for host in [office.bo.id, office.issue("gwen"), "nobody", "x".repeat(60_000)] {
+      expect office.rita.post("/passes", new_pass("gus", host)).text_at("error") == "not_a_host"
+    }
+  })
+}
+
+test "a host sees their own guest's pass, without its badge" with scenarios {
+  with_server(() => {
+    office = open_office()
+    gus = office.issue("gus")
+    expect office.rita.get("/passes/{gus}").text_at("badge") == "gus"
+    seen = office.ann.client.get("/passes/{gus}")
+    expect seen.text_at("name") == "gus" and not seen.body.contains("badge")
+    expect office.bo.client.get("/passes/{gus}").status() == 404
+  })
+}
+
+test "a badge has one holder, even if two desks hand it out at once" with scenarios {
+  with_server(() => {
+    office = open_office()
+    statuses = simulate(only: [], () => tasks.map([office.rita, office.olive], desk => {
+      desk.post("/passes", new_pass("gus", office.ann.id)).status()
+    }))
+
+    expect statuses.sorted() == [201, 409]
+    expect office.give_badge(office.bo.id, "ann").text_at("error") == "badge_in_use"
+    expect office.rita.delete("/people/{office.ann.id}/badge").status() == 204
+    expect office.give_badge(office.bo.id, "ann").status() == 204
   })
 }

@@ -1,9 +1,37 @@
-// The people whom the doors know.
+// The people whom the doors know: employees, and guests with their passes.
+import json { Json }
 
 pub type Name = Text where 1 <= it.size <= 200 and not it.is_blank(), "must have 1 to 200 bytes"
 
-pub data Person { name: Name, kind: Kind }
-pub type Kind = employee(Employee)
+// The code that a door reader reads from a badge.
+pub type Badge = Text where 1 <= it.size <= 200, "must have 1 to 200 bytes"
+
+pub data Person { name: Name, badge: Badge? = none, kind: Kind }
+pub type Kind = employee(Employee) | guest(Pass)
 
 // `invited_by` is who made their latest invitation, and is none for the owner.
 pub data Employee { invited_by: Text?, is_dismissed: Bool = false }
+
+// A guest's record is for one visit. `host` is the employee who is responsible for them now.
+pub data Pass {
+  host: Text,
+  needs_escort: Bool,
+  starts: Moment,
+  ends: Moment,
+  is_canceled: Bool = false,
+}
+
+pub type PassStatus = valid | expired | canceled
+pub PassStatus is Json
+
+// A pass that starts in the future was issued while the clock was wrong, and counts as expired.
+pub fn Pass.status(self, now: Moment) -> PassStatus {
+  if @is_canceled { :canceled } else if @starts <= now < @ends { :valid } else { :expired }
+}
+
+pub fn Person.pass(self) -> Pass? {
+  match @kind {
+    :employee(_) => none
+    :guest(pass) => pass
+  }
+}

@@ -3,13 +3,21 @@ import error
 import server/saved_state { Tx }
 import server/store
 import ./floor_plan { FloorPlan }
-import ./people { Employee, Person }
+import ./people { Badge, Employee, Pass, Person }
+
+pub data PeopleIndexes { badge: store.Index<Text> }
+
+pub PeopleIndexes is store.Indexes<Text, Person> {
+  fn add_keys(edit self, _id: Text, person: Person) {
+    if person.badge is some(badge) { @badge.add_unique(badge) }
+  }
+}
 
 pub type State {
   pub plan: FloorPlan = FloorPlan(),
 
-  // An employee's key is the id of their account.
-  pub people: store.Table<Text, Person> = store.Table(),
+  // An employee's key is the id of their account, and a guest's is the id of their pass.
+  pub people: store.Table<Text, Person, store.InMemory, PeopleIndexes> = store.Table(),
 }
 
 pub State is store.Tables
@@ -21,9 +29,12 @@ pub fn State.person(self, id: Str) -> Person {
   @people.get(id) else panic("nobody's record is removed")
 }
 
+pub fn State.pass(self, id: Str) -> Pass? { (try @people.get(id)).pass() }
+
 pub fn State.employee(self, id: Str) -> Employee? {
   match (try @people.get(id)).kind {
     :employee(employee) => employee
+    :guest(_) => none
   }
 }
 
@@ -31,13 +42,36 @@ pub fn State.is_employed(self, id: Str) -> Bool {
   @employee(id) is some(employee) and not employee.is_dismissed
 }
 
+pub fn State.check_can_host(self, id: Str) {
+  if not @is_employed(id) {
+    fail error.conflict("A host has to be a current employee.", code: "not_a_host")
+  }
+}
+
 pub fn State.edit_employee(edit self, id: Str, change: fn(edit Employee)) {
-  var person = error.found(@people.get(id))
-  match edit person.kind {
-    :employee(employee) => change(edit employee)
+  var employee = error.found(@employee(id))
+  change(edit employee)
+  @people.put(id, Person { ..@person(id), kind: :employee(employee) })
+}
+
+pub fn State.edit_pass(edit self, id: Str, change: fn(edit Pass)) {
+  var pass = error.found(@pass(id))
+  change(edit pass)
+  @people.put(id, Person { ..@person(id), kind: :guest(pass) })
+}
+
+// This replaces any badge that they had.
+pub fn State.give_badge(edit self, id: Str, badge: Badge) {
+  person = Person { ..error.found(@people.get(id)), badge }
+  if @people.has_conflict(id, person) {
+    fail error.conflict("Someone else has that badge.", code: "badge_in_use")
   }
 
   @people.put(id, person)
+}
+
+pub fn State.take_badge(edit self, id: Str) {
+  @people.put(id, Person { ..error.found(@people.get(id)), badge: none })
 }
 
 pub State is saved_state.Stored {
@@ -49,5 +83,13 @@ pub State is saved_state.Stored {
 
     nobody_removed = people.all_changes(before.people, (_, _, person) => person is not none)
     tx.guard_rule("nobody's record is removed", nobody_removed)
+
+    host_is_employed = people.all_new_values(
+      before.people,
+      person => person.pass()?.host,
+      host => if host is some(id) { after.is_employed(id) } else { true },
+    )
+
+    tx.guard_rule("only a current employee becomes a host", host_is_employed)
   }
 }

@@ -15,6 +15,7 @@ fn start() -> exec.Child {
     output: :pipe,
     error: :inherit,
     settings: [
+      exec.EnvVar { name: "TIME_ZONE", value: "UTC" },
       exec.EnvVar { name: "ADMIN_NAME", value: "olive" },
       exec.EnvVar { name: "ADMIN_PASSWORD", value: "a long password" },
     ],

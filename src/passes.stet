@@ -1,0 +1,79 @@
+// The routes with which reception issues and ends day passes.
+import json { Json }
+import settings
+import zone { Zone }
+import server/http { Created, Reply, Request, Response, SignedIn }
+import server/verbs { Verbs }
+import ./access { Reception }
+import ./people { Badge, Name, Pass, PassStatus, Person }
+import ./state { database, State }
+
+pub fn add_routes(edit router: http.Router<Text>) {
+  router.write("POST /passes", issue)
+  router.read("GET /passes/:id", show)
+  router.write("POST /passes/:id/cancel", cancel)
+}
+
+// A badge's code opens doors, so only reception is shown it.
+data PassView is Json {
+  id: Text,
+  name: Text,
+  badge: Text?,
+  host: Text,
+  needs_escort: Bool,
+  ends: Moment,
+  status: PassStatus,
+}
+
+fn view(state: State, id: Str, rank: Int, now: Moment) -> PassView {
+  guest = state.person(id)
+  pass = guest.pass() else panic("the caller found this pass")
+  PassView {
+    id,
+    name: guest.name,
+    badge: if access.works_the_desk(rank) { guest.badge } else { none },
+    host: pass.host,
+    needs_escort: pass.needs_escort,
+    ends: pass.ends,
+    status: pass.status(now),
+  }
+}
+
+// Returns the start and the end of the office's day. It may have 23 or 25 hours.
+fn day_around(now: Moment, office: Zone) -> (Moment, Moment) {
+  today = office.to_local(now).date
+  tomorrow = today.plus_days(1) else panic("the clock is before the year 10000")
+  (office.start_of_day(today), office.start_of_day(tomorrow))
+}
+
+data NewPass is Json { name: Name, badge: Badge, host: Text, needs_escort: Bool }
+
+fn issue(desk: Reception, request: Request, new: NewPass) -> Response {
+  office = settings.Given<Zone>.get()
+  database.write(request, desk.caller, (state, tx) => {
+    state.check_can_host(new.host)
+    (starts, ends) = day_around(tx.now, office)
+    pass = Pass { host: new.host, needs_escort: new.needs_escort, starts, ends }
+    id = tx.new_id()
+    state.people.insert(id, Person { name: new.name, kind: :guest(pass) })
+    state.give_badge(id, new.badge)
+    Created(view(state, id, tx.role, tx.now)).respond()
+  })
+}
+
+fn show(caller: SignedIn<Text>, request: Request, id: Str) -> PassView {
+  now = Clock.now()
+  database.read(request, state => {
+    _ = access.pass_for(state, caller.id, caller.role, id)
+    view(state, id, caller.role, now)
+  })
+}
+
+// The guest keeps their badge, so the doors still follow them on their way out.
+fn cancel(desk: Reception, request: Request, id: Str) -> Response {
+  database.write(request, desk.caller, (state, tx) => {
+    tx.allow_when_full()
+    state.edit_pass(id, pass => pass.is_canceled = true)
+    http.empty(204)
+  })
+}
