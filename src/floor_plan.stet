@@ -37,6 +37,11 @@ pub FloorPlan is store.Tables
 
 pub fn FloorPlan.new() -> FloorPlan { FloorPlan {} }
 
+// For an id that came from a door, or from where someone is.
+pub fn FloorPlan.area(self, id: Str) -> Area {
+  @areas.get(id) else panic("an area isn't removed while it has doors or people")
+}
+
 pub fn FloorPlan.replace(edit self, drawing: Drawing) {
   if drawing.flaw() is some(flaw) { fail flaw.refusal() }
 

@@ -13,11 +13,23 @@ pub PeopleIndexes is store.Indexes<Text, Person> {
   }
 }
 
+// Where someone was last seen by a door reader.
+pub data Presence { area: Text, seen_at: Moment }
+
+pub data PresenceIndexes { area: store.Index<Text> }
+
+pub PresenceIndexes is store.Indexes<Text, Presence> {
+  fn add_keys(edit self, _id: Text, presence: Presence) { @area.add(presence.area) }
+}
+
 pub type State {
   pub plan: FloorPlan = FloorPlan(),
 
   // An employee's key is the id of their account, and a guest's is the id of their pass.
   pub people: store.Table<Text, Person, store.InMemory, PeopleIndexes> = store.Table(),
+
+  // This has the same keys, so nobody can be in two places. Anyone without a row is outside.
+  pub inside: store.Table<Text, Presence, store.InMemory, PresenceIndexes> = store.Table(),
 }
 
 pub State is store.Tables
@@ -40,6 +52,10 @@ pub fn State.employee(self, id: Str) -> Employee? {
 
 pub fn State.is_employed(self, id: Str) -> Bool {
   @employee(id) is some(employee) and not employee.is_dismissed
+}
+
+pub fn State.is_in(self, id: Str, area: Str) -> Bool {
+  @inside.get(id) is some(presence) and presence.area == area
 }
 
 pub fn State.check_can_host(self, id: Str) {
@@ -79,7 +95,7 @@ pub State is saved_state.Stored {
 
   fn rules(before: State, after: State, edit tx: Tx) {
     // A new table won't compile until it's listed here.
-    State { plan: _, people } = after
+    State { plan, people, inside } = after
 
     nobody_removed = people.all_changes(before.people, (_, _, person) => person is not none)
     tx.guard_rule("nobody's record is removed", nobody_removed)
@@ -91,5 +107,21 @@ pub State is saved_state.Stored {
     )
 
     tx.guard_rule("only a current employee becomes a host", host_is_employed)
+
+    all_known = inside.all_changes(before.inside, (id, _, presence) => {
+      if presence is some(now) { people.has(id) and plan.areas.has(now.area) } else { true }
+    })
+
+    tx.guard_rule("whoever is inside is a known person in a known area", all_known)
+
+    removed_areas_are_empty = plan.areas.all_changes(before.plan.areas, (id, _, area) => {
+      area is not none or inside.count_by(it => it.area, id) == 0
+    })
+
+    tx.guard_rule(
+      "an area isn't removed while someone is in it",
+      removed_areas_are_empty,
+      message: "Someone is still in an area that this would remove.",
+    )
   }
 }

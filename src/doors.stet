@@ -1,0 +1,77 @@
+// What happens when someone shows a badge at a door: whether it opens, and where they then are.
+import json { Json }
+import ./floor_plan { Door, outside }
+import ./people { Badge, Pass, Person }
+import ./state { Presence, State }
+
+// `inward` is from the door's outer side to its inner side.
+pub type Direction = inward | outward
+pub Direction is Json
+
+pub table Verdict | opens: Bool {
+  way_out         | true
+  allowed         | true
+  unknown_badge   | false
+  dismissed       | false
+  pass_expired    | false
+  pass_canceled   | false
+  no_escort       | false
+}
+
+pub Verdict is Json
+
+pub data Crossing { from: Text, to: Text, is_toward_exit: Bool }
+
+pub fn crossing(door: Door, direction: Direction) -> Crossing {
+  match direction {
+    :inward => Crossing { from: door.outer, to: door.inner, is_toward_exit: false }
+    :outward => Crossing { from: door.inner, to: door.outer, is_toward_exit: not door.is_sideways }
+  }
+}
+
+// The reader is believed over the record, since people follow each other through doors. So someone
+// who is refused is recorded on the reader's side, wherever they were thought to be.
+pub fn swipe(
+  edit state: State,
+  door: Door,
+  direction: Direction,
+  code: Str,
+  now: Moment,
+) -> Verdict {
+  way = crossing(door, direction)
+  (id, person) = holder_of(state, code) else {
+    return if way.is_toward_exit { :way_out } else { :unknown_badge }
+  }
+
+  verdict = if way.is_toward_exit { :way_out } else { decide_entry(state, person, way.to, now) }
+  place = if verdict.opens { way.to } else { way.from }
+  if place == outside {
+    state.inside.remove(id)
+  } else {
+    state.inside.put(id, Presence { area: place, seen_at: now })
+  }
+
+  verdict
+}
+
+// A reader may send anything at all, such as an empty code for a badge that it couldn't read.
+fn holder_of(state: State, code: Str) -> (Text, Person)? {
+  state.people.find(it => it.badge, try Badge.of(code))
+}
+
+fn decide_entry(state: State, person: Person, area: Str, now: Moment) -> Verdict {
+  match person.kind {
+    :employee(employee) => if employee.is_dismissed { :dismissed } else { :allowed }
+    :guest(pass) => match pass.status(now) {
+      :expired => :pass_expired
+      :canceled => :pass_canceled
+      :valid => if lacks_escort(state, pass, area) { :no_escort } else { :allowed }
+    }
+  }
+}
+
+// Whether the guest would be without an escort that they need, if they were in this area now.
+pub fn lacks_escort(state: State, pass: Pass, area: Str) -> Bool {
+  is_host_there = state.is_employed(pass.host) and state.is_in(pass.host, area)
+  pass.needs_escort and state.plan.area(area).is_restricted and not is_host_there
+}

@@ -1,0 +1,38 @@
+// These tests break each rule in `State.rules` on purpose. The routes never do, so nothing else
+// would notice if a rule were weakened or removed.
+import ./floor_plan { Drawing }
+import ./sample_office { add_guest, noon, office, place }
+
+// Returns the rule that `user_id` would break by this edit, starting with Gus in the lab.
+fn broken_rule(user_id: Str, make_edit: fn(edit State)) -> Text? {
+  var before = office()
+  place(edit before, "gus", "lab")
+  var after = copy before, tx = saved_state.fake_tx(user_id, noon)
+  make_edit(edit after)
+  saved_state.run_rules(before, after, edit tx)
+  (try tx.broken_rule).text()
+}
+
+test "nobody's record is removed" {
+  expect broken_rule("ann", state => state.people.remove("gus")) == "nobody's record is removed"
+}
+
+test "only a current employee becomes a host" {
+  expect broken_rule("bo", state => add_guest(edit state, "gwen")) is none
+  expect broken_rule("bo", state => {
+    state.edit_employee("ann", employee => employee.is_dismissed = true)
+    add_guest(edit state, "gwen")
+  }) == "only a current employee becomes a host"
+}
+
+test "whoever is inside is a known person in a known area" {
+  rule = "whoever is inside is a known person in a known area"
+  expect broken_rule("key:1", state => place(edit state, "ann", "lab")) is none
+  expect broken_rule("key:1", state => place(edit state, "ghost", "lab")) == rule
+  expect broken_rule("key:1", state => place(edit state, "ann", "moon")) == rule
+}
+
+test "an area isn't removed while someone is in it" {
+  expect broken_rule("ann", state => state.plan.replace(Drawing { areas: Map(), doors: Map() }))
+    == "Someone is still in an area that this would remove."
+}
