@@ -24,6 +24,9 @@ pub fn role_of(rank: Int) -> Role {
 // A handler's first parameter, for a route that's for reception and the roles over it.
 pub type Reception = verbs.HasRole<Text, 1>
 
+// The same callers as `http.Staff`, for a library call that needs an `http.SignedIn`.
+pub type Admin = verbs.HasRole<Text, 2>
+
 pub fn works_the_desk(rank: Int) -> Bool { rank >= Role.reception.rank }
 
 // Reception sees every pass, and a host sees those of their own guests. Any other gets 404.

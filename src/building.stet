@@ -1,4 +1,5 @@
 // The routes with which administrators describe the building.
+import server/api_keys
 import server/http { Request, Response, SignedIn, Staff }
 import server/verbs { Verbs }
 import ./floor_plan { Drawing }
@@ -16,7 +17,11 @@ fn show_plan(_: SignedIn<Text>, request: Request) -> Drawing {
 }
 
 fn replace_plan(admin: Staff<Text>, request: Request, drawing: Drawing) -> Response {
-  database.write(request, admin, (state, _) => {
+  database.write(request, admin, (state, tx) => {
+    for id in state.plan.doors.all().keys() {
+      if not drawing.doors.has(id) { api_keys.revoke_team_keys(edit tx, id) }
+    }
+
     state.plan.replace(drawing)
     http.empty(204)
   })

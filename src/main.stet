@@ -13,6 +13,7 @@ import ./accounts
 import ./building
 import ./front_desk
 import ./passes
+import ./readers
 import ./staff
 import ./state { database }
 
@@ -20,6 +21,7 @@ fn add_routes(edit router: http.Router<Text>) {
   accounts.add_routes(edit router)
   staff.add_routes(edit router)
   building.add_routes(edit router)
+  readers.add_routes(edit router)
   passes.add_routes(edit router)
   front_desk.add_routes(edit router)
   router.health("/healthz", () => true)

@@ -1,7 +1,9 @@
 // These tests run the real server on a simulated network, disk and clock.
 import json
 import tasks
-import server/scenarios { Reply, TestClient, anonymous, as_user, kill, start, wait }
+import server/scenarios {
+  Reply, TestClient, anonymous, as_user, day, kill, power_loss, set_disk_fault, start, wait,
+}
 
 fn with_server(scene: fn()) {
   // A scene starts at 10:00 on 1 March 2027 in this zone.
@@ -144,16 +146,54 @@ test "an administrator replaces the plan, unless the new one would trap someone"
 
 // Olive is the owner, Rita is at reception, and Ann and Bo are hosts. A badge's code is its
 // holder's name.
-data Office { olive: TestClient, rita: TestClient, ann: Colleague, bo: Colleague }
+data Office {
+  olive: TestClient,
+  rita: TestClient,
+  ann: Colleague,
+  bo: Colleague,
+  readers: Map<Text, TestClient>,
+}
 
 fn open_office() -> Office {
   olive = log_in("olive")
   expect olive.put("/plan", office_plan).status() == 204
   rita = hire(olive, "rita", "reception").client
-  office = Office { olive, rita, ann: hire(olive, "ann", "host"), bo: hire(olive, "bo", "host") }
+  (ann, bo) = (hire(olive, "ann", "host"), hire(olive, "bo", "host"))
+  doors = ["front", "hall", "lab", "fire", "vault", "side"]
+  office = Office {
+    olive,
+    rita,
+    ann,
+    bo,
+    readers: Map.of(doors, door => (Text(door), new_reader(olive, door))),
+  }
+
   expect office.give_badge(office.ann.id, "ann").status() == 204
   expect office.give_badge(office.bo.id, "bo").status() == 204
   office
+}
+
+fn new_reader(admin: TestClient, door: Str) -> TestClient {
+  key = admin.post("/doors/{door}/key", "").text_at("key")
+  as_user("{door} reader").with_header("authorization", "Bearer {key}")
+}
+
+fn swipe_body(badge: Str, direction: Str) -> Text {
+  json.object().put("badge", badge).put("direction", direction).finish()
+}
+
+fn Office.swipe(self, badge: Str, door: Str, direction: Str) -> Reply {
+  reader = @readers.get(door) else panic("the plan has no such door")
+  reader.post("/swipes", swipe_body(badge, direction))
+}
+
+// These two return the reason for the door's answer.
+fn Office.enter(self, badge: Str, door: Str) -> Text {
+  @swipe(badge, door, "inward").text_at("reason")
+}
+
+fn Office.leave(self, badge: Str, door: Str) -> Text {
+  @swipe(badge, door, "outward").text_at("reason")
 }
 
 fn Office.give_badge(self, id: Str, badge: Str) -> Reply {
@@ -216,5 +256,61 @@ test "a badge has one holder, even if two desks hand it out at once" with scenar
     expect office.give_badge(office.bo.id, "ann").text_at("error") == "badge_in_use"
     expect office.rita.delete("/people/{office.ann.id}/badge").status() == 204
     expect office.give_badge(office.bo.id, "ann").status() == 204
+  })
+}
+
+test "a guest follows their host in, and leaves alone the next day" with scenarios {
+  with_server(() => {
+    office = open_office()
+    _ = office.issue("gus")
+    expect office.enter("gus", "front") == "allowed"
+    expect office.swipe("gus", "hall", "inward").body
+      == `{"open":false,"reason":"no_escort","is_saved":true}`
+    expect office.enter("ann", "hall") == "allowed"
+    power_loss()
+    start([])
+    expect office.swipe("gus", "hall", "inward").body
+      == `{"open":true,"reason":"allowed","is_saved":true}`
+
+    expect office.olive.put("/plan", `{"areas":{},"doors":{}}`).status() == 409
+    wait(day)
+    expect office.leave("gus", "hall") == "way_out"
+    expect office.enter("gus", "hall") == "pass_expired"
+    expect office.leave("gus", "front") == "way_out"
+  })
+}
+
+test "only a door's current key reports badges, and it can do nothing else" with scenarios {
+  with_server(() => {
+    office = open_office()
+    body = swipe_body("ann", "inward")
+    expect office.olive.post("/swipes", body).status() == 401
+    expect office.rita.post("/doors/front/key", "").status() == 403
+    expect office.olive.post("/doors/back/key", "").status() == 404
+
+    replacement = new_reader(office.olive, "front")
+    expect office.swipe("ann", "front", "inward").status() == 401
+    expect replacement.post("/swipes", swipe_body("stranger", "inward")).status() == 200
+    expect replacement.get("/staff").status() == 401
+    expect office.olive.delete("/doors/front/key").status() == 204
+    expect replacement.post("/swipes", body).status() == 401
+
+    // A door that's removed doesn't get its key back with its id.
+    expect office.olive.put("/plan", `{"areas":{},"doors":{}}`).status() == 204
+    expect office.olive.put("/plan", office_plan).status() == 204
+    expect office.swipe("ann", "hall", "inward").status() == 401
+  })
+}
+
+test "a full, broken or slow disk keeps nobody in" with scenarios {
+  with_server(() => {
+    office = open_office()
+    expect office.enter("ann", "fire") == "allowed"
+    set_disk_fault(each(scenarios.DiskFault.full, :error, :slow(20s)))
+    for door in ["lab", "hall", "front"] {
+      began = Clock.now()
+      expect office.swipe("ann", door, "outward").json_at("open") == "true"
+      expect Clock.now() - began < 3s
+    }
   })
 }
