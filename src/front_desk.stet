@@ -1,4 +1,5 @@
 // The routes with which reception looks after anyone, whether an employee or a guest.
+import error
 import json { Json }
 import server/http { Request, Response }
 import server/verbs { Verbs }
@@ -9,6 +10,7 @@ import ./state { database }
 pub fn add_routes(edit router: http.Router<Text>) {
   router.write("PUT /people/:id/badge", give_badge)
   router.write("DELETE /people/:id/badge", take_badge)
+  router.write("POST /people/:id/sign-out", sign_out)
 }
 
 data NewBadge is Json { badge: Badge }
@@ -25,6 +27,16 @@ fn take_badge(desk: Reception, request: Request, id: Str) -> Response {
   database.write(request, desk.caller, (state, tx) => {
     tx.allow_when_full()
     state.take_badge(id)
+    http.empty(204)
+  })
+}
+
+// For someone who left without badging, as in an evacuation. There's no way to sign someone in,
+// since that would let the desk make a host count as present.
+fn sign_out(desk: Reception, request: Request, id: Str) -> Response {
+  database.write(request, desk.caller, (state, _) => {
+    _ = error.found(state.people.get(id))
+    state.inside.remove(id)
     http.empty(204)
   })
 }

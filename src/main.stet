@@ -14,6 +14,7 @@ import ./building
 import ./front_desk
 import ./passes
 import ./readers
+import ./reports
 import ./staff
 import ./state { database }
 
@@ -24,6 +25,7 @@ fn add_routes(edit router: http.Router<Text>) {
   readers.add_routes(edit router)
   passes.add_routes(edit router)
   front_desk.add_routes(edit router)
+  reports.add_routes(edit router)
   router.health("/healthz", () => true)
 }
 

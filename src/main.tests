@@ -314,3 +314,73 @@ test "a full, broken or slow disk keeps nobody in" with scenarios {
     }
   })
 }
+
+// Returns a line such as "gus in lab" for each person in a report.
+fn lines_of(report: Reply) -> List<Text> {
+  List.filled_by(report.int_at("people.size"), at => {
+    "{report.text_at("people.{at}.name")} in {report.text_at("people.{at}.area")}"
+  })
+}
+
+fn Office.roll_call(self) -> List<Text> { lines_of(@rita.get("/roll-call")) }
+
+test "a lost badge, an expired pass or a dismissal leaves someone on the roll call once"
+    with scenarios {
+  with_server(() => {
+    office = open_office()
+    gus = office.issue("gus")
+    for badge in ["ann", "gus", "gus"] { expect office.enter(badge, "hall") == "allowed" }
+    expect office.give_badge(gus, "spare").status() == 204
+    expect office.enter("gus", "front") == "unknown_badge"
+    expect office.leave("spare", "hall") == "way_out"
+    expect office.olive.post("/staff/{office.ann.id}/dismiss", "").status() == 204
+    wait(day)
+    expect office.roll_call() == ["ann in hall", "gus in lobby"]
+    expect office.bo.client.get("/roll-call").int_at("count") == 2
+    expect anonymous().get("/roll-call").status() == 401
+  })
+}
+
+test "a host whom reception signs out is off the roll call, and is no escort" with scenarios {
+  with_server(() => {
+    office = open_office()
+    _ = office.issue("gus")
+    expect office.enter("ann", "hall") == "allowed"
+    expect office.bo.client.post("/people/{office.ann.id}/sign-out", "").status() == 403
+    expect office.rita.post("/people/{office.ann.id}/sign-out", "").status() == 204
+    expect office.enter("gus", "hall") == "no_escort"
+    expect office.roll_call() == ["gus in lobby"]
+  })
+}
+
+// This runs many times, with a crash, a power loss or a bad disk at each step in turn.
+test "whatever fails, whoever was let in is on the roll call" with scenarios {
+  with_server(() => {
+    office = open_office()
+    _ = office.issue("gus")
+    badges = ["ann", "bo", "gus"]
+    replies = simulate(() => tasks.map(badges, badge => office.swipe(badge, "front", "inward")))
+    inside = office.roll_call()
+    for at, reply in replies {
+      if reply.end is :status(200) { expect inside.has("{badges[at]} in lobby") }
+    }
+
+    for badge in badges { expect office.enter(badge, "front") == "allowed" }
+    expect office.roll_call() == ["ann in lobby", "bo in lobby", "gus in lobby"]
+  })
+}
+
+test "whatever fails, no answer keeps anyone in, and one that says it's saved is" with scenarios {
+  with_server(() => {
+    office = open_office()
+    badges = ["ann", "bo"]
+    for badge in badges { expect office.enter(badge, "front") == "allowed" }
+    replies = simulate(() => tasks.map(badges, badge => office.swipe(badge, "front", "outward")))
+    inside = office.roll_call()
+    for at, reply in replies {
+      if reply.end is not :status(_) { continue }
+      expect reply.json_at("open") == "true"
+      if reply.json_at("is_saved") == "true" { expect not inside.has("{badges[at]} in lobby") }
+    }
+  })
+}

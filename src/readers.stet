@@ -52,8 +52,8 @@ fn answer(verdict: Verdict, is_saved: Bool) -> Answer {
 }
 
 // An entry that can't be saved is refused, or the roll call would miss someone. But nobody is kept
-// in by a full, broken or slow disk. A save can't be interrupted, so this is a stream, which can
-// answer before its work is done.
+// in by a full, broken or slow disk, or by a panic while saving. A save can't be interrupted, so
+// this is a stream, which can answer before its work is done.
 fn swipe(reader: SignedIn<Text>, edit out: http.Stream, request: Request, sent: Swipe) {
   door_id = api_keys.team_of(database.members(), reader) else fail key_revoked()
   if not doors.crossing(door_of(database.state(), door_id), sent.direction).is_toward_exit {
@@ -62,7 +62,7 @@ fn swipe(reader: SignedIn<Text>, edit out: http.Stream, request: Request, sent: 
 
   response = tasks.cancel_when_with(
     edit out,
-    () => record(reader, request, door_id, sent, is_leaving: true),
+    () => tasks.isolated(() => record(reader, request, door_id, sent, is_leaving: true)),
     lent => if tasks.sleep(longest_wait_at_exit) is :woke { open_unsaved(edit lent) },
   ) catch e {
     Log.line("the way out at {door_id} was opened, but that may not have been saved: {e}")

@@ -114,6 +114,12 @@ pub State is saved_state.Stored {
 
     tx.guard_rule("whoever is inside is a known person in a known area", all_known)
 
+    // server/api_keys begins the id of a door's key this way, and no account's.
+    is_reader = tx.user_id.starts_with("key:")
+    seen_by_reader =
+      inside.all_changes(before.inside, (_, _, presence) => presence is none or is_reader)
+    tx.guard_rule("only a door reader records someone as inside", seen_by_reader)
+
     removed_areas_are_empty = plan.areas.all_changes(before.plan.areas, (id, _, area) => {
       area is not none or inside.count_by(it => it.area, id) == 0
     })

@@ -36,3 +36,9 @@ test "an area isn't removed while someone is in it" {
   expect broken_rule("ann", state => state.plan.replace(Drawing { areas: Map(), doors: Map() }))
     == "Someone is still in an area that this would remove."
 }
+
+test "only a door reader records someone as inside" {
+  expect broken_rule("bo", state => state.inside.remove("gus")) is none
+  expect broken_rule("bo", state => place(edit state, "ann", "lab"))
+    == "only a door reader records someone as inside"
+}

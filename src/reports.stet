@@ -1,0 +1,38 @@
+// Who is inside. Any employee may ask, since any of them may be the one at the assembly point.
+import json { Json }
+import server/http { Request, SignedIn }
+import server/verbs { Verbs }
+import ./state { database, Presence, State }
+
+pub fn add_routes(edit router: http.Router<Text>) {
+  // A busy server still answers this, and in one piece: pages could miss or repeat someone.
+  router.with(http.Options { slow: :finish }, group => {
+    group.read("GET /roll-call", show_roll_call)
+  })
+}
+
+data Host is Json { id: Text, name: Text }
+
+// Only a guest has a `host`.
+data Occupant is Json { id: Text, name: Text, area: Text, seen_at: Moment, host: Host? }
+
+fn occupant(state: State, id: Str, presence: Presence) -> Occupant {
+  person = state.person(id)
+  host = person.pass().map(pass => Host { id: pass.host, name: state.person(pass.host).name })
+  Occupant { id, name: person.name, area: presence.area, seen_at: presence.seen_at, host }
+}
+
+// In order of area, and then of name.
+fn roll_call(state: State) -> List<Occupant> {
+  var occupants =
+    state.inside.all().to_list().map(((id, presence)) => occupant(state, id, presence))
+  occupants.sort_by(each => (each.area[..], each.name[..]))
+  occupants
+}
+
+data RollCall is Json { count: Int, people: List<Occupant> }
+
+fn show_roll_call(_: SignedIn<Text>, request: Request) -> RollCall {
+  occupants = database.read(request, state => roll_call(state))
+  RollCall { count: occupants.size, people: occupants }
+}
