@@ -384,3 +384,40 @@ test "whatever fails, no answer keeps anyone in, and one that says it's saved is
     }
   })
 }
+
+fn Office.stranded(self) -> List<Text> { lines_of(@rita.get("/stranded")) }
+
+test "a guest is stranded while their host is elsewhere or dismissed" with scenarios {
+  with_server(() => {
+    office = open_office()
+    _ = (office.issue("gus"), office.issue("free", needs_escort: false), office.issue("waiting"))
+    expect office.enter("waiting", "front") == "allowed"
+    for badge in ["ann", "bo", "gus", "free"] { expect office.enter(badge, "hall") == "allowed" }
+    expect office.stranded().is_empty()
+
+    expect office.enter("ann", "lab") == "allowed"
+    expect office.stranded() == ["gus in hall"]
+    report = office.rita.get("/stranded")
+    expect report.json_at("people.0.lacks_escort") == "true"
+    expect report.text_at("people.0.host.name") == "ann"
+
+    expect office.leave("ann", "lab") == "way_out"
+    expect office.stranded().is_empty()
+    expect office.olive.post("/staff/{office.ann.id}/dismiss", "").status() == 204
+    expect office.stranded() == ["gus in hall"]
+  })
+}
+
+test "a guest whose pass has ended is stranded until they leave" with scenarios {
+  with_server(() => {
+    office = open_office()
+    (gus, _) = (office.issue("gus"), office.issue("gwen"))
+    for badge in ["gus", "gwen"] { expect office.enter(badge, "front") == "allowed" }
+    expect office.rita.post("/passes/{gus}/cancel", "").status() == 204
+    expect office.stranded() == ["gus in lobby"]
+    expect office.leave("gus", "front") == "way_out"
+    wait(day)
+    expect office.stranded() == ["gwen in lobby"]
+    expect office.rita.get("/stranded").text_at("people.0.pass") == "expired"
+  })
+}

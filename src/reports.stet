@@ -1,13 +1,17 @@
 // Who is inside. Any employee may ask, since any of them may be the one at the assembly point.
+import format { Flat }
 import json { Json }
 import server/http { Request, SignedIn }
 import server/verbs { Verbs }
+import ./doors
+import ./people { PassStatus }
 import ./state { database, Presence, State }
 
 pub fn add_routes(edit router: http.Router<Text>) {
-  // A busy server still answers this, and in one piece: pages could miss or repeat someone.
+  // A busy server still answers these, and in one piece: pages could miss or repeat someone.
   router.with(http.Options { slow: :finish }, group => {
     group.read("GET /roll-call", show_roll_call)
+    group.read("GET /stranded", show_stranded)
   })
 }
 
@@ -35,4 +39,24 @@ data RollCall is Json { count: Int, people: List<Occupant> }
 fn show_roll_call(_: SignedIn<Text>, request: Request) -> RollCall {
   occupants = database.read(request, state => roll_call(state))
   RollCall { count: occupants.size, people: occupants }
+}
+
+data StrandedGuest is Json { guest: Flat<Occupant>, lacks_escort: Bool, pass: PassStatus }
+
+// The guests whom someone has to fetch, in the roll call's order.
+fn stranded(state: State, now: Moment) -> List<StrandedGuest> {
+  roll_call(state).filter_map(guest => {
+    pass = try state.pass(guest.id)
+    (lacks_escort, status) = (doors.lacks_escort(state, pass, guest.area), pass.status(now))
+    if not lacks_escort and status is :valid { return none }
+    StrandedGuest { guest: Flat(guest), lacks_escort, pass: status }
+  })
+}
+
+data StrandedList is Json { count: Int, people: List<StrandedGuest> }
+
+fn show_stranded(_: SignedIn<Text>, request: Request) -> StrandedList {
+  now = Clock.now()
+  guests = database.read(request, state => stranded(state, now))
+  StrandedList { count: guests.size, people: guests }
 }
