@@ -29,10 +29,19 @@ pub type Admin = verbs.HasRole<Text, 2>
 
 pub fn works_the_desk(rank: Int) -> Bool { rank >= Role.reception.rank }
 
-// Reception sees every pass, and a host sees those of their own guests. Any other gets 404.
+// Reception sees every pass, and a host sees those of their own guests and of any who are offered
+// to them. Any other gets 404.
 pub fn pass_for(state: State, user_id: Str, rank: Int, id: Str) -> Pass {
   pass = error.found(state.pass(id))
-  if not (works_the_desk(rank) or pass.host == user_id) { fail error.not_found() }
+  is_involved = pass.host == user_id or pass.offered_to == user_id
+  if not (works_the_desk(rank) or is_involved) { fail error.not_found() }
+  pass
+}
+
+// Reception may make an offer too, for when the host has gone home or been dismissed.
+pub fn pass_to_offer(state: State, tx: Tx, id: Str) -> Pass {
+  pass = pass_for(state, tx.user_id, tx.role, id)
+  if not (works_the_desk(tx.role) or pass.host == tx.user_id) { fail error.forbidden() }
   pass
 }
 

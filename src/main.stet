@@ -12,6 +12,7 @@ import ./access { Role }
 import ./accounts
 import ./building
 import ./front_desk
+import ./handovers
 import ./passes
 import ./readers
 import ./reports
@@ -24,6 +25,7 @@ fn add_routes(edit router: http.Router<Text>) {
   building.add_routes(edit router)
   readers.add_routes(edit router)
   passes.add_routes(edit router)
+  handovers.add_routes(edit router)
   front_desk.add_routes(edit router)
   reports.add_routes(edit router)
   router.health("/healthz", () => true)

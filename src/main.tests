@@ -421,3 +421,68 @@ test "a guest whose pass has ended is stranded until they leave" with scenarios 
     expect office.rita.get("/stranded").text_at("people.0.pass") == "expired"
   })
 }
+
+fn offer(by: TestClient, pass: Str, to: Str) -> Reply {
+  by.put("/passes/{pass}/handover", json.object().put("to", to).finish())
+}
+
+fn accept(by: TestClient, pass: Str) -> Reply { by.post("/passes/{pass}/handover/accept", "") }
+
+test "the old host is the escort until a colleague who is with the guest accepts" with scenarios {
+  with_server(() => {
+    office = open_office()
+    gus = office.issue("gus")
+    for badge in ["ann", "gus"] { expect office.enter(badge, "hall") == "allowed" }
+    expect office.enter("bo", "lab") == "allowed"
+    expect accept(office.bo.client, gus).status() == 404
+    expect offer(office.ann.client, gus, office.bo.id).status() == 204
+    expect office.enter("gus", "lab") == "no_escort"
+    expect accept(office.bo.client, gus).text_at("error") == "not_with_guest"
+    expect accept(office.rita, gus).text_at("error") == "not_offered"
+
+    expect office.leave("bo", "lab") == "way_out"
+    expect accept(office.bo.client, gus).status() == 204
+    expect office.enter("ann", "lab") == "allowed"
+    expect office.enter("gus", "lab") == "no_escort"
+    expect office.stranded().is_empty()
+    for badge in ["bo", "gus"] { expect office.enter(badge, "lab") == "allowed" }
+    expect offer(office.ann.client, gus, office.ann.id).status() == 404
+  })
+}
+
+test "an offer can be declined but not passed on, and reception can make one" with scenarios {
+  with_server(() => {
+    office = open_office()
+    (gus, cy) = (office.issue("gus"), hire(office.olive, "cy", "host"))
+    expect offer(office.ann.client, gus, office.ann.id).text_at("error") == "same_host"
+    expect offer(office.ann.client, gus, gus).text_at("error") == "not_a_host"
+    expect offer(office.ann.client, gus, office.bo.id).status() == 204
+    expect offer(office.bo.client, gus, cy.id).status() == 403
+    expect office.bo.client.delete("/passes/{gus}/handover").status() == 204
+    expect accept(office.bo.client, gus).status() == 404
+
+    expect office.olive.post("/staff/{office.ann.id}/dismiss", "").status() == 204
+    expect offer(office.rita, gus, cy.id).status() == 204
+    expect accept(cy.client, gus).status() == 204
+    expect office.rita.get("/passes/{gus}").text_at("host") == cy.id
+  })
+}
+
+test "when an acceptance races with a new offer, just one of them works" with scenarios {
+  with_server(() => {
+    office = open_office()
+    (gus, cy) = (office.issue("gus"), hire(office.olive, "cy", "host"))
+    expect offer(office.ann.client, gus, office.bo.id).status() == 204
+    (accepted, offered) = simulate(
+      only: [],
+      () => tasks.all(
+        () => accept(office.bo.client, gus).status(),
+        () => offer(office.ann.client, gus, cy.id).status(),
+      ),
+    )
+
+    expect (accepted, offered) is (204, 404) | (404, 204)
+    host = if accepted == 204 { office.bo.id } else { office.ann.id }
+    expect office.rita.get("/passes/{gus}").text_at("host") == host
+  })
+}

@@ -20,6 +20,7 @@ data PassView is Json {
   name: Text,
   badge: Text?,
   host: Text,
+  offered_to: Text?,
   needs_escort: Bool,
   ends: Moment,
   status: PassStatus,
@@ -33,6 +34,7 @@ fn view(state: State, id: Str, rank: Int, now: Moment) -> PassView {
     name: guest.name,
     badge: if access.works_the_desk(rank) { guest.badge } else { none },
     host: pass.host,
+    offered_to: pass.offered_to,
     needs_escort: pass.needs_escort,
     ends: pass.ends,
     status: pass.status(now),

@@ -12,9 +12,11 @@ pub type Kind = employee(Employee) | guest(Pass)
 // `invited_by` is who made their latest invitation, and is none for the owner.
 pub data Employee { invited_by: Text?, is_dismissed: Bool = false }
 
-// A guest's record is for one visit. `host` is the employee who is responsible for them now.
+// A guest's record is for one visit. `host` is the employee who is responsible for them now, and
+// stays so until the colleague in `offered_to` accepts.
 pub data Pass {
   host: Text,
+  offered_to: Text? = none,
   needs_escort: Bool,
   starts: Moment,
   ends: Moment,

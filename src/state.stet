@@ -73,6 +73,10 @@ pub fn State.edit_employee(edit self, id: Str, change: fn(edit Employee)) {
 pub fn State.edit_pass(edit self, id: Str, change: fn(edit Pass)) {
   var pass = error.found(@pass(id))
   change(edit pass)
+  @put_pass(id, pass)
+}
+
+pub fn State.put_pass(edit self, id: Str, take pass: Pass) {
   @people.put(id, Person { ..@person(id), kind: :guest(pass) })
 }
 
@@ -107,6 +111,15 @@ pub State is saved_state.Stored {
     )
 
     tx.guard_rule("only a current employee becomes a host", host_is_employed)
+
+    was_accepted = people.all_changes(before.people, (_, old_person, new_person) => {
+      old_pass = old_person?.pass() else return true
+      new_pass = new_person?.pass() else return false
+      new_pass.host == old_pass.host
+        or (old_pass.offered_to == new_pass.host and tx.user_id == new_pass.host)
+    })
+
+    tx.guard_rule("a guest's host changes only when a colleague accepts an offer", was_accepted)
 
     all_known = inside.all_changes(before.inside, (id, _, presence) => {
       if presence is some(now) { people.has(id) and plan.areas.has(now.area) } else { true }

@@ -3,10 +3,13 @@
 import ./floor_plan { Drawing }
 import ./sample_office { add_guest, noon, office, place }
 
-// Returns the rule that `user_id` would break by this edit, starting with Gus in the lab.
+// Returns the rule that `user_id` would break by this edit, starting with Gus in the lab and
+// offered to Bo, and Gwen offered to nobody.
 fn broken_rule(user_id: Str, make_edit: fn(edit State)) -> Text? {
   var before = office()
   place(edit before, "gus", "lab")
+  before.edit_pass("gus", pass => pass.offered_to = "bo")
+  add_guest(edit before, "gwen")
   var after = copy before, tx = saved_state.fake_tx(user_id, noon)
   make_edit(edit after)
   saved_state.run_rules(before, after, edit tx)
@@ -18,10 +21,10 @@ test "nobody's record is removed" {
 }
 
 test "only a current employee becomes a host" {
-  expect broken_rule("bo", state => add_guest(edit state, "gwen")) is none
+  expect broken_rule("bo", state => add_guest(edit state, "gil")) is none
   expect broken_rule("bo", state => {
     state.edit_employee("ann", employee => employee.is_dismissed = true)
-    add_guest(edit state, "gwen")
+    add_guest(edit state, "gil")
   }) == "only a current employee becomes a host"
 }
 
@@ -41,4 +44,15 @@ test "only a door reader records someone as inside" {
   expect broken_rule("bo", state => state.inside.remove("gus")) is none
   expect broken_rule("bo", state => place(edit state, "ann", "lab"))
     == "only a door reader records someone as inside"
+}
+
+test "a guest's host changes only when a colleague accepts an offer" {
+  rule = "a guest's host changes only when a colleague accepts an offer"
+  expect broken_rule("bo", state => state.edit_pass("gus", pass => pass.host = "bo")) is none
+  expect broken_rule("ann", state => state.edit_pass("gus", pass => pass.host = "bo")) == rule
+  expect broken_rule("bo", state => state.edit_pass("gwen", pass => pass.host = "bo")) == rule
+  expect broken_rule("bo", state => state.people.put("gus", Person {
+    ..state.person("bo"),
+    badge: none,
+  })) == rule
 }
