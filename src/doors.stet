@@ -64,7 +64,7 @@ fn decide_entry(state: State, person: Person, area: Str, now: Moment) -> Verdict
     :employee(employee) => if employee.is_dismissed { :dismissed } else { :allowed }
     :guest(pass) => match pass.status(now) {
       :expired => :pass_expired
-      :canceled => :pass_canceled
+      :canceled | :checked_out => :pass_canceled
       :valid => if lacks_escort(state, pass, area) { :no_escort } else { :allowed }
     }
   }

@@ -17,11 +17,12 @@ pub fn add_routes(edit router: http.Router<Text>) {
 
 data Offer is Json { to: Text }
 
-// This replaces any earlier offer. It works on a pass that has ended too, since someone has to walk
-// that guest out.
+// This replaces any earlier offer. It works on an expired or canceled pass too, since someone has
+// to walk that guest out.
 fn offer(caller: SignedIn<Text>, request: Request, id: Str, new: Offer) -> Response {
   database.write(request, caller, (state, tx) => {
     pass = access.pass_to_offer(state, tx, id)
+    state.check_not_checked_out(id)
     state.check_can_host(new.to)
     if new.to == pass.host {
       fail error.conflict("They're the host already.", code: "same_host")

@@ -486,3 +486,41 @@ test "when an acceptance races with a new offer, just one of them works" with sc
     expect office.rita.get("/passes/{gus}").text_at("host") == host
   })
 }
+
+test "checking a guest out frees their badge, unless they're in a restricted area" with scenarios {
+  with_server(() => {
+    office = open_office()
+    gus = office.issue("gus")
+    for badge in ["ann", "gus"] { expect office.enter(badge, "hall") == "allowed" }
+    expect office.rita.post("/passes/{gus}/check-out", "").text_at("error") == "still_inside"
+    expect office.rita.get("/passes/{gus}").text_at("status") == "valid"
+    expect office.leave("gus", "hall") == "way_out"
+    expect office.rita.post("/passes/{gus}/check-out", "").status() == 204
+    expect office.rita.get("/passes/{gus}").text_at("status") == "checked_out"
+    expect office.enter("gus", "front") == "unknown_badge"
+    expect office.give_badge(gus, "gus").text_at("error") == "checked_out"
+    expect offer(office.rita, gus, office.bo.id).text_at("error") == "checked_out"
+
+    // Checking the first guest out again doesn't touch the badge's next holder.
+    _ = office.issue("gus")
+    expect office.enter("gus", "front") == "allowed"
+    expect office.rita.post("/passes/{gus}/check-out", "").status() == 204
+    expect office.roll_call() == ["ann in hall", "gus in lobby"]
+  })
+}
+
+test "reception lists every open visit, and a host their own and those on offer" with scenarios {
+  with_server(() => {
+    office = open_office()
+    (gus, gwen, gil) = (office.issue("gus"), office.issue("gwen"), office.issue("gil"))
+    expect office.rita.post("/passes/{gus}/check-out", "").status() == 204
+    expect offer(office.ann.client, gil, office.bo.id).status() == 204
+    expect office.ann.client.get("/passes").int_at("passes.size") == 2
+    offered = office.bo.client.get("/passes")
+    expect offered.int_at("passes.size") == 1 and offered.text_at("passes.0.id") == gil
+
+    first = office.rita.get("/passes?limit=1")
+    expect first.text_at("passes.0.id") == gwen
+    expect office.rita.get("/passes?from={first.text_at("next")}").text_at("passes.0.id") == gil
+  })
+}

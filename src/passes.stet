@@ -1,4 +1,5 @@
 // The routes with which reception issues and ends day passes.
+import error
 import json { Json }
 import settings
 import zone { Zone }
@@ -10,8 +11,10 @@ import ./state { database, State }
 
 pub fn add_routes(edit router: http.Router<Text>) {
   router.write("POST /passes", issue)
+  router.read("GET /passes", list)
   router.read("GET /passes/:id", show)
   router.write("POST /passes/:id/cancel", cancel)
+  router.write("POST /passes/:id/check-out", check_out)
 }
 
 // A badge's code opens doors, so only reception is shown it.
@@ -63,6 +66,25 @@ fn issue(desk: Reception, request: Request, new: NewPass) -> Response {
   })
 }
 
+type PageSize = Int where 1 <= it <= 1000
+data Wanted is http.Query { from: Text = "", limit: PageSize = 100 }
+data PassList is Json { passes: List<PassView>, next: Text? }
+
+// The guests who haven't been checked out, oldest first.
+fn list(caller: SignedIn<Text>, request: Request, wanted: Wanted) -> PassList {
+  now = Clock.now()
+  database.read(request, state => {
+    rows = if access.works_the_desk(caller.role) {
+      state.people.all_with_key(it => it.is_open_visit, true)
+    } else {
+      state.people.all_with_key(it => it.open_visits_of, caller.id)
+    }
+
+    page = rows.page(wanted.from, wanted.limit, (id, _) => view(state, id, caller.role, now))
+    PassList { passes: page.items, next: page.next }
+  })
+}
+
 fn show(caller: SignedIn<Text>, request: Request, id: Str) -> PassView {
   now = Clock.now()
   database.read(request, state => {
@@ -76,6 +98,25 @@ fn cancel(desk: Reception, request: Request, id: Str) -> Response {
   database.write(request, desk.caller, (state, tx) => {
     tx.allow_when_full()
     state.edit_pass(id, pass => pass.is_canceled = true)
+    http.empty(204)
+  })
+}
+
+// The guest hands in their badge at the desk and leaves. That can't be so if they're recorded in a
+// restricted area, and choosing the wrong pass mustn't take someone who's there off the roll call.
+fn check_out(desk: Reception, request: Request, id: Str) -> Response {
+  database.write(request, desk.caller, (state, _) => {
+    state.edit_pass(id, pass => {
+      pass.is_checked_out = true
+      pass.offered_to = none
+    })
+
+    if state.inside.get(id) is some(presence) and state.plan.area(presence.area).is_restricted {
+      fail error.conflict("The guest is still in a restricted area.", code: "still_inside")
+    }
+
+    state.take_badge(id)
+    state.inside.remove(id)
     http.empty(204)
   })
 }

@@ -21,13 +21,15 @@ pub data Pass {
   starts: Moment,
   ends: Moment,
   is_canceled: Bool = false,
+  is_checked_out: Bool = false,
 }
 
-pub type PassStatus = valid | expired | canceled
+pub type PassStatus = valid | expired | canceled | checked_out
 pub PassStatus is Json
 
 // A pass that starts in the future was issued while the clock was wrong, and counts as expired.
 pub fn Pass.status(self, now: Moment) -> PassStatus {
+  if @is_checked_out { return :checked_out }
   if @is_canceled { :canceled } else if @starts <= now < @ends { :valid } else { :expired }
 }
 

@@ -5,11 +5,22 @@ import server/store
 import ./floor_plan { FloorPlan }
 import ./people { Badge, Employee, Pass, Person }
 
-pub data PeopleIndexes { badge: store.Index<Text> }
+// A visit is open until the guest is checked out. `open_visits_of` finds a host's, including
+// any that are offered to them.
+pub data PeopleIndexes {
+  badge: store.Index<Text>,
+  is_open_visit: store.Index<Bool>,
+  open_visits_of: store.Index<Text>,
+}
 
 pub PeopleIndexes is store.Indexes<Text, Person> {
   fn add_keys(edit self, _id: Text, person: Person) {
     if person.badge is some(badge) { @badge.add_unique(badge) }
+    if person.kind is :guest(pass) and not pass.is_checked_out {
+      @is_open_visit.add(true)
+      @open_visits_of.add(pass.host)
+      if pass.offered_to is some(colleague) { @open_visits_of.add(colleague) }
+    }
   }
 }
 
@@ -64,6 +75,12 @@ pub fn State.check_can_host(self, id: Str) {
   }
 }
 
+pub fn State.check_not_checked_out(self, id: Str) {
+  if @pass(id) is some(pass) and pass.is_checked_out {
+    fail error.conflict("That guest has been checked out.", code: "checked_out")
+  }
+}
+
 pub fn State.edit_employee(edit self, id: Str, change: fn(edit Employee)) {
   var employee = error.found(@employee(id))
   change(edit employee)
@@ -83,6 +100,7 @@ pub fn State.put_pass(edit self, id: Str, take pass: Pass) {
 // This replaces any badge that they had.
 pub fn State.give_badge(edit self, id: Str, badge: Badge) {
   person = Person { ..error.found(@people.get(id)), badge }
+  @check_not_checked_out(id)
   if @people.has_conflict(id, person) {
     fail error.conflict("Someone else has that badge.", code: "badge_in_use")
   }
