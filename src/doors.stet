@@ -2,6 +2,7 @@
 import json { Json }
 import ./floor_plan { Door, outside }
 import ./people { Badge, Pass, Person }
+import ./promises
 import ./state { Presence, State }
 
 // `inward` is from the door's outer side to its inner side.
@@ -38,6 +39,38 @@ pub fn swipe(
   code: Str,
   now: Moment,
 ) -> Verdict {
+  spec is_exit = direction is :outward and not door.is_sideways
+  spec near_side = if direction is :inward { door.outer } else { door.inner }
+  spec far_side = if direction is :inward { door.inner } else { door.outer }
+
+  // The way out opens for anyone. Any other opens just for the holder of a badge who may enter.
+  claim if is_exit { result.opens }
+  claim if result.opens and not is_exit {
+    any id: Text { promises.holds_badge(old state, id, code) }
+  }
+
+  claim every id: Text {
+    if promises.holds_badge(old state, id, code) and not is_exit {
+      result.opens == promises.may_enter(old state, id, far_side, now)
+    }
+  }
+
+  // The harm: an entry never leaves a guest alone where they need an escort.
+  claim every id: Text {
+    if promises.holds_badge(old state, id, code) and result.opens and not is_exit {
+      not promises.is_left_alone(state, id)
+    }
+  }
+
+  // The holder is recorded on the side where they end up, and nobody else moves.
+  claim every id: Text {
+    if promises.holds_badge(old state, id, code) {
+      promises.place_of(state, id) == if result.opens { far_side } else { near_side }
+    } else {
+      state.inside.row(id) == (old state).inside.row(id)
+    }
+  }
+
   way = crossing(door, direction)
   (id, person) = holder_of(state, code) else {
     return if way.is_toward_exit { :way_out } else { :unknown_badge }

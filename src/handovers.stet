@@ -7,6 +7,7 @@ import server/verbs { Verbs }
 import ./access
 import ./doors
 import ./people { Pass }
+import ./promises
 import ./state { database, State }
 
 pub fn add_routes(edit router: http.Router<Text>) {
@@ -51,6 +52,10 @@ fn accept(caller: SignedIn<Text>, request: Request, id: Str) -> Response {
 }
 
 fn take_over(edit state: State, id: Str, colleague: Str) {
+  // The harm: a handover never leaves the guest alone where they need an escort.
+  claim if succeeds { not promises.is_left_alone(state, id) }
+  claim if succeeds { promises.pass_of(state, id)?.host == colleague }
+
   pass = error.found(state.pass(id))
   if pass.offered_to != colleague {
     fail error.conflict("This guest isn't being offered to you.", code: "not_offered")

@@ -5,6 +5,7 @@ import server/http { Request, SignedIn }
 import server/verbs { Verbs }
 import ./doors
 import ./people { PassStatus }
+import ./promises
 import ./state { database, Presence, State }
 
 pub fn add_routes(edit router: http.Router<Text>) {
@@ -28,6 +29,16 @@ fn occupant(state: State, id: Str, presence: Presence) -> Occupant {
 
 // In order of area, and then of name.
 fn roll_call(state: State) -> List<Occupant> {
+  claim every id: Text {
+    result.any(each => each.id == id) == (state.inside.row(id) is not none)
+  }
+
+  claim every i in 0..result.size {
+    every j in 0..i { result[i].id != result[j].id }
+  }
+
+  claim every each in result { each.area == promises.place_of(state, each.id) }
+
   var occupants =
     state.inside.all().to_list().map(((id, presence)) => occupant(state, id, presence))
   occupants.sort_by(each => (each.area[..], each.name[..]))
@@ -45,6 +56,11 @@ data StrandedGuest is Json { guest: Flat<Occupant>, lacks_escort: Bool, pass: Pa
 
 // The guests whom someone has to fetch, in the roll call's order.
 fn stranded(state: State, now: Moment) -> List<StrandedGuest> {
+  claim every id: Text {
+    result.any(each => each.guest.value.id == id)
+      == (promises.is_left_alone(state, id) or promises.has_overstayed(state, id, now))
+  }
+
   roll_call(state).filter_map(guest => {
     pass = try state.pass(guest.id)
     (lacks_escort, status) = (doors.lacks_escort(state, pass, guest.area), pass.status(now))

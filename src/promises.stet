@@ -1,0 +1,50 @@
+// The terms in which the claims state NOTES.md's rules. They read the stored rows themselves, and
+// call none of the code that they judge, so that one slip can't change both.
+import ./people { Pass }
+import ./state { State }
+
+pub spec fn holds_badge(state: State, id: Str, code: Str) -> Bool {
+  state.people.row(id)?.badge is some(badge) and badge == code
+}
+
+pub spec fn place_of(state: State, id: Str) -> Str {
+  if state.inside.row(id) is some(presence) { presence.area } else { "outside" }
+}
+
+pub spec fn pass_of(state: State, id: Str) -> Pass? {
+  if state.people.row(id)?.kind is some(:guest(pass)) { pass } else { none }
+}
+
+spec fn works_here(state: State, id: Str) -> Bool {
+  state.people.row(id)?.kind is some(:employee(employee)) and not employee.is_dismissed
+}
+
+spec fn is_good(pass: Pass, now: Moment) -> Bool {
+  pass.starts <= now and now < pass.ends and not pass.is_canceled and not pass.is_checked_out
+}
+
+spec fn is_restricted(state: State, area: Str) -> Bool {
+  state.plan.areas.row(area)?.is_restricted == true
+}
+
+spec fn has_host_in(state: State, pass: Pass, area: Str) -> Bool {
+  works_here(state, pass.host) and state.inside.row(pass.host)?.area == area
+}
+
+pub spec fn may_enter(state: State, id: Str, area: Str, now: Moment) -> Bool {
+  pass = pass_of(state, id) else return works_here(state, id)
+  is_good(pass, now)
+    and if pass.needs_escort and is_restricted(state, area) { has_host_in(state, pass, area) }
+}
+
+pub spec fn is_left_alone(state: State, id: Str) -> Bool {
+  pass_of(state, id) is some(pass)
+    and pass.needs_escort
+    and state.inside.row(id) is some(presence)
+    and is_restricted(state, presence.area)
+    and not has_host_in(state, pass, presence.area)
+}
+
+pub spec fn has_overstayed(state: State, id: Str, now: Moment) -> Bool {
+  pass_of(state, id) is some(pass) and state.inside.row(id) is not none and not is_good(pass, now)
+}
