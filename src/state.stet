@@ -120,7 +120,8 @@ pub State is saved_state.Stored {
     State { plan, people, inside } = after
 
     nobody_removed = people.all_changes(before.people, (_, _, person) => person is not none)
-    tx.guard_rule("nobody's record is removed", nobody_removed)
+    kept_nobody_removed = tx.keeps_rule("nobody's record is removed", nobody_removed)
+    proved require kept_nobody_removed
 
     host_is_employed = people.all_new_values(
       before.people,
@@ -128,7 +129,9 @@ pub State is saved_state.Stored {
       host => if host is some(id) { after.is_employed(id) } else { true },
     )
 
-    tx.guard_rule("only a current employee becomes a host", host_is_employed)
+    kept_host_is_employed =
+      tx.keeps_rule("only a current employee becomes a host", host_is_employed)
+    proved require kept_host_is_employed
 
     was_accepted = people.all_changes(before.people, (_, old_person, new_person) => {
       old_pass = old_person?.pass() else return true
@@ -137,7 +140,9 @@ pub State is saved_state.Stored {
         or (old_pass.offered_to == new_pass.host and tx.user_id == new_pass.host)
     })
 
-    tx.guard_rule("a guest's host changes only when a colleague accepts an offer", was_accepted)
+    kept_was_accepted =
+      tx.keeps_rule("a guest's host changes only when a colleague accepts an offer", was_accepted)
+    proved require kept_was_accepted
 
     all_known = inside.all_changes(before.inside, (id, _, presence) => {
       if presence is some(now) { people.has(id) and plan.areas.has(now.area) } else { true }
