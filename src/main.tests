@@ -1,6 +1,8 @@
 // These tests run the real server on a simulated network, disk and clock.
 import json
 import tasks
+import server/access_test { Customer }
+import server/request_search
 import server/scenarios {
   Reply, TestClient, anonymous, as_user, day, kill, power_loss, set_disk_fault, start, wait,
 }
@@ -523,4 +525,53 @@ test "reception lists every open visit, and a host their own and those on offer"
     expect first.text_at("passes.0.id") == gwen
     expect office.rita.get("/passes?from={first.text_at("next")}").text_at("passes.0.id") == gil
   })
+}
+
+// The next two tests find each route by themselves. All of the staff work in one office, so a
+// "customer" here is a set of colleagues with a guest.
+fn set_up_colleagues(name: Str) -> Customer {
+  olive = log_in("olive")
+  expect olive.put("/plan", office_plan).status() == 204
+  admin = hire(olive, "{name}-admin", "admin").client
+  desk = hire(olive, "{name}-desk", "reception").client
+  (host, colleague) = (hire(admin, "{name}-host", "host"), hire(admin, "{name}-other", "host"))
+  expect admin.put("/staff/{colleague.id}/role", `{"role":"host"}`).status() == 204
+  reader = new_reader(admin, if name == access_test.names[0] { "front" } else { "fire" })
+  expect desk.put("/people/{host.id}/badge", json.object().put("badge", "{name}-host").finish())
+      .status()
+    == 204
+  guest = desk.post("/passes", new_pass("{name}-guest", host.id)).text_at("id")
+  for badge in ["{name}-host", "{name}-guest"] {
+    expect reader.post("/swipes", swipe_body(badge, "inward")).status() == 200
+  }
+
+  expect reader.post("/swipes", swipe_body("{name}-guest", "outward")).status() == 200
+  expect offer(host.client, guest, colleague.id).status() == 204
+  expect accept(colleague.client, guest).status() == 204
+  expect offer(colleague.client, guest, host.id).status() == 204
+  Customer {
+    people: [admin, desk, host.client, colleague.client, reader],
+    refused: [
+      (desk, "POST PUT DELETE /staff/*"),
+      (desk, "PUT /plan"),
+      (desk, "/doors/*"),
+      (
+        host.client,
+        "POST PUT DELETE /* except /passes/:id/handover/* /password /logout /login /join",
+      ),
+      (reader, "/* except /swipes /login /join /healthz"),
+    ],
+  }
+}
+
+test "each route refuses strangers, and the roles that it isn't for" with scenarios {
+  set_time_limit(5m)
+  access_test.run(with_server, set_up_colleagues, [:shared("/*")])
+}
+
+// This sends thousands of generated requests, and fails if one breaks a rule in state.stet, causes
+// a panic or gets a 500.
+test "no sequence of requests breaks a rule" (seed: request_search.Seed) with scenarios {
+  set_time_limit(5m)
+  request_search.run(with_server, seed, set_up_colleagues)
 }
