@@ -575,3 +575,117 @@ test "no sequence of requests breaks a rule" (seed: request_search.Seed) with sc
   set_time_limit(5m)
   request_search.run(with_server, seed, set_up_colleagues)
 }
+
+// A plain model of the office, written from NOTES.md, with Ann, Bo and their guest Gus.
+type Who = ann | bo | gus
+type Host = ann | bo
+
+table ModelDoor | inner: Str | outer: Str {
+  front         | "lobby"    | "outside"
+  hall          | "hall"     | "lobby"
+  lab           | "lab"      | "hall"
+  side          | "vault"    | "lab"
+}
+
+type Step =
+  | go_in(Who, ModelDoor)
+  | go_out(Who, ModelDoor)
+  | escort_in(Host, ModelDoor)
+  | offer_to(Host)
+  | accept_as(Host)
+  | sign_out(Who)
+  | next_day
+  | crash
+
+type Steps = List<Step> where it.size <= 30
+
+data Model {
+  places: Map<Text, Text> =
+    Map.of_pairs([("ann", "outside"), ("bo", "outside"), ("gus", "outside")]),
+  host: Host = :ann,
+  offered_to: Host? = none,
+  is_expired: Bool = false,
+}
+
+fn Model.place(self, name: Str) -> Text { @places.get(name) else panic("there are three people") }
+
+fn Model.is_fine_with(self, host: Host, area: Str) -> Bool {
+  area is "outside" | "lobby" or @place(host.name) == area
+}
+
+fn Model.swipe(edit self, office: Office, name: Str, door: ModelDoor, direction: Str) {
+  (near, far) = if direction == "inward" {
+    (door.outer, door.inner)
+  } else {
+    (door.inner, door.outer)
+  }
+
+  is_exit = direction == "outward" and door is not :side
+  opens = is_exit or name != "gus" or (not @is_expired and @is_fine_with(@host, far))
+  expect office.swipe(name, door.name, direction).json_at("open") == "{opens}"
+  @places[name] = if opens { far } else { near }
+}
+
+fn Office.colleague(self, host: Host) -> Colleague {
+  if host is :ann { @ann } else { @bo }
+}
+
+fn Model.take_step(edit self, office: Office, gus: Str, step: Step) {
+  match step {
+    :go_in(who, door) => @swipe(office, who.name, door, "inward")
+    :go_out(who, door) => @swipe(office, who.name, door, "outward")
+    :escort_in(host, door) => for name in [host.name, "gus"] {
+      @swipe(office, name, door, "inward")
+    }
+    :offer_to(host) => {
+      status = offer(office.rita, gus, office.colleague(host).id).status()
+      expect (status == 204) == (host != @host)
+      if host != @host { @offered_to = host }
+    }
+    :accept_as(host) => {
+      works = @offered_to == host and @is_fine_with(host, @place("gus"))
+      expect (accept(office.colleague(host).client, gus).status() == 204) == works
+      if works {
+        @host = host
+        @offered_to = none
+      }
+    }
+    :sign_out(who) => {
+      id = match who {
+        :ann => office.ann.id
+        :bo => office.bo.id
+        :gus => Text(gus)
+      }
+
+      expect office.rita.post("/people/{id}/sign-out", "").status() == 204
+      @places[who.name] = "outside"
+    }
+    :next_day => if not @is_expired {
+      wait(day)
+      @is_expired = true
+    }
+    :crash => {
+      kill()
+      start([])
+    }
+  }
+}
+
+test "the server agrees with a plain model of the office" (steps: Steps) with scenarios {
+  set_time_limit(5m)
+  with_server(() => {
+    office = open_office()
+    gus = office.issue("gus")
+    var model = Model {}
+    for step in steps {
+      model.take_step(office, gus, step)
+      inside = ["ann", "bo", "gus"].filter(name => model.place(name) != "outside")
+      expect office.roll_call().sorted() == inside.map(name => "{name} in {model.place(name)}")
+
+      area = model.place("gus")
+      is_stranded =
+        area != "outside" and (model.is_expired or not model.is_fine_with(model.host, area))
+      expect office.stranded() == if is_stranded { ["gus in {area}"] } else { [] }
+    }
+  })
+}
