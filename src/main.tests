@@ -107,8 +107,8 @@ test "a password can be changed, or replaced by a new invitation" with scenarios
   })
 }
 
-// outside - lobby - hall - lab, with a fire exit from the lab. The vault is off the hall, and has a
-// sideways door to the lab.
+// outside - lobby - hall - lab, with a back door to the lobby and a fire exit from the lab. The
+// vault is off the hall, and has a sideways door to the lab.
 const office_plan = `
   {
     "areas": {
@@ -119,7 +119,8 @@ const office_plan = `
     },
     "doors": {
       "front": {"inner": "lobby", "outer": "outside"},
-      "hall": {"inner": "hall", "outer": "lobby"},
+      "back": {"inner": "lobby", "outer": "outside"},
+    "hall": {"inner": "hall", "outer": "lobby"},
       "lab": {"inner": "lab", "outer": "hall"},
       "fire": {"inner": "lab", "outer": "outside"},
       "vault": {"inner": "vault", "outer": "hall"},
@@ -288,7 +289,7 @@ test "only a door's current key reports badges, and it can do nothing else" with
     body = swipe_body("ann", "inward")
     expect office.olive.post("/swipes", body).status() == 401
     expect office.rita.post("/doors/front/key", "").status() == 403
-    expect office.olive.post("/doors/back/key", "").status() == 404
+    expect office.olive.post("/doors/roof/key", "").status() == 404
 
     replacement = new_reader(office.olive, "front")
     expect office.swipe("ann", "front", "inward").status() == 401
@@ -536,7 +537,7 @@ fn set_up_colleagues(name: Str) -> Customer {
   desk = hire(olive, "{name}-desk", "reception").client
   (host, colleague) = (hire(admin, "{name}-host", "host"), hire(admin, "{name}-other", "host"))
   expect admin.put("/staff/{colleague.id}/role", `{"role":"host"}`).status() == 204
-  reader = new_reader(admin, if name == access_test.names[0] { "front" } else { "fire" })
+  reader = new_reader(admin, if name == access_test.names[0] { "front" } else { "back" })
   expect desk.put("/people/{host.id}/badge", json.object().put("badge", "{name}-host").finish())
       .status()
     == 204
