@@ -3,7 +3,7 @@ import error
 import json { Json }
 import server/saved_state { Tx }
 import server/verbs
-import ./people { Pass }
+import ./people { Pass, Person }
 import ./state { State }
 
 // Each role includes those above it. The owner is the administrator named in the server's settings,
@@ -28,6 +28,11 @@ pub type Reception = verbs.HasRole<Text, 1>
 pub type Admin = verbs.HasRole<Text, 2>
 
 pub fn works_the_desk(rank: Int) -> Bool { rank >= Role.reception.rank }
+
+// A badge's code opens doors, so only reception is shown it.
+pub fn visible_badge(person: Person, rank: Int) -> Text? {
+  if works_the_desk(rank) { person.badge } else { none }
+}
 
 // Reception sees every pass, and a host sees those of their own guests and of any who are offered
 // to them. Any other gets 404.

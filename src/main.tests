@@ -248,6 +248,14 @@ test "a host sees their own guest's pass, without its badge" with scenarios {
   })
 }
 
+test "only reception sees which badges the staff have" with scenarios {
+  with_server(() => {
+    office = open_office()
+    expect office.rita.get("/staff").text_at("staff.2.badge") == "ann"
+    expect not office.bo.client.get("/staff").body.contains("badge")
+  })
+}
+
 test "a badge has one holder, even if two desks hand it out at once" with scenarios {
   with_server(() => {
     office = open_office()

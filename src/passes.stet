@@ -17,7 +17,6 @@ pub fn add_routes(edit router: http.Router<Text>) {
   router.write("POST /passes/:id/check-out", check_out)
 }
 
-// A badge's code opens doors, so only reception is shown it.
 data PassView is Json {
   id: Text,
   name: Text,
@@ -35,7 +34,7 @@ fn view(state: State, id: Str, rank: Int, now: Moment) -> PassView {
   PassView {
     id,
     name: guest.name,
-    badge: if access.works_the_desk(rank) { guest.badge } else { none },
+    badge: access.visible_badge(guest, rank),
     host: pass.host,
     offered_to: pass.offered_to,
     needs_escort: pass.needs_escort,

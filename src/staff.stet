@@ -34,22 +34,34 @@ pub fn add_owner() {
   )
 }
 
-data EmployeeView is Json { id: Text, name: Text, login: Text, role: Role, is_dismissed: Bool }
+data EmployeeView is Json {
+  id: Text,
+  name: Text,
+  login: Text,
+  role: Role,
+  badge: Text?,
+  is_dismissed: Bool,
+}
+
 data StaffList is Json { staff: List<EmployeeView> }
 
-fn view(state: State, account: members.Member) -> EmployeeView {
+fn view(state: State, account: members.Member, viewer_rank: Int) -> EmployeeView {
+  person = state.person(account.id)
   EmployeeView {
     id: account.id,
-    name: state.person(account.id).name,
+    name: person.name,
     login: account.name,
     role: access.role_of(account.role),
+    badge: access.visible_badge(person, viewer_rank),
     is_dismissed: not state.is_employed(account.id),
   }
 }
 
-fn list(_: SignedIn<Text>, request: Request) -> StaffList {
+fn list(caller: SignedIn<Text>, request: Request) -> StaffList {
   accounts = database.members().list().items
-  database.read(request, state => StaffList { staff: accounts.map(each => view(state, each)) })
+  database.read(request, state => StaffList {
+    staff: accounts.map(each => view(state, each, caller.role)),
+  })
 }
 
 data NewEmployee is Json { login: Text, name: Name, role: Role }
@@ -64,7 +76,7 @@ fn invite(admin: Staff<Text>, request: Request, new: NewEmployee) -> Response {
     kind = people.Kind.employee(Employee { invited_by: tx.user_id })
     state.people.insert(id, Person { name: new.name, kind })
     account = tx.members.get(id) else panic("the account was just added")
-    Created(view(state, account)).respond().with_token("code", code)
+    Created(view(state, account, tx.role)).respond().with_token("code", code)
   })
 }
 
@@ -77,7 +89,7 @@ fn invite_again(admin: Staff<Text>, request: Request, id: Str) -> Response {
     members.set_password(edit tx, id, members.no_password(), permission, database)
     _ = password_reset.invite_by_hand(edit tx, account.name, code, permission, database)
     state.edit_employee(id, employee => employee.invited_by = tx.user_id)
-    Created(view(state, account)).respond().with_token("code", code)
+    Created(view(state, account, tx.role)).respond().with_token("code", code)
   })
 }
 
