@@ -9,7 +9,10 @@ pub fn add_routes(edit router: http.Router<Text>) {
   router.read("GET /plan", show_plan)
 
   // allow(mass-assignment): an administrator sets every field of an area and a door.
-  router.with(http.Options { max_body: 1 << 20 }, group => group.write("PUT /plan", replace_plan))
+  router.with(
+    http.Options { max_body: 1 << 20, cpu: 1s },
+    group => group.write("PUT /plan", replace_plan),
+  )
 }
 
 fn show_plan(_: SignedIn<Text>, request: Request) -> Drawing {

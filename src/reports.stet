@@ -10,7 +10,7 @@ import ./state { database, Presence, State }
 
 pub fn add_routes(edit router: http.Router<Text>) {
   // A busy server still answers these, and in one piece: pages could miss or repeat someone.
-  router.with(http.Options { slow: :finish }, group => {
+  router.with(http.Options { slow: :finish, cpu: 5s }, group => {
     group.read("GET /roll-call", show_roll_call)
     group.read("GET /stranded", show_stranded)
   })

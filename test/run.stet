@@ -3,17 +3,23 @@
 import exec
 import json { Json }
 import settings
+import tasks
 import unix
 import web
 
-data Session is Json { token: Text }
+data Session is Json { id: Text, token: Text }
+data DoorKey is Json { key: Text }
+data Answer is Json { open: Bool }
+data Occupant is Json { name: Text }
+data Report is Json { people: List<Occupant> }
+
+const guest_count = 5000
 
 // Starts the server, and waits until it says that it's ready.
 fn start() -> exec.Child {
   program = settings.program("PROGRAM") else panic("PROGRAM isn't set")
   options = exec.Start {
     output: :pipe,
-    error: :inherit,
     settings: [
       exec.EnvVar { name: "TIME_ZONE", value: "UTC" },
       exec.EnvVar { name: "ADMIN_NAME", value: "olive" },
@@ -27,16 +33,55 @@ fn start() -> exec.Child {
   server
 }
 
+// One line of rooms, which is the deepest plan there can be, and nearly fills a request.
+fn largest_plan() -> Text {
+  var areas = json.object(), doors = json.object()
+  for number in 0..10_000 {
+    outer = if number == 0 { "outside" } else { "{number - 1}" }
+    areas =
+      areas.object("{number}", json.object().put("name", "Meeting room").put("is_restricted", true))
+    doors = doors.object("{number}", json.object().put("inner", "{number}").put("outer", outer))
+  }
+
+  json.object().object("areas", areas).object("doors", doors).finish()
+}
+
+// The guest is refused, since their host is outside, and so is stranded in front of the door.
+fn strand_guest(desk: web.Client, reader: web.Client, host: Str, number: Int) {
+  longest = "{number}".pad_start(200, '0')
+  pass = json.object().put("name", longest).put("badge", longest).put("host", host)
+  _ = desk.post("/passes", :json(pass.put("needs_escort", true).finish()))
+  swipe = json.object().put("badge", longest).put("direction", "inward").finish()
+  if reader.post_json<Answer>("/swipes", swipe).open { panic("a lone guest was let in") }
+}
+
 fn main() {
   url = settings.url("URL") else panic("URL isn't set")
-  var api = web.Client { site: web.site(url) }, server = start()
-  token = api.post_json<Session>("/login", `{"name":"olive","password":"a long password"}`).token
-  api.auth = web.bearer_from_secret(copy token, url)
+  var desk = web.Client { site: web.site(url) }, server = start()
+  owner = desk.post_json<Session>("/login", `{"name":"olive","password":"a long password"}`)
+  desk.auth = web.bearer_from_secret(copy owner.token, url)
+  _ = desk.request("/plan", web.Request {
+    method: "PUT",
+    body: :bytes("application/json", largest_plan()),
+  })
 
-  // The session is really on the disk.
+  key = desk.post_json<DoorKey>("/doors/1/key", `{}`).key
+  reader = web.Client { site: web.site(url), auth: web.bearer_from_secret(copy key, url) }
+  _ = tasks.map_index(
+    guest_count,
+    max_tasks: 32,
+    number => strand_guest(desk, reader, owner.id, number),
+  )
+
+  // Everyone is really on the disk.
   _ = exec.stop(server, :kill, 0s)
   server = start()
-  _ = api.get("/staff")
+  for report in [desk.get_json<Report>("/roll-call"), desk.get_json<Report>("/stranded")] {
+    names = Set.of(report.people.map(person => person.name))
+    if report.people.size != guest_count or names.size != guest_count {
+      panic("a guest is missing, or is listed twice")
+    }
+  }
 
   // On Windows, :term is a kill.
   stopped = exec.stop(server, :term, 10s)
