@@ -51,12 +51,13 @@ pub fn pass_to_offer(state: State, tx: Tx, id: Str) -> Pass {
 }
 
 // An invitation ends with its maker's right to make it. Otherwise an administrator could keep a
-// code, and use it to get back in after being dismissed.
+// code, and use it to get back in after being dismissed, or to take a role over their own.
 pub fn check_invitation(state: State, tx: Tx) {
   stands = state.employee(tx.user_id)?.invited_by is some(id)
     and tx.members.get(id) is some(inviter)
     and not inviter.disabled
-    and inviter.role >= Role.admin.rank
+    and tx.members.get(tx.user_id) is some(invitee)
+    and inviter.role >= max(Role.admin.rank, invitee.role)
   if not stands {
     fail error.forbidden("Ask for a new invitation.", code: "bad_code")
   }

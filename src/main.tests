@@ -92,6 +92,15 @@ test "a dismissal ends someone's sessions and the invitations that they made" wi
   })
 }
 
+test "an administrator's invitation doesn't open an account that now outranks them" with scenarios {
+  with_server(() => {
+    olive = log_in("olive")
+    invitation = invite(hire(olive, "ada", "admin").client, "oz", "host")
+    expect olive.put("/staff/{invitation.text_at("id")}/role", `{"role":"owner"}`).status() == 204
+    expect join("oz", invitation).status() == 403
+  })
+}
+
 test "a password can be changed, or replaced by a new invitation" with scenarios {
   with_server(() => {
     olive = log_in("olive")
