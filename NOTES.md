@@ -23,3 +23,35 @@ SPEC.md is a short brief. These are the places where it could be read two ways, 
 5. A guest always has exactly one host, who changes only when a colleague accepts a handover.
 6. A guest who is left alone in a restricted area is on the stranded list.
 7. A badge stands for one person at a time.
+
+## Other rules
+Doors
+- A reader is believed over the record. Nobody is refused for being thought to be somewhere else,
+  and someone who is refused is recorded on the reader's side of the door, even if that's outside.
+- Someone for whom a door opens is taken to have gone through it. Swipes count in the order that
+  they arrive, and only each person's latest is kept.
+- An unknown badge opens the way out, but puts nobody on the roll call.
+- An exit that can't be saved, or isn't within 2 seconds, is answered with `is_saved: false`, and the
+  person may stay on the roll call. An entry that can't be saved gets an error.
+- A plan is refused if an area has no door toward the exit, if such doors form a circle, or if it
+  drops an area that someone is in. The last plan to be saved wins.
+- A door has one key, which ends when it's replaced or the door is removed, and not when the
+  administrator who issued it leaves.
+
+Guests
+- A pass is for the day on which it's issued, until midnight at the office. It opens every area.
+- Nobody drops off the roll call by time. It takes a badge, a sign-out or a check-out.
+- A guest can't be checked out while recorded in a restricted area. Sign them out first if they've gone.
+- A guest shows as stranded for the moment between their host's badge and their own.
+- A guest who needs an escort and is in a restricted area can only be accepted by a colleague who is
+  there. An offer stands until it's accepted, replaced or called off, or the guest is checked out.
+- Reception may offer any guest to any employee, who still has to accept.
+- Passes, with their guests' names, are kept for good.
+
+Staff
+- Any employee may host, and their badge opens every door. Once dismissed they're no escort, but
+  their guests stay theirs until handed over.
+- Only reception and the roles over it are shown badges' codes.
+- An administrator can only change those of a lower role, and give roles up to their own.
+- An invitation lasts a week, and only works while its maker could still make it. Whoever makes one
+  could use it, so an administrator can take over the account of anyone below them.

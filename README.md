@@ -1,3 +1,100 @@
 # Escorted Visitor Passes
 
-An HTTP service for an office's front desk. SPEC.md says what it's for.
+An HTTP service for an office's front desk. Reception issues day passes, door readers report each
+badge, and the service decides each entry and follows who is in which area. Hosts hand guests over
+to each other, and any employee can get the list of stranded guests or the roll call. NOTES.md has
+the rules, and the choices made where SPEC.md is silent.
+
+## Running it
+
+    stet build
+    TIME_ZONE=Europe/Berlin ADMIN_NAME=olive ADMIN_PASSWORD='a long password' tmp/main
+
+`TIME_ZONE` is the office's, and says when a day ends. `ADMIN_NAME` and `ADMIN_PASSWORD` make the
+first account, the owner's. `HOST`, `PORT` and `DATA` default to 127.0.0.1, 8080 and data/.
+
+Here the owner describes a building, and then takes a guest into its lab:
+
+```sh
+call() { curl -s -X "$2" "127.0.0.1:8080$3" -H "Authorization: Bearer $1" ${4:+--json "$4"}; echo; }
+field() { python3 -c "import json, sys; print(json.load(sys.stdin)['$1'])"; }
+
+login=$(curl -s 127.0.0.1:8080/login --json '{"name": "olive", "password": "a long password"}')
+token=$(echo "$login" | field token)
+olive=$(echo "$login" | field id)
+
+call $token PUT /plan '{
+  "areas": {"lobby": {"name": "Lobby", "is_restricted": false},
+            "lab": {"name": "Lab", "is_restricted": true}},
+  "doors": {"front": {"inner": "lobby", "outer": "outside"},
+            "lab-door": {"inner": "lab", "outer": "lobby"}}}'
+reader=$(call $token POST /doors/lab-door/key | field key)
+call $token PUT /people/$olive/badge '{"badge": "S1"}'
+call $token POST /passes '{"name": "Gus", "badge": "V1", "host": "'$olive'", "needs_escort": true}'
+
+call $reader POST /swipes '{"badge": "V1", "direction": "inward"}'   # no_escort
+call $reader POST /swipes '{"badge": "S1", "direction": "inward"}'   # allowed
+call $reader POST /swipes '{"badge": "V1", "direction": "inward"}'   # allowed
+call $reader POST /swipes '{"badge": "S1", "direction": "outward"}'  # way_out
+call $token GET /stranded                                            # Gus, in the lab
+call $token GET /roll-call                                           # Gus and olive
+```
+
+## Routes
+The roles are `host`, `reception`, `admin` and `owner`, and each may do what those before it may.
+Bodies are JSON, and an error is `{"error": code, "message": text}`.
+
+| Who | Route | Body | What it does |
+|-|-|-|-|
+| anyone | `POST /join` | `code`, `password` | Accepts an invitation |
+| anyone | `POST /login` | `name`, `password` | Returns a bearer `token` |
+| anyone | `GET /healthz` | | Says whether the server is ready |
+| host | `POST /logout` | | Ends the session |
+| host | `PUT /password` | `old_password`, `password` | Changes it, and returns a new `token` |
+| host | `GET /roll-call` | | Everyone inside, by area and name |
+| host | `GET /stranded` | | Guests to fetch, with `lacks_escort` and their `pass`'s status |
+| host | `GET /staff`, `GET /plan` | | The employees, and the building |
+| host | `GET /passes`, `GET /passes/:id` | | The caller's guests, or all for reception. The list has those not checked out, and takes `limit`, and `from` for a page's `next` |
+| host | `PUT /passes/:id/handover` | `to` | Offers a guest to a colleague |
+| host | `POST /passes/:id/handover/accept` | | Takes the guest over |
+| host | `DELETE /passes/:id/handover` | | Withdraws or declines the offer |
+| reception | `POST /passes` | `name`, `badge`, `host`, `needs_escort` | Issues a pass for today |
+| reception | `POST /passes/:id/cancel` | | Stops any more entries |
+| reception | `POST /passes/:id/check-out` | | Ends the visit, and frees the badge |
+| reception | `PUT`, `DELETE /people/:id/badge` | `badge` | Gives or takes a badge. The id is an employee's or a pass's |
+| reception | `POST /people/:id/sign-out` | | Records that someone left without badging |
+| admin | `PUT /plan` | `areas`, `doors` | Replaces the whole plan, of up to 1 MiB |
+| admin | `POST`, `DELETE /doors/:id/key` | | Issues or revokes the `key` of a door's reader |
+| admin | `POST /staff` | `login`, `name`, `role` | Adds an employee, and returns their invitation's `code` |
+| admin | `POST /staff/:id/invitation` | | Ends their password, and returns a new `code` |
+| admin | `PUT /staff/:id/role` | `role` | Changes their role |
+| admin | `POST /staff/:id/dismiss`, `/reinstate` | | Ends or restores their access |
+| a door's key | `POST /swipes` | `badge`, `direction` | Decides, and records, one badge |
+
+**Doors.** `inward` is from a door's `outer` side to its `inner` one, and `outward` is toward the
+exit. A door with `"is_sideways": true`, as between two labs, is an entry in both directions.
+
+**Readers.** A swipe's answer is `{"open": …, "reason": …, "is_saved": …}`. The reason is `way_out`,
+`allowed`, `no_escort`, `pass_expired`, `pass_canceled`, `dismissed` or `unknown_badge`. Set up each
+reader so that, without a 200, it opens toward the exit and stays shut otherwise: the service can't
+open a door while it's down, or for a reader whose key has been revoked.
+
+## What's proved, and what isn't
+**Proved,** taking the store's library at its word:
+- The decision at a door toward the exit is always to open.
+- Any other door opens just for the badge of a current employee, or of a guest whose pass is good.
+  If that guest needs an escort and the area is restricted, their current host must also be a
+  current employee who is recorded there.
+- A swipe records its holder on the side where they end up, and moves nobody else.
+- The roll call has everyone recorded as inside exactly once, in their area, and nobody else.
+- The stranded list has just the guests who are inside without an escort that they need, or on a
+  pass that has ended.
+- No route changes a guest's host unless the caller is the colleague to whom the guest was offered,
+  or makes a host of anyone but a current employee. Accepting never leaves the guest unescorted.
+
+**Checked on every change:** a badge has one holder, only a reader records someone as inside, and
+nobody is in an area that doesn't exist. Each new plan is checked for a way out of every area.
+
+**Only tested:** that check of the plan, when a day ends, who may call what, finding a reader's
+door, and turning the results above into replies. So is opening the way out when the disk is full,
+broken or slow, and keeping the records through crashes and races.
