@@ -23,6 +23,8 @@ SPEC.md is a short brief. These are the places where it could be read two ways, 
 5. A guest always has exactly one host, who changes only when a colleague accepts a handover.
 6. A guest who is left alone in a restricted area is on the stranded list.
 7. A badge stands for one person at a time.
+8. A pass keeps the day and the need for an escort that it was issued with. A cancellation or a
+   check-out is final.
 
 ## Other rules
 Doors

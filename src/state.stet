@@ -144,6 +144,24 @@ pub State is saved_state.Stored {
       tx.keeps_rule("a guest's host changes only when a colleague accepts an offer", was_accepted)
     proved require kept_was_accepted
 
+    same_terms = people.all_changes(before.people, (_, old_person, new_person) => {
+      was = old_person?.pass() else return true
+      now = new_person?.pass() else return false
+      now.needs_escort == was.needs_escort and now.starts == was.starts and now.ends == was.ends
+    })
+
+    kept_same_terms = tx.keeps_rule("a pass keeps its day and its need for an escort", same_terms)
+    proved require kept_same_terms
+
+    stays_ended = people.all_changes(before.people, (_, old_person, new_person) => {
+      was = old_person?.pass() else return true
+      now = new_person?.pass() else return false
+      (now.is_canceled or not was.is_canceled) and (now.is_checked_out or not was.is_checked_out)
+    })
+
+    kept_stays_ended = tx.keeps_rule("a cancellation or a check-out is final", stays_ended)
+    proved require kept_stays_ended
+
     all_known = inside.all_changes(before.inside, (id, _, presence) => {
       if presence is some(now) { people.has(id) and plan.areas.has(now.area) } else { true }
     })

@@ -4,12 +4,15 @@ import ./floor_plan { Drawing }
 import ./sample_office { add_guest, noon, office, place }
 
 // Returns the rule that `user_id` would break by this edit, starting with Gus in the lab and
-// offered to Bo, and Gwen offered to nobody.
+// offered to Bo, Gwen offered to nobody, Cal canceled and Otto checked out.
 fn broken_rule(user_id: Str, make_edit: fn(edit State)) -> Text? {
   var before = office()
   place(edit before, "gus", "lab")
   before.edit_pass("gus", pass => pass.offered_to = "bo")
-  add_guest(edit before, "gwen")
+  for id in ["gwen", "cal", "otto"] { add_guest(edit before, id) }
+  before.edit_pass("cal", pass => pass.is_canceled = true)
+  before.edit_pass("otto", pass => pass.is_checked_out = true)
+  before.take_badge("otto")
   var after = copy before, tx = saved_state.fake_tx(user_id, noon)
   make_edit(edit after)
   saved_state.run_rules(before, after, edit tx)
@@ -55,4 +58,20 @@ test "a guest's host changes only when a colleague accepts an offer" {
     ..state.person("bo"),
     badge: none,
   })) == rule
+}
+
+test "a pass keeps its day and its need for an escort" {
+  rule = "a pass keeps its day and its need for an escort"
+  shift = each(1ms, -1ms)
+  expect broken_rule("ann", state => state.edit_pass("gus", it => it.needs_escort = false)) == rule
+  expect broken_rule("ann", state => state.edit_pass("gus", it => it.starts += shift)) == rule
+  expect broken_rule("ann", state => state.edit_pass("gus", it => it.ends += shift)) == rule
+}
+
+test "a cancellation or a check-out is final" {
+  rule = "a cancellation or a check-out is final"
+  expect broken_rule("ann", state => state.edit_pass("gus", it => it.is_canceled = true)) is none
+  expect broken_rule("ann", state => state.edit_pass("cal", it => it.is_canceled = false)) == rule
+  expect broken_rule("ann", state => state.edit_pass("otto", it => it.is_checked_out = false))
+    == rule
 }
