@@ -25,6 +25,8 @@ SPEC.md is a short brief. These are the places where it could be read two ways, 
 7. A badge stands for one person at a time.
 8. A pass keeps the day and the need for an escort that it was issued with. A cancellation or a
    check-out is final.
+9. Nobody drops off the roll call by time. It takes their own badge, or a sign-out or a check-out
+   by reception.
 
 ## Other rules
 Doors
@@ -42,7 +44,6 @@ Doors
 
 Guests
 - A pass is for the day on which it's issued, until midnight at the office. It opens every area.
-- Nobody drops off the roll call by time. It takes a badge, a sign-out or a check-out.
 - A guest can't be checked out while recorded in a restricted area. Sign them out first if they've gone.
 - A guest shows as stranded for the moment between their host's badge and their own.
 - A guest who needs an escort and is in a restricted area can only be accepted by a colleague who is

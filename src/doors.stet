@@ -79,9 +79,9 @@ pub fn swipe(
   verdict = if way.is_toward_exit { :way_out } else { decide_entry(state, person, way.to, now) }
   place = if verdict.opens { way.to } else { way.from }
   if place == outside {
-    state.inside.remove(id)
+    state.record_outside(id)
   } else {
-    state.inside.put(id, Presence { area: place, seen_at: now })
+    state.record_inside(id, Presence { area: place, seen_at: now })
   }
 
   verdict

@@ -5,7 +5,7 @@ import server/http { Request, Response }
 import server/verbs { Verbs }
 import ./access { Reception }
 import ./people { Badge }
-import ./state { database }
+import ./state { database, State }
 
 pub fn add_routes(edit router: http.Router<Text>) {
   router.write("PUT /people/:id/badge", give_badge)
@@ -34,9 +34,11 @@ fn take_badge(desk: Reception, request: Request, id: Str) -> Response {
 // For someone who left without badging, as in an evacuation. There's no way to sign someone in,
 // since that would let the desk make a host count as present.
 fn sign_out(desk: Reception, request: Request, id: Str) -> Response {
+  claim before State.record_outside(_, who) { who == id }
+
   database.write(request, desk.caller, (state, _) => {
     _ = error.found(state.people.get(id))
-    state.inside.remove(id)
+    state.record_outside(id)
     http.empty(204)
   })
 }

@@ -11,13 +11,22 @@ import server/saved_state
 import ./access { Role }
 import ./accounts
 import ./building
+import ./doors
 import ./front_desk
 import ./handovers
 import ./passes
 import ./readers
 import ./reports
 import ./staff
-import ./state { database }
+import ./state { database, State }
+
+// Only a badge puts someone on the roll call, and only a badge, a sign-out or a check-out takes
+// them off. Each of those has a claim that it moves nobody else.
+claim never uses State.record_inside except [doors.swipe]
+claim never uses State.record_outside except [doors.swipe, front_desk.sign_out, passes.check_out]
+
+// A badge only counts if a reader has reported it.
+claim never uses doors.swipe except [readers.swipe]
 
 fn add_routes(edit router: http.Router<Text>) {
   accounts.add_routes(edit router)

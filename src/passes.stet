@@ -7,6 +7,7 @@ import server/http { Created, Reply, Request, Response, SignedIn }
 import server/verbs { Verbs }
 import ./access { Reception }
 import ./people { Badge, Name, Pass, PassStatus, Person }
+import ./promises
 import ./state { database, State }
 
 pub fn add_routes(edit router: http.Router<Text>) {
@@ -104,6 +105,13 @@ fn cancel(desk: Reception, request: Request, id: Str) -> Response {
 // The guest hands in their badge at the desk and leaves. That can't be so if they're recorded in a
 // restricted area, and choosing the wrong pass mustn't take someone who's there off the roll call.
 fn check_out(desk: Reception, request: Request, id: Str) -> Response {
+  // It takes only that guest off the roll call, and never from a restricted area.
+  claim before State.record_outside(state, who) {
+    who == id
+      and promises.pass_of(state, id)?.is_checked_out == true
+      and not promises.is_in_restricted_area(state, id)
+  }
+
   database.write(request, desk.caller, (state, _) => {
     state.edit_pass(id, pass => {
       pass.is_checked_out = true
@@ -115,7 +123,7 @@ fn check_out(desk: Reception, request: Request, id: Str) -> Response {
     }
 
     state.take_badge(id)
-    state.inside.remove(id)
+    state.record_outside(id)
     http.empty(204)
   })
 }

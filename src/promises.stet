@@ -27,6 +27,10 @@ spec fn is_restricted(state: State, area: Str) -> Bool {
   state.plan.areas.row(area)?.is_restricted == true
 }
 
+pub spec fn is_in_restricted_area(state: State, id: Str) -> Bool {
+  state.inside.row(id) is some(presence) and is_restricted(state, presence.area)
+}
+
 spec fn has_host_in(state: State, pass: Pass, area: Str) -> Bool {
   works_here(state, pass.host) and state.inside.row(pass.host)?.area == area
 }

@@ -12,7 +12,7 @@ pub const hall_door = Door { inner: "hall", outer: "lobby" }
 pub const lab_door = Door { inner: "lab", outer: "hall" }
 
 pub fn office() -> State {
-  var state = State {}
+  var state = State()
   areas = Map.of(["lobby", "hall", "lab"], id => {
     (floor_plan.Id(id), Area { name: id, is_restricted: id != "lobby" })
   })
@@ -34,5 +34,5 @@ pub fn add_guest(edit state: State, id: Str) {
 }
 
 pub fn place(edit state: State, id: Str, area: Str) {
-  state.inside.put(id, Presence { area, seen_at: noon })
+  state.record_inside(id, Presence { area, seen_at: noon })
 }

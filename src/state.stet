@@ -2,6 +2,7 @@
 import error
 import server/saved_state { Tx }
 import server/store
+import ./access { Role }
 import ./floor_plan { FloorPlan }
 import ./people { Badge, Employee, Pass, Person }
 
@@ -40,10 +41,12 @@ pub type State {
   pub people: store.Table<Text, Person, store.InMemory, PeopleIndexes> = store.Table(),
 
   // This has the same keys, so nobody can be in two places. Anyone without a row is outside.
-  pub inside: store.Table<Text, Presence, store.InMemory, PresenceIndexes> = store.Table(),
+  pub readonly inside: store.Table<Text, Presence, store.InMemory, PresenceIndexes> = store.Table(),
 }
 
 pub State is store.Tables
+
+pub fn State.new() -> State { State {} }
 
 pub const database = saved_state.Database<State>.new()
 
@@ -112,6 +115,13 @@ pub fn State.take_badge(edit self, id: Str) {
   @people.put(id, Person { ..error.found(@people.get(id)), badge: none })
 }
 
+// main.stet says what may call these two, so edit `inside` in no other way.
+pub fn State.record_inside(edit self, id: Str, take presence: Presence) {
+  @inside.put(id, presence)
+}
+
+pub fn State.record_outside(edit self, id: Str) { @inside.remove(id) }
+
 pub State is saved_state.Stored {
   keeps_members = true
 
@@ -173,6 +183,13 @@ pub State is saved_state.Stored {
     seen_by_reader =
       inside.all_changes(before.inside, (_, _, presence) => presence is none or is_reader)
     tx.guard_rule("only a door reader records someone as inside", seen_by_reader)
+
+    is_desk = tx.role >= Role.reception.rank
+    seen_to_leave = inside.all_changes(before.inside, (id, _, presence) => {
+      presence is not none or is_desk or (is_reader and before.people.get(id)?.badge is not none)
+    })
+
+    tx.guard_rule("only a badge or reception takes someone off the roll call", seen_to_leave)
 
     removed_areas_are_empty = plan.areas.all_changes(before.plan.areas, (id, _, area) => {
       area is not none or inside.count_by(it => it.area, id) == 0

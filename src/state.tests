@@ -1,19 +1,21 @@
 // These tests break each rule in `State.rules` on purpose. The routes never do, so nothing else
 // would notice if a rule were weakened or removed.
+import ./access { Role }
 import ./floor_plan { Drawing }
 import ./sample_office { add_guest, noon, office, place }
 
 // Returns the rule that `user_id` would break by this edit, starting with Gus in the lab and
-// offered to Bo, Gwen offered to nobody, Cal canceled and Otto checked out.
-fn broken_rule(user_id: Str, make_edit: fn(edit State)) -> Text? {
+// offered to Bo, Gwen in the lobby with no badge or offer, Cal canceled and Otto checked out.
+fn broken_rule(user_id: Str, role: Role = :host, make_edit: fn(edit State)) -> Text? {
   var before = office()
   place(edit before, "gus", "lab")
   before.edit_pass("gus", pass => pass.offered_to = "bo")
   for id in ["gwen", "cal", "otto"] { add_guest(edit before, id) }
   before.edit_pass("cal", pass => pass.is_canceled = true)
   before.edit_pass("otto", pass => pass.is_checked_out = true)
-  before.take_badge("otto")
-  var after = copy before, tx = saved_state.fake_tx(user_id, noon)
+  for id in ["gwen", "otto"] { before.take_badge(id) }
+  place(edit before, "gwen", "lobby")
+  var after = copy before, tx = saved_state.fake_tx(user_id, noon, role.rank)
   make_edit(edit after)
   saved_state.run_rules(before, after, edit tx)
   (try tx.broken_rule).text()
@@ -44,9 +46,17 @@ test "an area isn't removed while someone is in it" {
 }
 
 test "only a door reader records someone as inside" {
-  expect broken_rule("bo", state => state.inside.remove("gus")) is none
-  expect broken_rule("bo", state => place(edit state, "ann", "lab"))
+  expect broken_rule("bo", :reception, state => state.record_outside("gus")) is none
+  expect broken_rule("bo", each(Role.all), state => place(edit state, "ann", "lab"))
     == "only a door reader records someone as inside"
+}
+
+test "only a badge or reception takes someone off the roll call" {
+  rule = "only a badge or reception takes someone off the roll call"
+  expect broken_rule("key:1", state => state.record_outside("gus")) is none
+  expect broken_rule("bo", :reception, state => state.record_outside("gwen")) is none
+  expect broken_rule("key:1", state => state.record_outside("gwen")) == rule
+  expect broken_rule(each("ann", "gus", ""), state => state.record_outside("gus")) == rule
 }
 
 test "a guest's host changes only when a colleague accepts an offer" {
