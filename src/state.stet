@@ -143,6 +143,16 @@ pub State is saved_state.Stored {
       tx.keeps_rule("only a current employee becomes a host", host_is_employed)
     proved require kept_host_is_employed
 
+    is_desk = tx.role >= Role.reception.rank
+    was_offered = people.all_changes(before.people, (_, old_person, new_person) => {
+      colleague = new_person?.pass()?.offered_to else return true
+      was = old_person?.pass() else return is_desk
+      was.offered_to == colleague or was.host == tx.user_id or is_desk
+    })
+
+    kept_was_offered = tx.keeps_rule("only the host or reception offers a guest", was_offered)
+    proved require kept_was_offered
+
     was_accepted = people.all_changes(before.people, (_, old_person, new_person) => {
       old_pass = old_person?.pass() else return true
       new_pass = new_person?.pass() else return false
@@ -172,6 +182,22 @@ pub State is saved_state.Stored {
     kept_stays_ended = tx.keeps_rule("a cancellation or a check-out is final", stays_ended)
     proved require kept_stays_ended
 
+    // Anyone else could get round a pass's terms, with a new pass or an employee's badge.
+    given_by_desk = people.all_changes(before.people, (_, old_person, new_person) => {
+      is_new_pass = new_person?.pass() is not none and old_person?.pass() is none
+      is_new_badge = new_person?.badge is some(badge) and old_person?.badge != badge
+      is_desk or not (is_new_pass or is_new_badge)
+    })
+
+    tx.guard_rule("only reception gives out a pass or a badge", given_by_desk)
+
+    is_same_plan = plan.areas.all_changes(before.plan.areas, (_, _, _) => false)
+      and plan.doors.all_changes(before.plan.doors, (_, _, _) => false)
+    tx.guard_rule(
+      "only an administrator changes the plan",
+      tx.role >= Role.admin.rank or is_same_plan,
+    )
+
     all_known = inside.all_changes(before.inside, (id, _, presence) => {
       if presence is some(now) { people.has(id) and plan.areas.has(now.area) } else { true }
     })
@@ -184,7 +210,6 @@ pub State is saved_state.Stored {
       inside.all_changes(before.inside, (_, _, presence) => presence is none or is_reader)
     tx.guard_rule("only a door reader records someone as inside", seen_by_reader)
 
-    is_desk = tx.role >= Role.reception.rank
     seen_to_leave = inside.all_changes(before.inside, (id, _, presence) => {
       presence is not none or is_desk or (is_reader and before.people.get(id)?.badge is not none)
     })

@@ -1,7 +1,7 @@
 // These tests break each rule in `State.rules` on purpose. The routes never do, so nothing else
 // would notice if a rule were weakened or removed.
 import ./access { Role }
-import ./floor_plan { Drawing }
+import ./floor_plan { Area, Door, Drawing }
 import ./sample_office { add_guest, noon, office, place }
 
 // Returns the rule that `user_id` would break by this edit, starting with Gus in the lab and
@@ -26,8 +26,8 @@ test "nobody's record is removed" {
 }
 
 test "only a current employee becomes a host" {
-  expect broken_rule("bo", state => add_guest(edit state, "gil")) is none
-  expect broken_rule("bo", state => {
+  expect broken_rule("bo", :reception, state => add_guest(edit state, "gil")) is none
+  expect broken_rule("bo", :reception, state => {
     state.edit_employee("ann", employee => employee.is_dismissed = true)
     add_guest(edit state, "gil")
   }) == "only a current employee becomes a host"
@@ -41,8 +41,10 @@ test "whoever is inside is a known person in a known area" {
 }
 
 test "an area isn't removed while someone is in it" {
-  expect broken_rule("ann", state => state.plan.replace(Drawing { areas: Map(), doors: Map() }))
-    == "Someone is still in an area that this would remove."
+  expect broken_rule("ann", :admin, state => state.plan.replace(Drawing {
+    areas: Map(),
+    doors: Map(),
+  })) == "Someone is still in an area that this would remove."
 }
 
 test "only a door reader records someone as inside" {
@@ -84,4 +86,35 @@ test "a cancellation or a check-out is final" {
   expect broken_rule("ann", state => state.edit_pass("cal", it => it.is_canceled = false)) == rule
   expect broken_rule("ann", state => state.edit_pass("otto", it => it.is_checked_out = false))
     == rule
+}
+
+test "only the host or reception offers a guest" {
+  rule = "only the host or reception offers a guest"
+  expect broken_rule("ann", state => state.edit_pass("gwen", it => it.offered_to = "bo")) is none
+  expect broken_rule("bo", :reception, state => state.edit_pass("gwen", it => it.offered_to = "bo"))
+    is none
+  expect broken_rule("bo", state => state.edit_pass("gus", it => it.offered_to = none)) is none
+  expect broken_rule("bo", state => state.edit_pass("gwen", it => it.offered_to = "bo")) == rule
+  expect broken_rule("bo", state => state.edit_pass("gus", it => it.offered_to = "cy")) == rule
+}
+
+test "only reception gives out a pass or a badge" {
+  rule = "only reception gives out a pass or a badge"
+  holder = each("gus", "gwen", "ann")
+  expect broken_rule("bo", :reception, state => state.give_badge(holder, "spare")) is none
+  expect broken_rule("ann", state => state.give_badge(holder, "spare")) == rule
+  expect broken_rule("ann", state => state.people.insert("gil", state.person("gwen"))) == rule
+}
+
+test "only an administrator changes the plan" {
+  var drawing = office().plan.drawing()
+  if each(true, false) {
+    drawing.areas["lab"] = Area { name: "lab", is_restricted: false }
+  } else {
+    drawing.doors["fire"] = Door { inner: "lab", outer: "outside" }
+  }
+
+  expect broken_rule("bo", :admin, state => state.plan.replace(drawing)) is none
+  expect broken_rule("bo", :reception, state => state.plan.replace(drawing))
+    == "only an administrator changes the plan"
 }
