@@ -1,9 +1,12 @@
 // The building's areas, and the doors between them. The tables are only edited here, so a stored
 // plan always has a way out of every area.
+part floor_plan_proofs
+
 import error
 import json { Json }
 import server/store
 import ./people { Name }
+import ./promises { gets_out_within, has_way_out, is_exit_from }
 
 const id_characters = ascii_set("abcdefghijklmnopqrstuvwxyz0123456789-_")
 
@@ -88,7 +91,7 @@ fn Drawing.flaw(self) -> Flaw? {
     if door.is_sideways and door.outer == outside { return :sideways_exit(id) }
   }
 
-  leading_out = @places_leading_out()
+  leading_out = places_leading_out(@doors.values())
   for id, _ in @areas {
     if not leading_out.has(id) { return :no_way_out(id) }
   }
@@ -98,9 +101,20 @@ fn Drawing.flaw(self) -> Flaw? {
 
 // The places from which every walk toward the exit ends outside. One such walk wouldn't be enough:
 // exits are never refused, so a circle of them would lead a lone guest back in.
-fn Drawing.places_leading_out(self) -> Set<Text> {
+fn places_leading_out(doors: [Door]) -> Set<Text> {
+  proved require every door in doors { door.inner != outside }
+  claim every place: Text { result.has(place) == has_way_out(doors, place) }
+
   var exits_in_doubt = Map<Text, Int>(), areas_behind = Map<Text, List<Text>>()
-  for _, door in @doors {
+  for done, door in doors {
+    invariant every area: Text {
+      count_at(exits_in_doubt, area) == exit_count(doors[..done], area)
+    }
+
+    invariant every area: Text, place: Text {
+      list_at(areas_behind, place).count_of(area) == exits_between(doors[..done], area, place)
+    }
+
     if door.is_sideways { continue }
     exits_in_doubt.increment(door.inner)
     areas_behind.get_or_insert(door.outer, []).push(door.inner)
@@ -108,12 +122,52 @@ fn Drawing.places_leading_out(self) -> Set<Text> {
 
   var found = Set<Text>(), pending: List<Text> = [outside]
   while pending.pop() is some(place) {
+    invariant every area: Text {
+      count_at(exits_in_doubt, area) == exits_beyond(doors, area, found)
+    }
+
+    invariant is_sorted_out(doors, exits_in_doubt, found, pending)
+    invariant every area in found { gets_out_within(doors, area, found.size) }
+
+    spec known = found
+    prove not found.has(place)
+    proof leads_out(doors, place, found)
     found.add(place)
-    for area in areas_behind.get(place) else continue {
+    prove every area in found { gets_out_within(doors, area, found.size) } by {
+      more_steps(doors, area, known.size, found.size)
+    }
+
+    prove every area: Text {
+      exits_beyond(doors, area, known)
+        == exits_beyond(doors, area, found) + exits_between(doors, area, place)
+    } by {
+      one_more_found(doors, area, known, found, place)
+    }
+
+    behind = areas_behind.get(place) else continue
+    for done, area in behind {
+      invariant every other: Text {
+        count_at(exits_in_doubt, other)
+          == exits_beyond(doors, other, found) + behind[done..].count_of(other)
+      }
+
+      invariant is_sorted_out(doors, exits_in_doubt, found, pending)
+
+      prove behind[done..].count_of(area) > 0
+      prove count_at(exits_in_doubt, area) > 0
+      prove exits_between(doors, area, place) > 0
+      prove any door in doors { is_exit_from(door, area) }
+      prove area != outside and exit_count(doors, area) > 0
       edit in_doubt = exits_in_doubt.get(area) else panic("each exit was counted")
       in_doubt -= 1
       if in_doubt == 0 { pending.push(area) }
     }
+  }
+
+  prove every place: Text, steps: Size {
+    if gets_out_within(doors, place, steps) { found.has(place) }
+  } by {
+    none_is_missed(doors, found, place, steps)
   }
 
   found

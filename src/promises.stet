@@ -1,5 +1,6 @@
 // The terms in which the claims state NOTES.md's rules. They read the stored rows themselves, and
 // call none of the code that they judge, so that one slip can't change both.
+import ./floor_plan { Door }
 import ./people { Pass }
 import ./state { State }
 
@@ -51,4 +52,23 @@ pub spec fn is_left_alone(state: State, id: Str) -> Bool {
 
 pub spec fn has_overstayed(state: State, id: Str, now: Moment) -> Bool {
   pass_of(state, id) is some(pass) and state.inside.row(id) is not none and not is_good(pass, now)
+}
+
+pub spec fn is_exit_from(door: Door, place: Str) -> Bool {
+  door.inner == place and not door.is_sideways
+}
+
+// Whether someone who keeps going toward the exit is outside within `steps` doors, whichever ones
+// they choose.
+pub spec fn gets_out_within(doors: [Door], place: Str, steps: Int) -> Bool {
+  decreases steps
+
+  if place == "outside" { return true }
+  steps > 0 and (any door in doors { is_exit_from(door, place) }) and every door in doors {
+    if is_exit_from(door, place) { gets_out_within(doors, door.outer, steps - 1) }
+  }
+}
+
+pub spec fn has_way_out(doors: [Door], place: Str) -> Bool {
+  any steps: Size { gets_out_within(doors, place, steps) }
 }
