@@ -46,12 +46,51 @@ pub fn FloorPlan.area(self, id: Str) -> Area {
 }
 
 pub fn FloorPlan.replace(edit self, drawing: Drawing) {
+  // Just the drawings that make sense are accepted, and each is stored as it was drawn.
+  claim succeeds == promises.makes_sense(drawing)
+  claim if succeeds {
+    every id: Text {
+      @areas.row(id) == drawing.areas.get(id) and @doors.row(id) == drawing.doors.get(id)
+    }
+  }
+
+  // The harm: nobody is locked in.
+  claim if succeeds { promises.traps_nobody(self) }
+
   if drawing.flaw() is some(flaw) { fail flaw.refusal() }
 
-  for id in @areas.all().keys() { @areas.remove(id) }
-  for id in @doors.all().keys() { @doors.remove(id) }
-  for id, area in drawing.areas { @areas.put(id, area) }
-  for id, door in drawing.doors { @doors.put(id, door) }
+  refill(edit @areas, drawing.areas)
+  refill(edit @doors, drawing.doors)
+
+  spec drawn = promises.doors_drawn(drawing)
+  spec stored = promises.doors_stored(self)
+  prove every id: Text { @doors.row(id) == drawing.doors.get(id) }
+  prove every door in drawn { stored.has(door) }
+  prove every door in stored { drawn.has(door) }
+  prove every area: Text, steps: Size {
+    if gets_out_within(drawn, area, steps) { gets_out_within(stored, area, steps) }
+  } by {
+    same_doors(drawn, stored, area, steps)
+  }
+}
+
+fn refill<V: Copy + Owned>(edit table: store.Table<Text, V>, rows: Map<Id, V>) {
+  claim every id: Text { identical(table.row(id), rows.get(id)) }
+
+  old_ids = table.all().keys()
+  for done, id in old_ids {
+    invariant every other: Text { table.row(other) is none or old_ids[done..].has(other) }
+
+    table.remove(id)
+  }
+
+  for id, row in rows {
+    invariant every other: Text {
+      identical(table.row(other), if _rest.has(other) { none } else { rows.get(other) })
+    }
+
+    table.put(id, row)
+  }
 }
 
 pub fn FloorPlan.drawing(self) -> Drawing {
@@ -84,6 +123,8 @@ fn refuse(field: Str, reason: error.Sentence, code: error.Sentence) -> error.Err
 }
 
 fn Drawing.flaw(self) -> Flaw? {
+  claim (result is none) == promises.makes_sense(self)
+
   if @areas.has(outside) { return :area_named_outside }
   for id, door in @doors {
     has_both_sides = @areas.has(door.inner) and (door.outer == outside or @areas.has(door.outer))
@@ -91,7 +132,9 @@ fn Drawing.flaw(self) -> Flaw? {
     if door.is_sideways and door.outer == outside { return :sideways_exit(id) }
   }
 
-  leading_out = places_leading_out(@doors.values())
+  doors = @doors.values()
+  prove doors == promises.doors_drawn(self)
+  leading_out = places_leading_out(doors)
   for id, _ in @areas {
     if not leading_out.has(id) { return :no_way_out(id) }
   }

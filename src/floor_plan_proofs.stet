@@ -83,3 +83,20 @@ proof fn none_is_missed(doors: [Door], found: Set<Text>, place: Text, steps: Int
     }
   }
 }
+
+proof fn same_doors(drawn: [Door], stored: [Door], place: Text, steps: Int) {
+  require every door in drawn { stored.has(door) }
+  require every door in stored { drawn.has(door) }
+  decreases steps
+  claim if gets_out_within(drawn, place, steps) { gets_out_within(stored, place, steps) }
+
+  if steps > 0 {
+    prove every door in stored {
+      if gets_out_within(drawn, door.outer, steps - 1) {
+        gets_out_within(stored, door.outer, steps - 1)
+      }
+    } by {
+      same_doors(drawn, stored, door.outer, steps - 1)
+    }
+  }
+}

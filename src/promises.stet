@@ -1,6 +1,6 @@
 // The terms in which the claims state NOTES.md's rules. They read the stored rows themselves, and
 // call none of the code that they judge, so that one slip can't change both.
-import ./floor_plan { Door }
+import ./floor_plan { Door, Drawing, FloorPlan }
 import ./people { Pass }
 import ./state { State }
 
@@ -71,4 +71,32 @@ pub spec fn gets_out_within(doors: [Door], place: Str, steps: Int) -> Bool {
 
 pub spec fn has_way_out(doors: [Door], place: Str) -> Bool {
   any steps: Size { gets_out_within(doors, place, steps) }
+}
+
+pub spec fn doors_drawn(drawing: Drawing) -> [Door] {
+  drawing.doors.entry_list().map(entry => entry.value)
+}
+
+pub spec fn doors_stored(plan: FloorPlan) -> [Door] {
+  plan.doors.entries().map(((_, door)) => door)
+}
+
+pub spec fn makes_sense(drawing: Drawing) -> Bool {
+  not drawing.areas.has("outside")
+    and (every _, door in drawing.doors {
+      drawing.areas.has(door.inner)
+        and door.inner != door.outer
+        and if door.outer == "outside" {
+          not door.is_sideways
+        } else {
+          drawing.areas.has(door.outer)
+        }
+    })
+    and every area, _ in drawing.areas { has_way_out(doors_drawn(drawing), area) }
+}
+
+pub spec fn traps_nobody(plan: FloorPlan) -> Bool {
+  every area: Text {
+    if plan.areas.row(area) is not none { has_way_out(doors_stored(plan), area) }
+  }
 }

@@ -5,6 +5,7 @@ import server/store
 import ./access { Role }
 import ./floor_plan { FloorPlan }
 import ./people { Badge, Employee, Pass, Person }
+import ./promises
 
 // A visit is open until the guest is checked out. `open_visits_of` finds a host's, including
 // any that are offered to them.
@@ -225,5 +226,12 @@ pub State is saved_state.Stored {
       removed_areas_are_empty,
       message: "Someone is still in an area that this would remove.",
     )
+
+    // This one is only proved, since testing it would read the whole plan at each change.
+    if not tx.skips_proof {
+      proved require if promises.traps_nobody(before.plan) { promises.traps_nobody(plan) }
+    }
   }
 }
+
+pub proof fn new_state_traps_nobody() { claim promises.traps_nobody(State {}.plan) }
