@@ -1,7 +1,7 @@
 // The terms in which the claims state NOTES.md's rules. They read the stored rows themselves, and
 // call none of the code that they judge, so that one slip can't change both.
 import ./floor_plan { Door, Drawing, FloorPlan }
-import ./people { Pass }
+import ./people { Pass, PassStatus }
 import ./state { State }
 
 pub spec fn holds_badge(state: State, id: Str, code: Str) -> Bool {
@@ -22,6 +22,16 @@ spec fn works_here(state: State, id: Str) -> Bool {
 
 spec fn is_good(pass: Pass, now: Moment) -> Bool {
   pass.starts <= now and now < pass.ends and not pass.is_canceled and not pass.is_checked_out
+}
+
+pub spec fn has_status(pass: Pass, now: Moment, status: PassStatus) -> Bool {
+  match status {
+    :valid => is_good(pass, now)
+    :expired =>
+      (now < pass.starts or pass.ends <= now) and not pass.is_canceled and not pass.is_checked_out
+    :canceled => pass.is_canceled and not pass.is_checked_out
+    :checked_out => pass.is_checked_out
+  }
 }
 
 spec fn is_restricted(state: State, area: Str) -> Bool {

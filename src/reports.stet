@@ -27,6 +27,23 @@ fn occupant(state: State, id: Str, presence: Presence) -> Occupant {
   Occupant { id, name: person.name, area: presence.area, seen_at: presence.seen_at, host }
 }
 
+// Whether a line of a report says what's stored about that person.
+spec fn is_accurate(state: State, line: Occupant) -> Bool {
+  state.people.row(line.id) is some(person)
+    and line.name == person.name
+    and state.inside.row(line.id) is some(presence)
+    and line.area == presence.area
+    and line.seen_at == presence.seen_at
+    and if promises.pass_of(state, line.id) is some(pass) {
+      line.host is some(host)
+        and host.id == pass.host
+        and state.people.row(pass.host) is some(employee)
+        and host.name == employee.name
+    } else {
+      line.host is none
+    }
+}
+
 // In order of area, and then of name.
 fn roll_call(state: State) -> List<Occupant> {
   claim every id: Text {
@@ -38,6 +55,7 @@ fn roll_call(state: State) -> List<Occupant> {
   }
 
   claim every each in result { each.area == promises.place_of(state, each.id) }
+  claim every each in result { is_accurate(state, each) }
 
   var occupants =
     state.inside.all().to_list().map(((id, presence)) => occupant(state, id, presence))
@@ -48,6 +66,11 @@ fn roll_call(state: State) -> List<Occupant> {
 data RollCall is Json { count: Int, people: List<Occupant> }
 
 fn show_roll_call(_: SignedIn<Text>, request: Request) -> RollCall {
+  claim if succeeds {
+    result.count == result.people.size
+      and any roll_call(_) returned listed { listed == result.people }
+  }
+
   occupants = database.read(request, state => roll_call(state))
   RollCall { count: occupants.size, people: occupants }
 }
@@ -61,6 +84,18 @@ fn stranded(state: State, now: Moment) -> List<StrandedGuest> {
       == (promises.is_left_alone(state, id) or promises.has_overstayed(state, id, now))
   }
 
+  claim every i in 0..result.size {
+    every j in 0..i { result[i].guest.value.id != result[j].guest.value.id }
+  }
+
+  claim every each in result {
+    id = each.guest.value.id
+    is_accurate(state, each.guest.value)
+      and each.lacks_escort == promises.is_left_alone(state, id)
+      and promises.pass_of(state, id) is some(pass)
+      and promises.has_status(pass, now, each.pass)
+  }
+
   roll_call(state).filter_map(guest => {
     pass = try state.pass(guest.id)
     (lacks_escort, status) = (doors.lacks_escort(state, pass, guest.area), pass.status(now))
@@ -72,6 +107,12 @@ fn stranded(state: State, now: Moment) -> List<StrandedGuest> {
 data StrandedList is Json { count: Int, people: List<StrandedGuest> }
 
 fn show_stranded(_: SignedIn<Text>, request: Request) -> StrandedList {
+  claim if succeeds {
+    result.count == result.people.size and any stranded(_, now) returned listed {
+      listed == result.people and Clock.now returned now
+    }
+  }
+
   now = Clock.now()
   guests = database.read(request, state => stranded(state, now))
   StrandedList { count: guests.size, people: guests }
