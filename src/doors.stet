@@ -71,6 +71,14 @@ pub fn swipe(
     }
   }
 
+  // That's all it changes, and the record has the time of this swipe.
+  claim identical(state.people, (old state).people) and identical(state.plan, (old state).plan)
+  claim every id: Text {
+    if promises.holds_badge(old state, id, code) and state.inside.row(id) is some(presence) {
+      presence.seen_at == now
+    }
+  }
+
   way = crossing(door, direction)
   (id, person) = holder_of(state, code) else {
     return if way.is_toward_exit { :way_out } else { :unknown_badge }

@@ -5,6 +5,7 @@ import tasks
 import server/api_keys
 import server/auth
 import server/http { Request, Response, SignedIn, Staff }
+import server/saved_state
 import server/verbs { Verbs }
 import ./access { Admin }
 import ./doors { Direction, Verdict }
@@ -51,12 +52,38 @@ fn answer(verdict: Verdict, is_saved: Bool) -> Answer {
   Answer { open: verdict.opens, reason: verdict, is_saved }
 }
 
+// For claims: the library has said that this reader's key is for this door.
+spec fn is_reader_of(reader: SignedIn<Text>, door_id: Str) -> Bool {
+  any api_keys.team_of(_, caller) returned some(id) { identical(caller, reader) and id == door_id }
+}
+
 // An entry that can't be saved is refused, or the roll call would miss someone. But nobody is kept
 // in by a full, broken or slow disk, or by a panic while saving. A save can't be interrupted, so
 // this is a stream, which can answer before its work is done.
 fn swipe(reader: SignedIn<Text>, edit out: http.Stream, request: Request, sent: Swipe) {
+  // What the reader sent is decided at its own door, and it's sent the reply to that.
+  claim never uses doors.swipe except [record]
+  claim before record(_, _, door_id, swiped, _) { is_reader_of(reader, door_id) and swiped == sent }
+  claim before http.Stream.send(_, response) {
+    any record returned reply { identical(response, reply) }
+  }
+
+  // The only other answer opens the door, and is only for the reader's own way out.
+  claim never uses network.io except [open_unsaved, http.Stream.send]
+  claim before open_unsaved(_) {
+    any is_way_out(_, door_id, direction) returned true {
+      is_reader_of(reader, door_id) and direction == sent.direction
+    }
+  }
+
+  // The harm: someone who is leaving never gets an error, or no answer.
+  claim is_way_out returned false
+    or is_way_out failed
+    or api_keys.team_of returned none
+    or (succeeds and (http.Stream.send called or open_unsaved called))
+
   door_id = api_keys.team_of(database.members(), reader) else fail key_revoked()
-  if not doors.crossing(door_of(database.state(), door_id), sent.direction).is_toward_exit {
+  if not is_way_out(database.state(), door_id, sent.direction) {
     return out.send(record(reader, request, door_id, sent, is_leaving: false))
   }
 
@@ -72,9 +99,24 @@ fn swipe(reader: SignedIn<Text>, edit out: http.Stream, request: Request, sent: 
   out.send(response)
 }
 
+fn is_way_out(state: State, door_id: Str, direction: Direction) -> Bool {
+  claim if state.plan.doors.row(door_id) is some(door) {
+    succeeds and result == (direction is :outward and not door.is_sideways)
+  } else {
+    fails
+  }
+
+  doors.crossing(door_of(state, door_id), direction).is_toward_exit
+}
+
 // Sends the answer at once, unless it has been sent already. The reader's next badge shouldn't
 // queue behind this one, so the connection isn't kept.
 fn open_unsaved(edit out: http.Stream) {
+  claim before http.Stream.start_sized(_, status, _, _) { status == 200 }
+  claim before http.Stream.write(_, body) {
+    body.is_empty() or body == json.encode(Answer { open: true, reason: :way_out, is_saved: false })
+  }
+
   if out.status() != 0 { return }
   body = json.encode(answer(:way_out, is_saved: false))
   headers = [("content-type", "application/json"), ("connection", "close")]
@@ -88,8 +130,26 @@ fn record(
   sent: Swipe,
   is_leaving: Bool,
 ) -> Response {
+  // The door is the one in the plan as it stands in that same change.
+  claim before doors.swipe(state, door, direction, code, _) {
+    state.plan.doors.row(door_id) == door and direction == sent.direction and code == sent.badge
+  }
+
+  claim if succeeds {
+    any saved_state.Database<State>.write returned reply { identical(result, reply) }
+  }
+
   // A badge shows where someone is, so it's saved even if the reader has stopped waiting.
   tasks.uncanceled(longest_save, () => database.write(request, reader, (state, tx) => {
+    // The change makes one decision, for its own time, and its reply says just that.
+    claim doors.swipe.calls.size <= 1
+    claim if succeeds {
+      any doors.swipe(_, _, _, _, now) returned verdict {
+        said = Answer { open: verdict.opens, reason: verdict, is_saved: true }
+        now == tx.now and identical(result, http.json_of(200, said))
+      }
+    }
+
     if is_leaving { tx.allow_when_full() }
     verdict = doors.swipe(edit state, door_of(state, door_id), sent.direction, sent.badge, tx.now)
     http.json_of(200, answer(verdict, is_saved: true))
