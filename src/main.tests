@@ -6,6 +6,7 @@ import server/request_search
 import server/scenarios {
   Reply, TestClient, anonymous, as_user, day, kill, power_loss, set_disk_fault, start, wait,
 }
+import ./office_model { Badge, Caller, Door, Guest, Host, Model, Plan, Who }
 
 fn with_server(scene: fn()) {
   // A scene starts at 10:00 on 1 March 2027 in this zone.
@@ -186,8 +187,11 @@ fn open_office() -> Office {
 }
 
 fn new_reader(admin: TestClient, door: Str) -> TestClient {
-  key = admin.post("/doors/{door}/key", "").text_at("key")
-  as_user("{door} reader").with_header("authorization", "Bearer {key}")
+  reader_with(door, admin.post("/doors/{door}/key", ""))
+}
+
+fn reader_with(door: Str, issued: Reply) -> TestClient {
+  as_user("{door} reader").with_header("authorization", "Bearer {issued.text_at("key")}")
 }
 
 fn swipe_body(badge: Str, direction: Str) -> Text {
@@ -594,116 +598,199 @@ test "no sequence of requests breaks a rule" (seed: request_search.Seed) with sc
   request_search.run(with_server, seed, set_up_colleagues)
 }
 
-// A plain model of the office, written from NOTES.md, with Ann, Bo and their guest Gus.
-type Who = ann | bo | gus
-type Host = ann | bo
-
-table ModelDoor | inner: Str | outer: Str {
-  front         | "lobby"    | "outside"
-  hall          | "hall"     | "lobby"
-  lab           | "lab"      | "hall"
-  side          | "vault"    | "lab"
-}
-
+// The rest of this file takes the same steps on the server and in office_model.tests.
 type Step =
-  | go_in(Who, ModelDoor)
-  | go_out(Who, ModelDoor)
-  | escort_in(Host, ModelDoor)
-  | offer_to(Host)
-  | accept_as(Host)
+  | go_in(Badge, Door)
+  | go_out(Badge, Door)
+  | escort_in(Guest, Door)
+  | issue(Guest, Badge, Host, needs_escort: Bool)
+  | cancel(Guest)
+  | check_out(Guest)
   | sign_out(Who)
+  | set_badge(Who, Badge?)
+  | offer(Caller, Guest, to: Host)
+  | call_off(Caller, Guest)
+  | accept(Host, Guest)
+  | set_dismissed(Host, Bool)
+  | redraw(Plan)
+  | issue_key(Door)
   | next_day
   | crash
 
-type Steps = List<Step> where it.size <= 30
+// `ids` has the server's id for each of the model's people, and `answers` those given so far.
+data Twins { office: Office, model: Model, ids: List<Text>, answers: Set<Text> = Set() }
 
-data Model {
-  places: Map<Text, Text> =
-    Map.of_pairs([("ann", "outside"), ("bo", "outside"), ("gus", "outside")]),
-  host: Host = :ann,
-  offered_to: Host? = none,
-  is_expired: Bool = false,
+fn open_twins() -> Twins {
+  office = open_office()
+  var twins = Twins { ids: [office.ann.id, office.bo.id], office, model: Model {} }
+  twins.take_step(:redraw(:usual))
+  twins.take_step(:issue(:gus, :gus, :ann, needs_escort: true))
+  twins.take_step(:issue(:gwen, :gwen, :bo, needs_escort: false))
+  twins
 }
 
-fn Model.place(self, name: Str) -> Text { @places.get(name) else panic("there are three people") }
-
-fn Model.is_fine_with(self, host: Host, area: Str) -> Bool {
-  area is "outside" | "lobby" or @place(host.name) == area
-}
-
-fn Model.swipe(edit self, office: Office, name: Str, door: ModelDoor, direction: Str) {
-  (near, far) = if direction == "inward" {
-    (door.outer, door.inner)
-  } else {
-    (door.inner, door.outer)
+fn drawing_of(plan: Plan) -> Text {
+  var areas = json.object(), doors = json.object()
+  for id in plan.areas() {
+    areas =
+      areas.object(id, json.object().put("name", id).put("is_restricted", plan.is_restricted(id)))
   }
 
-  is_exit = direction == "outward" and door is not :side
-  opens = is_exit or name != "gus" or (not @is_expired and @is_fine_with(@host, far))
-  expect office.swipe(name, door.name, direction).json_at("open") == "{opens}"
-  @places[name] = if opens { far } else { near }
+  for door in plan.doors() {
+    sides = json.object().put("inner", door.inner).put("outer", door.outer)
+    doors = doors.object(door.name, sides.put("is_sideways", plan.is_sideways(door)))
+  }
+
+  json.object().object("areas", areas).object("doors", doors).finish()
 }
 
-fn Office.colleague(self, host: Host) -> Colleague {
-  if host is :ann { @ann } else { @bo }
+fn Twins.id(self, who: Who) -> Text { @ids[@model.find(who)] }
+
+fn Twins.client(self, caller: Caller) -> TestClient {
+  match caller {
+    :reception => @office.rita
+    :host(:ann) => @office.ann.client
+    :host(:bo) => @office.bo.client
+  }
 }
 
-fn Model.take_step(edit self, office: Office, gus: Str, step: Step) {
+// `expected` is "ok", a door's reason, or an error's code or status.
+fn Twins.agree(edit self, reply: Reply, expected: Str) {
+  @answers.add(expected)
+  match reply.status() {
+    200 => {
+      opens = expected is "allowed" | "way_out"
+      expect reply.body == "\{\"open\":{opens},\"reason\":\"{expected}\",\"is_saved\":true}"
+    }
+    201 | 204 => expect expected == "ok"
+    else => expect expected
+      == if expected.to_int() is none { reply.text_at("error") } else { "{reply.status()}" }
+  }
+}
+
+fn Twins.take_step(edit self, step: Step) {
+  (olive, rita) = (@office.olive, @office.rita)
   match step {
-    :go_in(who, door) => @swipe(office, who.name, door, "inward")
-    :go_out(who, door) => @swipe(office, who.name, door, "outward")
-    :escort_in(host, door) => for name in [host.name, "gus"] {
-      @swipe(office, name, door, "inward")
+    :go_in(badge, door) =>
+      @agree(@office.swipe(badge.name, door.name, "inward"), @model.swipe(badge, door, true))
+    :go_out(badge, door) =>
+      @agree(@office.swipe(badge.name, door.name, "outward"), @model.swipe(badge, door, false))
+    :escort_in(guest, door) => for who in [Who.host(@model.visit(guest).host), :guest(guest)] {
+      if @model.people[@model.find(who)].badge is some(badge) { @take_step(:go_in(badge, door)) }
     }
-    :offer_to(host) => {
-      status = offer(office.rita, gus, office.colleague(host).id).status()
-      expect (status == 204) == (host != @host)
-      if host != @host { @offered_to = host }
+    :issue(guest, badge, host, needs_escort) => {
+      body = json.object().put("name", @model.next_name(guest)).put("badge", badge.name)
+      reply = rita.post(
+        "/passes",
+        body.put("host", @id(:host(host))).put("needs_escort", needs_escort).finish(),
+      )
+      @agree(reply, @model.issue(guest, badge, host, needs_escort))
+      if reply.status() == 201 { @ids.push(reply.text_at("id")) }
     }
-    :accept_as(host) => {
-      works = @offered_to == host and @is_fine_with(host, @place("gus"))
-      expect (accept(office.colleague(host).client, gus).status() == 204) == works
-      if works {
-        @host = host
-        @offered_to = none
-      }
-    }
-    :sign_out(who) => {
-      id = match who {
-        :ann => office.ann.id
-        :bo => office.bo.id
-        :gus => Text(gus)
+    :cancel(guest) =>
+      @agree(rita.post("/passes/{@id(:guest(guest))}/cancel", ""), @model.cancel(guest))
+    :check_out(guest) =>
+      @agree(rita.post("/passes/{@id(:guest(guest))}/check-out", ""), @model.check_out(guest))
+    :sign_out(who) => @agree(rita.post("/people/{@id(who)}/sign-out", ""), @model.sign_out(who))
+    :set_badge(who, badge) => {
+      reply = if badge is some(given) {
+        @office.give_badge(@id(who), given.name)
+      } else {
+        rita.delete("/people/{@id(who)}/badge")
       }
 
-      expect office.rita.post("/people/{id}/sign-out", "").status() == 204
-      @places[who.name] = "outside"
+      @agree(reply, @model.set_badge(who, badge))
     }
-    :next_day => if not @is_expired {
+    :offer(caller, guest, to) => {
+      reply = offer(@client(caller), @id(:guest(guest)), @id(:host(to)))
+      @agree(reply, @model.offer(caller, guest, to))
+    }
+    :call_off(caller, guest) => {
+      reply = @client(caller).delete("/passes/{@id(:guest(guest))}/handover")
+      @agree(reply, @model.call_off(caller, guest))
+    }
+    :accept(host, guest) =>
+      @agree(accept(@client(:host(host)), @id(:guest(guest))), @model.accept(host, guest))
+    :set_dismissed(host, is_dismissed) => {
+      action = if is_dismissed { "dismiss" } else { "reinstate" }
+      @agree(
+        olive.post("/staff/{@id(:host(host))}/{action}", ""),
+        @model.set_dismissed(host, is_dismissed),
+      )
+      if not is_dismissed {
+        edit colleague = if host is :ann { @office.ann } else { @office.bo }
+        colleague.client = log_in(host.name)
+      }
+    }
+    :redraw(plan) => @agree(olive.put("/plan", drawing_of(plan)), @model.redraw(plan))
+    :issue_key(door) => {
+      reply = olive.post("/doors/{door.name}/key", "")
+      @agree(reply, @model.issue_key(door))
+      if reply.status() == 201 { @office.readers[door.name] = reader_with(door.name, reply) }
+    }
+    // Sessions end after 30 days, which the model leaves out.
+    :next_day => if @model.day < 29 {
       wait(day)
-      @is_expired = true
+      @model.day += 1
     }
     :crash => {
-      kill()
+      power_loss()
       start([])
     }
   }
 }
 
+// Returns a line for each item of a list, with these fields' values, or "-" for one that's missing.
+fn Twins.lines(self, reply: Reply, list: Str, fields: [Str]) -> List<Text> {
+  body = json.parse(reply.body)
+  var lines = List<Text>()
+  for item in body.at(list).items() {
+    lines.push(
+      fields
+        .map(field => {
+          var value = item
+          for name in field.split('.') { value = value.at(name) }
+          if value.as_bool() is some(flag) { return "{flag}" }
+          text = value.opt_text() else return "-"
+          if @ids.find(text) is some(at) { @model.people[at].name } else { text }
+        })
+        .join(" ")
+    )
+  }
+
+  lines
+}
+
+fn Twins.compare_reports(self) {
+  (roll_call, stranded) = (@office.rita.get("/roll-call"), @office.rita.get("/stranded"))
+  for (name, host) in [("name", "host.name"), ("id", "host.id")] {
+    expect @lines(roll_call, "people", [name, "area", host]) == @model.roll_call()
+    expect @lines(stranded, "people", [name, "area", host, "lacks_escort", "pass"])
+      == @model.stranded()
+  }
+
+  expect roll_call.int_at("count") == @model.roll_call().size
+  expect stranded.int_at("count") == @model.stranded().size
+  for caller in [Caller.reception, :host(:ann), :host(:bo)] {
+    listed = @client(caller).get("/passes")
+    if caller is :host(host) and @model.dismissed.has(host) {
+      expect listed.status() == 401
+    } else {
+      fields = ["name", "badge", "host", "offered_to", "needs_escort", "status"]
+      expect @lines(listed, "passes", fields) == @model.open_visits(caller)
+    }
+  }
+}
+
+type Steps = List<Step> where it.size <= 60
+
 test "the server agrees with a plain model of the office" (steps: Steps) with scenarios {
   set_time_limit(5m)
   with_server(() => {
-    office = open_office()
-    gus = office.issue("gus")
-    var model = Model {}
+    var twins = open_twins()
     for step in steps {
-      model.take_step(office, gus, step)
-      inside = ["ann", "bo", "gus"].filter(name => model.place(name) != "outside")
-      expect office.roll_call().sorted() == inside.map(name => "{name} in {model.place(name)}")
-
-      area = model.place("gus")
-      is_stranded =
-        area != "outside" and (model.is_expired or not model.is_fine_with(model.host, area))
-      expect office.stranded() == if is_stranded { ["gus in {area}"] } else { [] }
+      twins.take_step(step)
+      twins.compare_reports()
     }
   })
 }
