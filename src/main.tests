@@ -1,5 +1,6 @@
 // These tests run the real server on a simulated network, disk and clock.
 import json
+import random
 import tasks
 import server/access_test { Customer }
 import server/request_search
@@ -791,6 +792,65 @@ test "the server agrees with a plain model of the office" (steps: Steps) with sc
     for step in steps {
       twins.take_step(step)
       twins.compare_reports()
+    }
+  })
+}
+
+fn one_of<T: Copy>(edit rng: random.Rng, items: [T]) -> T {
+  rng.choice(items) else panic("there's something to choose")
+}
+
+// Most of these are swipes and handovers, and what has been ended is soon replaced.
+fn likely_steps(edit rng: random.Rng) -> List<Step> {
+  (guest, host) = (one_of(edit rng, Guest.all), one_of(edit rng, Host.all))
+  (badge, door) = (one_of(edit rng, Badge.all), one_of(edit rng, Door.all))
+  who = one_of(edit rng, [Who.host(host), :guest(guest)])
+  caller = one_of(edit rng, [Caller.reception, :host(:ann), :host(:bo)])
+  match rng.below(100) {
+    0..=14 => [:go_in(badge, door)]
+    15..=29 => [:go_out(badge, door)]
+    30..=44 => [:escort_in(guest, door)]
+    45..=49 => [:offer(:reception, guest, host), :offer(caller, guest, one_of(edit rng, Host.all))]
+    50..=54 => [:offer(caller, guest, host), :accept(host, guest)]
+    55..=58 => [:accept(host, guest)]
+    59..=60 => [:call_off(caller, guest)]
+    61..=62 => [:check_out(guest)]
+    63..=70 => [
+      :sign_out(:guest(guest)),
+      :check_out(guest),
+      :issue(guest, badge, host, needs_escort: rng.chance(0.7)),
+    ]
+    71..=72 => [:cancel(guest)]
+    73..=76 => [:sign_out(who)]
+    77..=82 => [:set_badge(who, badge)]
+    83 => [:set_badge(who, none)]
+    84..=88 => [:set_dismissed(host, rng.chance(0.3))]
+    89..=91 => [:redraw(one_of(edit rng, Plan.all))]
+    92..=95 => [:redraw(one_of(edit rng, Plan.all)), :issue_key(:vault), :issue_key(:side)]
+    96 => [:escort_in(guest, :vault), :redraw(:no_vault)]
+    97 => [:issue_key(door)]
+    98 => [:next_day]
+    else => [:crash]
+  }
+}
+
+// Generated lists are mostly too short for one change to meet another.
+test "the server agrees with the model over a long run, which reaches every answer" with scenarios {
+  set_time_limit(5m)
+  var rng = random.new(1)
+  with_server(() => {
+    var twins = open_twins()
+    for _ in 0..3000 {
+      for step in likely_steps(edit rng) {
+        twins.take_step(step)
+        twins.compare_reports()
+      }
+    }
+
+    reasons = "way_out allowed no_escort pass_expired pass_canceled dismissed unknown_badge"
+    codes = "not_a_host same_host not_offered not_with_guest badge_in_use checked_out still_inside"
+    for answer in "{reasons} {codes} no_way_out 401 403 404 409".words() {
+      expect twins.answers.has(answer)
     }
   })
 }
