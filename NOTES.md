@@ -27,6 +27,7 @@ SPEC.md is a short brief. These are the places where it could be read two ways, 
    check-out is final.
 9. Nobody drops off the roll call by time. It takes their own badge, or a sign-out or a check-out
    by reception.
+10. Only reception and the roles over it can learn a badge's code.
 
 ## Other rules
 Doors
@@ -54,7 +55,6 @@ Guests
 Staff
 - Any employee may host, and their badge opens every door. Once dismissed they're no escort, but
   their guests stay theirs until handed over.
-- Only reception and the roles over it are shown badges' codes.
 - An administrator can only change those of a lower role, and give roles up to their own.
 - An invitation lasts a week, and only works while its maker could still make it. Whoever makes one
   could use it, so an administrator can take over the account of anyone below them.

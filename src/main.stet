@@ -15,6 +15,7 @@ import ./doors
 import ./front_desk
 import ./handovers
 import ./passes
+import ./privacy
 import ./readers
 import ./reports
 import ./staff

@@ -7,6 +7,7 @@ import server/request_search
 import server/scenarios {
   Reply, TestClient, anonymous, as_user, day, kill, power_loss, set_disk_fault, start, wait,
 }
+import server/two_worlds
 import ./office_model { Badge, Caller, Door, Guest, Host, Model, Plan, Who }
 
 fn with_server(scene: fn()) {
@@ -267,6 +268,43 @@ test "only reception sees which badges the staff have" with scenarios {
     office = open_office()
     expect office.rita.get("/staff").text_at("staff.2.badge") == "ann"
     expect not office.bo.client.get("/staff").body.contains("badge")
+  })
+}
+
+test "nothing that a host is sent depends on a badge's code" with scenarios {
+  set_time_limit(5m)
+  is_guests = each(true, false)
+  two_worlds.run(with_server, worlds => {
+    office = open_office()
+    gus = office.issue("gus")
+    for badge in ["ann", "gus"] { expect office.enter(badge, "hall") == "allowed" }
+    expect office.leave("ann", "hall") == "way_out"
+    expect offer(office.ann.client, gus, office.bo.id).status() == 204
+    holder = if is_guests { gus } else { office.ann.id }
+    _ = worlds.secretly_either(
+      owner: office.rita,
+      outsiders: [office.ann.client, office.bo.client, anonymous()],
+      () => office.give_badge(holder, "first-code"),
+      () => office.give_badge(holder, "other-code"),
+    )
+    expect accept(office.ann.client, gus).status() == 409
+    expect accept(office.bo.client, gus).status() == 409
+    expect accept(anonymous(), gus).status() == 401
+  })
+}
+
+test "a host can't tell that a colleague has a guest who hasn't come in" with scenarios {
+  two_worlds.run(with_server, worlds => {
+    office = open_office()
+    expect office.rita.post("/passes", new_pass("gwen", office.bo.id)).status() == 201
+    issued = worlds.secretly(
+      owner: office.rita,
+      outsiders: [office.bo.client, anonymous()],
+      () => office.rita.post("/passes", new_pass("gus", office.ann.id)),
+    )
+    expect accept(office.bo.client, issued.text_at("id")).status() == 404
+    expect accept(anonymous(), issued.text_at("id")).status() == 401
+    worlds.also_get(["/passes?limit=1"])
   })
 }
 

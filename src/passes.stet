@@ -18,7 +18,7 @@ pub fn add_routes(edit router: http.Router<Text>) {
   router.write("POST /passes/:id/check-out", check_out)
 }
 
-data PassView is Json {
+pub data PassView is Json {
   id: Text,
   name: Text,
   badge: Text?,
@@ -87,10 +87,12 @@ fn list(caller: SignedIn<Text>, request: Request, wanted: Wanted) -> PassList {
 
 fn show(caller: SignedIn<Text>, request: Request, id: Str) -> PassView {
   now = Clock.now()
-  database.read(request, state => {
-    _ = access.pass_for(state, caller.id, caller.role, id)
-    view(state, id, caller.role, now)
-  })
+  database.read(request, state => view_for(state, caller.id, caller.role, id, now))
+}
+
+pub fn view_for(state: State, user_id: Str, rank: Int, id: Str, now: Moment) -> PassView {
+  _ = access.pass_for(state, user_id, rank, id)
+  view(state, id, rank, now)
 }
 
 // The guest keeps their badge, so the doors still follow them on their way out.

@@ -16,10 +16,10 @@ pub fn add_routes(edit router: http.Router<Text>) {
   })
 }
 
-data Host is Json { id: Text, name: Text }
+pub data Host is Json { id: Text, name: Text }
 
 // Only a guest has a `host`.
-data Occupant is Json { id: Text, name: Text, area: Text, seen_at: Moment, host: Host? }
+pub data Occupant is Json { id: Text, name: Text, area: Text, seen_at: Moment, host: Host? }
 
 fn occupant(state: State, id: Str, presence: Presence) -> Occupant {
   person = state.person(id)
@@ -45,7 +45,7 @@ spec fn is_accurate(state: State, line: Occupant) -> Bool {
 }
 
 // In order of area, and then of name.
-fn roll_call(state: State) -> List<Occupant> {
+pub fn roll_call(state: State) -> List<Occupant> {
   claim every id: Text {
     result.any(each => each.id == id) == (state.inside.row(id) is not none)
   }
@@ -75,7 +75,7 @@ fn show_roll_call(_: SignedIn<Text>, request: Request) -> RollCall {
   RollCall { count: occupants.size, people: occupants }
 }
 
-data StrandedGuest is Json { guest: Flat<Occupant>, lacks_escort: Bool, pass: PassStatus }
+pub data StrandedGuest is Json { guest: Flat<Occupant>, lacks_escort: Bool, pass: PassStatus }
 
 // The guests whom someone has to fetch, in the roll call's order.
 fn stranded(state: State, now: Moment) -> List<StrandedGuest> {
@@ -96,12 +96,14 @@ fn stranded(state: State, now: Moment) -> List<StrandedGuest> {
       and promises.has_status(pass, now, each.pass)
   }
 
-  roll_call(state).filter_map(guest => {
-    pass = try state.pass(guest.id)
-    (lacks_escort, status) = (doors.lacks_escort(state, pass, guest.area), pass.status(now))
-    if not lacks_escort and status is :valid { return none }
-    StrandedGuest { guest: Flat(guest), lacks_escort, pass: status }
-  })
+  roll_call(state).filter_map(guest => as_stranded(state, guest, now))
+}
+
+pub fn as_stranded(state: State, guest: Occupant, now: Moment) -> StrandedGuest? {
+  pass = try state.pass(guest.id)
+  (lacks_escort, status) = (doors.lacks_escort(state, pass, guest.area), pass.status(now))
+  if not lacks_escort and status is :valid { return none }
+  StrandedGuest { guest: Flat(guest), lacks_escort, pass: status }
 }
 
 data StrandedList is Json { count: Int, people: List<StrandedGuest> }

@@ -34,7 +34,7 @@ pub fn add_owner() {
   )
 }
 
-data EmployeeView is Json {
+pub data EmployeeView is Json {
   id: Text,
   name: Text,
   login: Text,
@@ -45,7 +45,7 @@ data EmployeeView is Json {
 
 data StaffList is Json { staff: List<EmployeeView> }
 
-fn view(state: State, account: members.Member, viewer_rank: Int) -> EmployeeView {
+pub fn view(state: State, account: members.Member, viewer_rank: Int) -> EmployeeView {
   person = state.person(account.id)
   EmployeeView {
     id: account.id,
