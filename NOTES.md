@@ -35,6 +35,7 @@ Doors
   and someone who is refused is recorded on the reader's side of the door, even if that's outside.
 - Someone for whom a door opens is taken to have gone through it. Swipes count in the order that
   they arrive, and only each person's latest is kept.
+- Each swipe is decided afresh. Unlike the other writes, it ignores an `idempotency-key` header.
 - An unknown badge opens the way out, but puts nobody on the roll call.
 - An exit that can't be saved, or isn't within 2 seconds, is answered with `is_saved: false`, and the
   person may stay on the roll call. An entry that can't be saved gets an error.

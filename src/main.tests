@@ -588,6 +588,88 @@ test "reception lists every open visit, and a host their own and those on offer"
   })
 }
 
+test "when a check-out races with an entry, nobody is in the hall and off the roll call"
+    with scenarios {
+  with_server(() => {
+    office = open_office()
+    gus = office.issue("gus", needs_escort: false)
+    expect office.enter("gus", "front") == "allowed"
+    (status, reason) = simulate(
+      only: [],
+      () => tasks.all(
+        () => office.rita.post("/passes/{gus}/check-out", "").status(),
+        () => office.enter("gus", "hall"),
+      ),
+    )
+
+    expect (status, reason) is (204, "unknown_badge") | (409, "allowed")
+    expect office.roll_call() == if status == 204 { [] } else { ["gus in hall"] }
+  })
+}
+
+test "when a new plan races with an entry, nobody ends up in an area that's gone" with scenarios {
+  with_server(() => {
+    office = open_office()
+    statuses = simulate(
+      only: [],
+      () => tasks.all(
+        () => office.olive.put("/plan", drawing_of(:no_vault)).status(),
+        () => office.swipe("ann", "vault", "inward").status(),
+      ),
+    )
+
+    expect statuses is (204, 401) | (409, 200)
+    expect office.roll_call() == if statuses.0 == 204 { [] } else { ["ann in vault"] }
+  })
+}
+
+test "when a handover races with an entry, the guest doesn't follow their old host in"
+    with scenarios {
+  with_server(() => {
+    office = open_office()
+    gus = office.issue("gus")
+    expect office.enter("ann", "hall") == "allowed"
+    expect offer(office.ann.client, gus, office.bo.id).status() == 204
+    outcome = simulate(
+      only: [],
+      () => tasks.all(
+        () => accept(office.bo.client, gus).status(),
+        () => office.enter("gus", "hall"),
+      ),
+    )
+
+    expect outcome is (204, "no_escort") | (409, "allowed")
+    expect office.stranded().is_empty()
+  })
+}
+
+test "an entry that can't be saved doesn't open the door" with scenarios {
+  with_server(() => {
+    office = open_office()
+    set_disk_fault(each(scenarios.DiskFault.full, :error))
+    reply = office.swipe("ann", "front", "inward")
+    expect reply.status() >= 500 and not reply.body.contains(`"open"`)
+  })
+}
+
+test "each swipe is decided and recorded afresh, even if it repeats an idempotency key"
+    with scenarios {
+  with_server(() => {
+    office = open_office()
+    gus = office.issue("gus")
+    reader = new_reader(office.olive, "back").with_header("idempotency-key", "always-the-same")
+    expect reader.post("/swipes", swipe_body("gus", "inward")).text_at("reason") == "allowed"
+    expect office.leave("gus", "front") == "way_out"
+    expect office.rita.post("/passes/{gus}/cancel", "").status() == 204
+    expect reader.post("/swipes", swipe_body("gus", "inward")).text_at("reason") == "pass_canceled"
+    for _ in 0..2 {
+      expect office.enter("ann", "front") == "allowed"
+      expect reader.post("/swipes", swipe_body("ann", "outward")).json_at("is_saved") == "true"
+      expect office.roll_call().is_empty()
+    }
+  })
+}
+
 // The next two tests find each route by themselves. All of the staff work in one office, so a
 // "customer" here is a set of colleagues with a guest.
 fn set_up_colleagues(name: Str) -> Customer {

@@ -5,6 +5,7 @@ import tasks
 import server/api_keys
 import server/auth
 import server/http { Request, Response, SignedIn, Staff }
+import server/rules
 import server/saved_state
 import server/verbs { Verbs }
 import ./access { Admin }
@@ -139,8 +140,12 @@ fn record(
     any saved_state.Database<State>.write returned reply { identical(result, reply) }
   }
 
+  // A repeated idempotency key would get the first answer again, though the host may have left or
+  // the pass ended since, and nothing would be recorded.
+  by = rules.caller(reader).ignore_idempotency_key()
+
   // A badge shows where someone is, so it's saved even if the reader has stopped waiting.
-  tasks.uncanceled(longest_save, () => database.write(request, reader, (state, tx) => {
+  tasks.uncanceled(longest_save, () => database.write(request, by, (state, tx) => {
     // The change makes one decision, for its own time, and its reply says just that.
     claim doors.swipe.calls.size <= 1
     claim if succeeds {
