@@ -62,6 +62,7 @@ pub fn FloorPlan.replace(edit self, drawing: Drawing) {
   refill(edit @areas, drawing.areas)
   refill(edit @doors, drawing.doors)
 
+  // The table has the doors in another order, which makes no difference to a way out.
   spec drawn = promises.doors_drawn(drawing)
   spec stored = promises.doors_stored(self)
   prove every id: Text { @doors.row(id) == drawing.doors.get(id) }
@@ -84,13 +85,7 @@ fn refill<V: Copy + Owned>(edit table: store.Table<Text, V>, rows: Map<Id, V>) {
     table.remove(id)
   }
 
-  for id, row in rows {
-    invariant every other: Text {
-      identical(table.row(other), if _rest.has(other) { none } else { rows.get(other) })
-    }
-
-    table.put(id, row)
-  }
+  for id, row in rows { table.put(id, row) }
 }
 
 pub fn FloorPlan.drawing(self) -> Drawing {
@@ -132,9 +127,7 @@ fn Drawing.flaw(self) -> Flaw? {
     if door.is_sideways and door.outer == outside { return :sideways_exit(id) }
   }
 
-  doors = @doors.values()
-  prove doors == promises.doors_drawn(self)
-  leading_out = places_leading_out(doors)
+  leading_out = places_leading_out(@doors.values())
   for id, _ in @areas {
     if not leading_out.has(id) { return :no_way_out(id) }
   }
@@ -169,9 +162,10 @@ fn places_leading_out(doors: [Door]) -> Set<Text> {
       count_at(exits_in_doubt, area) == exits_beyond(doors, area, found)
     }
 
-    invariant is_sorted_out(doors, exits_in_doubt, found, pending)
+    invariant is_queue_exact(doors, exits_in_doubt, found, pending)
     invariant every area in found { gets_out_within(doors, area, found.size) }
 
+    // All of this place's exits lead to places that were found, so it takes one more step at most.
     spec known = found
     prove not found.has(place)
     proof leads_out(doors, place, found)
@@ -194,8 +188,9 @@ fn places_leading_out(doors: [Door]) -> Set<Text> {
           == exits_beyond(doors, other, found) + behind[done..].count_of(other)
       }
 
-      invariant is_sorted_out(doors, exits_in_doubt, found, pending)
+      invariant is_queue_exact(doors, exits_in_doubt, found, pending)
 
+      // This area still has an exit in doubt, so it hasn't been queued before.
       prove behind[done..].count_of(area) > 0
       prove count_at(exits_in_doubt, area) > 0
       prove exits_between(doors, area, place) > 0

@@ -1,4 +1,4 @@
-// The terms and lemmas for the proof of `places_leading_out`.
+// The terms and lemmas for the proofs that a plan has a way out of every area.
 part of floor_plan
 
 spec fn count_at(counts: Map<Text, Int>, key: Text) -> Int { counts.get(key) else 0 }
@@ -13,11 +13,13 @@ spec fn exits_between(doors: [Door], area: Text, place: Text) -> Int {
   doors.count(door => is_exit_from(door, area) and door.outer == place)
 }
 
+// How many of an area's exits lead to a place that hasn't been found.
 spec fn exits_beyond(doors: [Door], area: Text, found: Set<Text>) -> Int {
   doors.count(door => is_exit_from(door, area) and not found.has(door.outer))
 }
 
-spec fn is_sorted_out(
+// A place has been found or queued, once, just if none of its exits is in doubt.
+spec fn is_queue_exact(
   doors: [Door],
   in_doubt: Map<Text, Int>,
   found: Set<Text>,
