@@ -34,6 +34,9 @@ pub fn Pass.status(self, now: Moment) -> PassStatus {
 }
 
 pub fn Person.pass(self) -> Pass? {
+  // The rules in state.stet call this too, so a slip here would leave them true and empty.
+  claim if @kind is :guest(pass) { result == pass } else { result is none }
+
   match @kind {
     :employee(_) => none
     :guest(pass) => pass

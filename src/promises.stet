@@ -16,7 +16,7 @@ pub spec fn pass_of(state: State, id: Str) -> Pass? {
   if state.people.row(id)?.kind is some(:guest(pass)) { pass } else { none }
 }
 
-spec fn works_here(state: State, id: Str) -> Bool {
+pub spec fn works_here(state: State, id: Str) -> Bool {
   state.people.row(id)?.kind is some(:employee(employee)) and not employee.is_dismissed
 }
 

@@ -66,6 +66,8 @@ pub fn State.employee(self, id: Str) -> Employee? {
 }
 
 pub fn State.is_employed(self, id: Str) -> Bool {
+  claim result == promises.works_here(self, id)
+
   @employee(id) is some(employee) and not employee.is_dismissed
 }
 
