@@ -80,21 +80,65 @@ reader so that, without a 200, it opens toward the exit and stays shut otherwise
 open a door while it's down, or for a reader whose key has been revoked.
 
 ## What's proved, and what isn't
-**Proved,** taking the store's library at its word:
+The proofs take the libraries at their word, including the store and sign-in. A proof about an
+answer covers the calls that return, and not one that panics or runs out of time.
+
+**Proved of a swipe**
 - The decision at a door toward the exit is always to open.
 - Any other door opens just for the badge of a current employee, or of a guest whose pass is good.
   If that guest needs an escort and the area is restricted, their current host must also be a
   current employee who is recorded there.
-- A swipe records its holder on the side where they end up, and moves nobody else.
-- The roll call has everyone recorded as inside exactly once, in their area, and nobody else.
+- A swipe records its holder on the side where they end up, and changes no other person, pass or
+  part of the plan.
+- What's decided is the badge and the direction that the reader sent, at the door that its key is
+  for, and the reply to that change is the decision. The reader is sent that reply, an error, or,
+  only at its own way out, "open" with `is_saved: false`.
+- Once a reader's door is known to be a way out, its handler sends one of those two answers, and
+  never fails. That it does so in time is only tested.
+
+These stop at the library, which finds a key's door, passes on a change's reply and sends it. The
+`reason` for a decision is only tested, as is giving each key to the right door.
+
+**Proved of the plan**
+- A plan passes its check just if no area is called outside, each door joins an area to another or
+  to outside, none that leads outside is sideways, and from every area each walk toward the exit
+  ends outside. It's then stored as it was drawn.
+- No route can leave a stored area without such a way out. Nothing checks that the doors along it
+  have readers with keys.
+
+**Proved of the reports**
+- The roll call has everyone recorded as inside exactly once, and nobody else. Each has their stored
+  name, area and time, and a guest has their current host's id and name.
 - The stranded list has just the guests who are inside without an escort that they need, or on a
-  pass that has ended.
-- No route changes a guest's host unless the caller is the colleague to whom the guest was offered,
-  or makes a host of anyone but a current employee. Accepting never leaves the guest unescorted.
+  pass that has ended. Each is there once, with those same details, and `lacks_escort` and `pass`
+  are right.
+- The two routes return those lists, with the right `count`. Their order and JSON are only tested.
 
-**Checked on every change:** a badge has one holder, only a reader records someone as inside, and
-nobody is in an area that doesn't exist. Each new plan is checked for a way out of every area.
+**Proved of every route,** including any that's added later
+- A guest's host changes only if the caller is the colleague to whom the guest was offered, and only
+  the host or reception makes an offer. Only a current employee becomes a host.
+- A pass's day and its need for an escort never change, a cancellation or a check-out is never
+  undone, and nobody's record is removed.
+- Only a reader's swipe puts someone on the roll call, and only that, a sign-out or a check-out
+  takes them off. Each moves only the person it's for, and a check-out never takes anyone from a
+  restricted area. This one stops at src/state.stet, where a new method could edit the table
+  directly, and then only the checks below would apply.
 
-**Only tested:** that check of the plan, when a day ends, who may call what, finding a reader's
-door, and turning the results above into replies. So is opening the way out when the disk is full,
-broken or slow, and keeping the records through crashes and races.
+**Also proved:** accepting a handover never leaves the guest without an escort that they need. And
+for a host, nobody's badge makes a difference to a pass or its refusal, to a line of the staff list
+or the stranded list, or to the roll call. That the routes pass on the caller's real role, and that
+the list of passes and the writes give no code away, is only tested.
+
+**Checked on every change,** as the server runs
+- A badge has one holder, and only reception gives out a pass or a badge.
+- Only a reader records someone as inside. Only reception, or a reader if they have a badge, records
+  them as gone.
+- Only an administrator changes the plan, and nobody is in an area that doesn't exist.
+
+**Only tested**
+- That issuing, canceling, dismissing and the other routes save what they were asked to. A plain
+  model of the office is compared with the server after each of thousands of steps.
+- When a day ends, accounts and invitations, and the rest of who may call what.
+- That a host can't tell that a colleague has a guest who hasn't come in.
+- Opening the way out within seconds when the disk is full, broken or slow, and keeping the records
+  through crashes and races.
