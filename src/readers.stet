@@ -118,6 +118,11 @@ fn open_unsaved(edit out: http.Stream) {
     body.is_empty() or body == json.encode(Answer { open: true, reason: :way_out, is_saved: false })
   }
 
+  // It gives up only if an answer has begun already, or the connection refuses this one.
+  claim (any http.Stream.status returned status { status != 0 })
+    or http.Stream.start_sized returned false
+    or any http.Stream.write(_, body) returned _ { not body.is_empty() }
+
   if out.status() != 0 { return }
   body = json.encode(answer(:way_out, is_saved: false))
   headers = [("content-type", "application/json"), ("connection", "close")]
