@@ -104,6 +104,18 @@ test "an administrator's invitation doesn't open an account that now outranks th
   })
 }
 
+test "an administrator's new invitation doesn't open an account that's now their equal"
+    with scenarios {
+  with_server(() => {
+    olive = log_in("olive")
+    (ada, rita) = (hire(olive, "ada", "admin"), hire(olive, "rita", "reception"))
+    invitation = ada.client.post("/staff/{rita.id}/invitation", "")
+    expect olive.put("/staff/{rita.id}/role", `{"role":"admin"}`).status() == 204
+    expect ada.client.post("/staff/{rita.id}/invitation", "").status() == 403
+    expect join("rita", invitation).status() == 403
+  })
+}
+
 test "a password can be changed, or replaced by a new invitation" with scenarios {
   with_server(() => {
     olive = log_in("olive")
