@@ -8,6 +8,7 @@ import server/scenarios {
   Reply, TestClient, anonymous, as_user, day, kill, power_loss, set_disk_fault, start, wait,
 }
 import server/two_worlds
+import ./access { Role }
 import ./office_model { Badge, Caller, Door, Guest, Host, Model, Plan, Who }
 
 fn with_server(scene: fn()) {
@@ -46,6 +47,10 @@ fn invite(admin: TestClient, name: Str, role: Str) -> Reply {
 fn join(name: Str, invitation: Reply) -> Reply {
   body = json.object().put("code", invitation.text_at("code")).put("password", "{name} password")
   anonymous().post("/join", body.finish())
+}
+
+fn set_role(admin: TestClient, id: Str, role: Str) -> Reply {
+  admin.put("/staff/{id}/role", json.object().put("role", role).finish())
 }
 
 fn hire(admin: TestClient, name: Str, role: Str) -> Colleague {
@@ -113,6 +118,36 @@ test "an administrator's new invitation doesn't open an account that's now their
     expect olive.put("/staff/{rita.id}/role", `{"role":"admin"}`).status() == 204
     expect ada.client.post("/staff/{rita.id}/invitation", "").status() == 403
     expect join("rita", invitation).status() == 403
+  })
+}
+
+// The server's own answer to a second try says whether the maker could still make it.
+test "whatever has become of either person, an invitation works just if it could be made now"
+    with scenarios {
+  is_first = each(true, false)
+  (role, makers_role) = (each(Role.all).name, each("reception", "admin", "owner", "dismissed"))
+  with_server(() => {
+    olive = log_in("olive")
+    ada = hire(olive, "ada", "admin")
+    var invitation = invite(ada.client, "ann", "host")
+    ann = invitation.text_at("id")
+    if not is_first { invitation = ada.client.post("/staff/{ann}/invitation", "") }
+    expect set_role(olive, ann, role).status() == 204
+    changed = if makers_role == "dismissed" {
+      olive.post("/staff/{ada.id}/dismiss", "")
+    } else {
+      set_role(olive, ada.id, makers_role)
+    }
+
+    expect changed.status() == 204
+    joined = join("ann", invitation)
+    again = if is_first {
+      invite(ada.client, "bo", role)
+    } else {
+      ada.client.post("/staff/{ann}/invitation", "")
+    }
+
+    expect joined.status() == if again.status() == 201 { 204 } else { 403 }
   })
 }
 
