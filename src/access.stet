@@ -53,12 +53,18 @@ pub fn pass_to_offer(state: State, tx: Tx, id: Str) -> Pass {
 // An invitation ends with its maker's right to make it. Otherwise an administrator could keep a
 // code, and use it to get back in after being dismissed, or to take a role over their own.
 pub fn check_invitation(state: State, tx: Tx) {
-  stands = state.employee(tx.user_id)?.invited_by is some(id)
+  stands = state.employee(tx.user_id) is some(employee)
+    and employee.invited_by is some(id)
     and tx.members.get(id) is some(inviter)
     and not inviter.disabled
     and tx.members.get(tx.user_id) is some(invitee)
-    and inviter.role >= max(Role.admin.rank, invitee.role)
+    and may_invite(inviter.role, invitee.role, employee.was_invited_again)
   if not stands {
     fail error.forbidden("Ask for a new invitation.", code: "bad_code")
   }
+}
+
+// An administrator may add an equal, but may only change the account of someone below them.
+fn may_invite(rank: Int, invitee_rank: Int, has_account: Bool) -> Bool {
+  rank >= Role.admin.rank and if has_account { invitee_rank < rank } else { invitee_rank <= rank }
 }

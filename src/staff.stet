@@ -88,7 +88,11 @@ fn invite_again(admin: Staff<Text>, request: Request, id: Str) -> Response {
     permission = members.as_staff(admin)
     members.set_password(edit tx, id, members.no_password(), permission, database)
     _ = password_reset.invite_by_hand(edit tx, account.name, code, permission, database)
-    state.edit_employee(id, employee => employee.invited_by = tx.user_id)
+    state.edit_employee(id, employee => {
+      employee.invited_by = tx.user_id
+      employee.was_invited_again = true
+    })
+
     Created(view(state, account, tx.role)).respond().with_token("code", code)
   })
 }
