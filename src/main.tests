@@ -425,6 +425,20 @@ test "a full, broken or slow disk keeps nobody in" with scenarios {
   })
 }
 
+test "a host who badged out while the disk was failing is no escort afterward" with scenarios {
+  with_server(() => {
+    office = open_office()
+    _ = office.issue("gus")
+    expect office.enter("ann", "hall") == "allowed"
+    set_disk_fault(each(scenarios.DiskFault.error, :full))
+    for door in ["hall", "front"] { expect office.leave("ann", door) == "way_out" }
+    set_disk_fault(:ok)
+    wait(1m)
+    expect office.enter("gus", "hall") == "no_escort"
+    expect office.roll_call() == ["gus in lobby"]
+  })
+}
+
 // Returns a line such as "gus in lab" for each person in a report.
 fn lines_of(report: Reply) -> List<Text> {
   List.filled_by(report.int_at("people.size"), at => {
