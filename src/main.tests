@@ -1035,3 +1035,45 @@ test "the server agrees with the model over a long run, which reaches every answ
     }
   })
 }
+
+// The model has no disk, so it counts every exit.
+fn Twins.leave_unsaved(edit self, badge: Badge, door: Door) {
+  if not @model.doors_with_keys.has(door) or @model.plan.is_sideways(door) { return }
+  expect @office.leave(badge.name, door.name) == @model.swipe(badge, door, false)
+}
+
+test "exits that the disk missed count from the next swipe on, in their turn, and just once"
+    with scenarios {
+  set_time_limit(5m)
+  var rng = random.new(1)
+  with_server(() => {
+    var twins = open_twins()
+    for _ in 0..300 {
+      for _ in 0..3 {
+        for step in likely_steps(edit rng) { twins.take_step(step) }
+      }
+
+      set_disk_fault(one_of(edit rng, [scenarios.DiskFault.error, :full]), optional: true)
+      for _ in 0..=rng.below(4) {
+        twins.leave_unsaved(one_of(edit rng, Badge.all), one_of(edit rng, Door.all))
+      }
+
+      set_disk_fault(:ok)
+      wait(1m)
+
+      // Reception may act first, on a roll call that's out of date.
+      who = one_of(edit rng, [Who.host(:ann), :host(:bo), :guest(:gus), :guest(:gwen)])
+      listed = twins.lines(twins.office.rita.get("/roll-call"), "people", ["name"])
+      is_listed = listed.has(twins.model.people[twins.model.find(who)].name)
+      if is_listed and rng.chance(0.3) { twins.take_step(:sign_out(who)) }
+      if rng.chance(0.3) {
+        twins.take_step(:set_badge(who, one_of(edit rng, Badge.all)))
+      }
+
+      for door in [one_of(edit rng, [Door.front, :hall, :lab]), :front] {
+        twins.take_step(:go_in(one_of(edit rng, Badge.all), door))
+        twins.compare_reports()
+      }
+    }
+  })
+}
