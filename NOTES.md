@@ -37,8 +37,11 @@ Doors
   they arrive, and only each person's latest is kept.
 - Each swipe is decided afresh. Unlike the other writes, it ignores an `idempotency-key` header.
 - An unknown badge opens the way out, but puts nobody on the roll call.
-- An exit that can't be saved, or isn't within 2 seconds, is answered with `is_saved: false`, and the
-  person may stay on the roll call. An entry that can't be saved gets an error.
+- An exit that can't be saved, or isn't within 2 seconds, is answered with `is_saved: false`. The
+  next swipe that can be saved, at any door, counts it first. Until then the reports and handovers go
+  by the old place. It's dropped if, before that, the server restarts, reception signs the person out
+  or takes their badge, or the area that it led to is removed.
+- An entry that can't be saved gets an error.
 - A plan is refused if an area has no door toward the exit, if such doors form a circle, or if it
   drops an area that someone is in. The last plan to be saved wins.
 - A door has one key, which ends when it's replaced or the door is removed, and not when the

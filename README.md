@@ -88,8 +88,9 @@ answer covers the calls that return, and not one that panics or runs out of time
 - Any other door opens just for the badge of a current employee, or of a guest whose pass is good.
   If that guest needs an escort and the area is restricted, their current host must also be a
   current employee who is recorded there.
-- A swipe records its holder on the side where they end up, and changes no other person, pass or
-  part of the plan.
+- A swipe records its holder on the side where they end up, and changes no pass or part of the plan.
+  It moves someone else only to where an unsaved exit of theirs led. That such exits are all
+  remembered, and counted before the decision, is only tested.
 - What's decided is the badge and the direction that the reader sent, at the door that its key is
   for, and the reply to that change is the decision. The reader is sent that reply, an error, or,
   only at its own way out, "open" with `is_saved: false`.

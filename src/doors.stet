@@ -85,18 +85,20 @@ pub fn swipe(
   }
 
   verdict = if way.is_toward_exit { :way_out } else { decide_entry(state, person, way.to, now) }
-  place = if verdict.opens { way.to } else { way.from }
-  if place == outside {
-    state.record_outside(id)
-  } else {
-    state.record_inside(id, Presence { area: place, seen_at: now })
-  }
-
+  record_place(edit state, id, if verdict.opens { way.to } else { way.from }, now)
   verdict
 }
 
+pub fn record_place(edit state: State, id: Str, place: Str, seen_at: Moment) {
+  if place == outside {
+    state.record_outside(id)
+  } else {
+    state.record_inside(id, Presence { area: place, seen_at })
+  }
+}
+
 // A reader may send anything at all, such as an empty code for a badge that it couldn't read.
-fn holder_of(state: State, code: Str) -> (Text, Person)? {
+pub fn holder_of(state: State, code: Str) -> (Text, Person)? {
   state.people.find(it => it.badge, try Badge.of(code))
 }
 

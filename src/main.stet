@@ -12,6 +12,7 @@ import ./access { Role }
 import ./accounts
 import ./building
 import ./doors
+import ./exits { ExitLog, Exits }
 import ./front_desk
 import ./handovers
 import ./passes
@@ -23,11 +24,19 @@ import ./state { database, State }
 
 // Only a badge puts someone on the roll call, and only a badge, a sign-out or a check-out takes
 // them off. Each of those has a claim that it moves nobody else.
-claim never uses State.record_inside except [doors.swipe]
-claim never uses State.record_outside except [doors.swipe, front_desk.sign_out, passes.check_out]
+claim never uses State.record_inside except [doors.swipe, exits.catch_up]
+
+claim never uses State.record_outside except [
+  doors.swipe,
+  exits.catch_up,
+  front_desk.sign_out,
+  passes.check_out,
+]
 
 // A badge only counts if a reader has reported it.
 claim never uses doors.swipe except [readers.swipe]
+claim never uses exits.catch_up except [readers.swipe]
+claim never uses Exits.add except [readers.swipe]
 
 fn add_routes(edit router: http.Router<Text>) {
   accounts.add_routes(edit router)
@@ -60,16 +69,18 @@ fn main() {
   http_config.validate(host)
   with saved_state.Store = database.open(), settings.Given = settings.give(office_zone) {
     staff.add_owner()
-    cores.each(config.core_count(port), _ => {
-      http.serve(
-        host,
-        port,
-        http_config,
-        sign_in,
-        http.coded_errors,
-        add_routes,
-        store: database.upkeep(),
-      )
-    })
+    with Exits = ExitLog(database.state()) {
+      cores.each(config.core_count(port), _ => {
+        http.serve(
+          host,
+          port,
+          http_config,
+          sign_in,
+          http.coded_errors,
+          add_routes,
+          store: database.upkeep(),
+        )
+      })
+    }
   }
 }

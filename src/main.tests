@@ -439,6 +439,21 @@ test "a host who badged out while the disk was failing is no escort afterward" w
   })
 }
 
+test "when swipes race to save a missed exit, it doesn't undo a later entry" with scenarios {
+  with_server(() => {
+    office = open_office()
+    expect office.enter("ann", "front") == "allowed"
+    set_disk_fault(each(scenarios.DiskFault.error, :slow(5s)))
+    expect office.swipe("ann", "front", "outward").json_at("is_saved") == "false"
+    set_disk_fault(:ok)
+    expect scenarios.becomes_true(1m, () => office.give_badge(office.bo.id, "bo").status() == 204)
+    reasons =
+      simulate(only: [], () => tasks.map(["ann", "bo"], badge => office.enter(badge, "hall")))
+    expect reasons == ["allowed", "allowed"]
+    expect office.roll_call() == ["ann in hall", "bo in hall"]
+  })
+}
+
 // Returns a line such as "gus in lab" for each person in a report.
 fn lines_of(report: Reply) -> List<Text> {
   List.filled_by(report.int_at("people.size"), at => {

@@ -10,6 +10,7 @@ import server/saved_state
 import server/verbs { Verbs }
 import ./access { Admin }
 import ./doors { Direction, Verdict }
+import ./exits { Exits }
 import ./floor_plan { Door }
 import ./state { database, State }
 
@@ -141,9 +142,23 @@ fn record(
     state.plan.doors.row(door_id) == door and direction == sent.direction and code == sent.badge
   }
 
+  // Nothing is decided until the exits that came before it have been counted.
+  claim before doors.swipe(_, _, _, _, _) {
+    any exits.catch_up(_, counted) returned _ {
+      any Exits.after returned listed { identical(counted, listed[..]) }
+    }
+  }
+
   claim if succeeds {
     any saved_state.Database<State>.write returned reply { identical(result, reply) }
   }
+
+  saved = database.state()
+  if is_leaving {
+    exits.note(saved, door_of(saved, door_id), sent.badge, Clock.now())
+  }
+
+  unsaved_exits = Exits.after(saved.exits_counted)
 
   // A repeated idempotency key would get the first answer again, though the host may have left or
   // the pass ended since, and nothing would be recorded.
@@ -161,6 +176,7 @@ fn record(
     }
 
     if is_leaving { tx.allow_when_full() }
+    exits.catch_up(edit state, unsaved_exits)
     verdict = doors.swipe(edit state, door_of(state, door_id), sent.direction, sent.badge, tx.now)
     http.json_of(200, answer(verdict, is_saved: true))
   }))

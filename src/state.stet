@@ -43,6 +43,9 @@ pub type State {
 
   // This has the same keys, so nobody can be in two places. Anyone without a row is outside.
   pub readonly inside: store.Table<Text, Presence, store.InMemory, PresenceIndexes> = store.Table(),
+
+  // The number of the latest exit that `inside` allows for (exits.stet).
+  pub exits_counted: Int = 0,
 }
 
 pub State is store.Tables
@@ -130,7 +133,7 @@ pub State is saved_state.Stored {
 
   fn rules(before: State, after: State, edit tx: Tx) {
     // A new table won't compile until it's listed here.
-    State { plan, people, inside } = after
+    State { plan, people, inside, exits_counted: _ } = after
 
     nobody_removed = people.all_changes(before.people, (_, _, person) => person is not none)
     kept_nobody_removed = tx.keeps_rule("nobody's record is removed", nobody_removed)
