@@ -7,12 +7,31 @@ SPEC.md is a short brief. These are the places where it could be read two ways, 
    then disagree. The way out wins: the door opens, and the guest is listed as stranded.
 2. **What does "with the host" mean to a door reader?** The host is recorded in the area that the
    guest is entering, so the host badges first. There's no time window, so a host who left without
-   badging counts as present until they badge again or reception signs them out.
+   badging counts as present until they badge again or reception signs them out, even a week later,
+   and their guest is let in alone and isn't listed as stranded. So does one whose exit was lost
+   because the service was down or restarted. The alternative is to need a badge from the host in the
+   last few minutes, so that a host who is already in the room would have to badge again.
 3. **Which doors lead toward the exit?** The administrator says, by naming each door's inner and
    outer side. It isn't worked out from distances, or a new fire exit in a lab would turn the door
    into that lab into a way out.
 4. **Who is stranded?** A guest who needs an escort and is in a restricted area without one, and also
    any guest who is still inside on a pass that has expired or been canceled.
+5. **May a way out have no working reader?** It may: nothing checks that its door has a key, and the
+   key to an occupied room's only exit can be revoked. Getting out then rests on how the reader is set
+   up (README.md), and those exits aren't recorded. Refusing that would leave no way to stop a stolen
+   key but to replace it.
+6. **Must the service itself answer at an exit, whatever the disk does?** It can't always. The
+   store rewrites its files a minute after each start, and then about every eight hours. If the disk
+   is slow or hung just then, nothing is answered until that's done, not even an exit or the roll
+   call. Readers have to time out and open. The alternative is to answer exits from another process.
+7. **Does an entry count if the reader gave up waiting for it?** It does, so with a slow disk a host
+   can be recorded beyond a door that stayed shut, and be an escort there. To know better, readers
+   would have to report that the door opened.
+8. **Who can remove an owner?** Nobody. An owner can't be dismissed, demoted or invited again, even by
+   another owner, so one who leaves keeps their account, and one without a password can't get one.
+   The alternative is a higher rank for whoever is named in `ADMIN_NAME`.
+9. **Should dismissing an administrator end the door keys that they issued?** It doesn't, since those
+   readers would stop. One who kept a key can still report badges at that door until it's replaced.
 
 ## Rules that must always hold
 1. A guest who needs an escort is let further into a restricted area only when the host who is
@@ -49,7 +68,9 @@ Doors
 
 Guests
 - A pass is for the day on which it's issued, until midnight at the office. It opens every area.
+  That's by the server's clock, so setting the clock back to its day makes it good again.
 - A guest can't be checked out while recorded in a restricted area. Sign them out first if they've gone.
+- The reports sort names by their bytes, so "de Vries" and "Émile" come after "Zoe".
 - A guest shows as stranded for the moment between their host's badge and their own.
 - A guest who needs an escort and is in a restricted area can only be accepted by a colleague who is
   there. An offer stands until it's accepted, replaced or called off, or the guest is checked out.

@@ -76,12 +76,14 @@ exit. A door with `"is_sideways": true`, as between two labs, is an entry in bot
 
 **Readers.** A swipe's answer is `{"open": …, "reason": …, "is_saved": …}`. The reason is `way_out`,
 `allowed`, `no_escort`, `pass_expired`, `pass_canceled`, `dismissed` or `unknown_badge`. Set up each
-reader so that, without a 200, it opens toward the exit and stays shut otherwise: the service can't
-open a door while it's down, or for a reader whose key has been revoked.
+reader so that, without a 200 within about 3 seconds, it opens toward the exit and stays shut
+otherwise: the service can't open a door while it's down or stalled, or for a reader whose key has
+been revoked.
 
 ## What's proved, and what isn't
 The proofs take the libraries at their word, including the store and sign-in. A proof about an
-answer covers the calls that return, and not one that panics or runs out of time.
+answer covers the calls that return, and not one that panics or runs out of time. They go by where people
+are recorded, and NOTES.md says when that can differ from where they are.
 
 **Proved of a swipe**
 - The decision at a door toward the exit is always to open.
@@ -89,8 +91,8 @@ answer covers the calls that return, and not one that panics or runs out of time
   If that guest needs an escort and the area is restricted, their current host must also be a
   current employee who is recorded there.
 - A swipe records its holder on the side where they end up, and changes no pass or part of the plan.
-  It moves someone else only to where an unsaved exit of theirs led. That such exits are all
-  remembered, and counted before the decision, is only tested.
+  It moves someone else only to where an unsaved exit of theirs led. That such exits are
+  remembered rightly, and that each is counted before the decision, is only tested.
 - What's decided is the badge and the direction that the reader sent, at the door that its key is
   for, and the reply to that change is the decision. The reader is sent that reply, an error, or,
   only at its own way out, "open" with `is_saved: false`.
@@ -121,8 +123,8 @@ These stop at the library, which finds a key's door, passes on a change's reply 
 - A pass's day and its need for an escort never change, a cancellation or a check-out is never
   undone, and nobody's record is removed.
 - Only a reader's swipe puts someone on the roll call, and only that, a sign-out or a check-out
-  takes them off. Each moves only the person it's for, and a check-out never takes anyone from a
-  restricted area. This one stops at src/state.stet, where a new method could edit the table
+  takes them off. The last two move only the person they're for, and a check-out never takes anyone
+  from a restricted area. This one stops at src/state.stet, where a new method could edit the table
   directly, and then only the checks below would apply.
 
 **Also proved:** accepting a handover never leaves the guest without an escort that they need. And
@@ -142,4 +144,5 @@ the list of passes and the writes give no code away, is only tested.
 - When a day ends, accounts and invitations, and the rest of who may call what.
 - That a host can't tell that a colleague has a guest who hasn't come in.
 - Opening the way out within seconds when the disk is full, broken or slow, and keeping the records
-  through crashes and races.
+  through crashes and races. A disk that stalls while the store rewrites its files does hold up the
+  way out (NOTES.md, question 6).
