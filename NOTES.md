@@ -3,35 +3,15 @@
 ## Open questions
 SPEC.md is a short brief. These are the places where it could be read two ways, and what was chosen.
 
-1. **What if the way out leads through a restricted area?** "Only with the host" and "never refused"
-   then disagree. The way out wins: the door opens, and the guest is listed as stranded.
 2. **What does "with the host" mean to a door reader?** The host is recorded in the area that the
    guest is entering, so the host badges first. There's no time window, so a host who left without
    badging counts as present until they badge again or reception signs them out, even a week later,
    and their guest is let in alone and isn't listed as stranded. So does one whose exit was lost
    because the service was down or restarted. The alternative is to need a badge from the host in the
    last few minutes, so that a host who is already in the room would have to badge again.
-3. **Which doors lead toward the exit?** The administrator says, by naming each door's inner and
-   outer side. It isn't worked out from distances, or a new fire exit in a lab would turn the door
-   into that lab into a way out.
-4. **Who is stranded?** A guest who needs an escort and is in a restricted area without one, and also
-   any guest who is still inside on a pass that has expired or been canceled.
-5. **May a way out have no working reader?** It may: nothing checks that its door has a key, and the
-   key to an occupied room's only exit can be revoked. Getting out then rests on how the reader is set
-   up (README.md), and those exits aren't recorded. Refusing that would leave no way to stop a stolen
-   key but to replace it.
-6. **Must the service itself answer at an exit, whatever the disk does?** It can't always. The
-   store rewrites its files a minute after each start, and then about every eight hours. If the disk
-   is slow or hung just then, nothing is answered until that's done, not even an exit or the roll
-   call. Readers have to time out and open. The alternative is to answer exits from another process.
-7. **Does an entry count if the reader gave up waiting for it?** It does, so with a slow disk a host
-   can be recorded beyond a door that stayed shut, and be an escort there. To know better, readers
-   would have to report that the door opened.
 8. **Who can remove an owner?** Nobody. An owner can't be dismissed, demoted or invited again, even by
    another owner, so one who leaves keeps their account, and one without a password can't get one.
    The alternative is a higher rank for whoever is named in `ADMIN_NAME`.
-9. **Should dismissing an administrator end the door keys that they issued?** It doesn't, since those
-   readers would stop. One who kept a key can still report badges at that door until it's replaced.
 
 ## Rules that must always hold
 1. A guest who needs an escort is let further into a restricted area only when the host who is
@@ -50,6 +30,10 @@ SPEC.md is a short brief. These are the places where it could be read two ways, 
 
 ## Other rules
 Doors
+- The administrator says which doors lead toward the exit, by naming each one's inner and outer side.
+  It isn't worked out from distances, so a new fire exit changes no other door.
+- The way out opens even if it leads through a restricted area. A guest who is then alone there is
+  listed as stranded.
 - A reader is believed over the record. Nobody is refused for being thought to be somewhere else,
   and someone who is refused is recorded on the reader's side of the door, even if that's outside.
 - Someone for whom a door opens is taken to have gone through it. Swipes count in the order that
@@ -60,17 +44,25 @@ Doors
   next swipe that can be saved, at any door, counts it first. Until then the reports and handovers go
   by the old place. It's dropped if, before that, the server restarts, reception signs the person out
   or takes their badge, or the area that it led to is removed.
-- An entry that can't be saved gets an error.
+- An entry that can't be saved gets an error. One that's saved counts even if the reader gave up
+  waiting, so with a slow disk someone can be recorded beyond a door that stayed shut.
+- The store rewrites its files a minute after each start, and then about every eight hours. If the
+  disk is slow or hung just then, nothing is answered until that's done, not even an exit or the roll
+  call. Readers have to time out and open toward the exit, and no second process answers for them.
 - A plan is refused if an area has no door toward the exit, if such doors form a circle, or if it
   drops an area that someone is in. The last plan to be saved wins.
 - A door has one key, which ends when it's replaced or the door is removed, and not when the
-  administrator who issued it leaves.
+  administrator who issued it leaves. One who kept it can report badges there until it's replaced.
+- A way out needn't have a working reader, and the key to an occupied room's only exit can be
+  revoked. Getting out then rests on how the reader is set up, and those exits aren't recorded.
 
 Guests
 - A pass is for the day on which it's issued, until midnight at the office. It opens every area.
   That's by the server's clock, so setting the clock back to its day makes it good again.
 - A guest can't be checked out while recorded in a restricted area. Sign them out first if they've gone.
 - The reports sort names by their bytes, so "de Vries" and "Émile" come after "Zoe".
+- A guest is stranded if they need an escort and are in a restricted area without one, or are still
+  inside on a pass that has expired or been canceled.
 - A guest shows as stranded for the moment between their host's badge and their own.
 - A guest who needs an escort and is in a restricted area can only be accepted by a colleague who is
   there. An offer stands until it's accepted, replaced or called off, or the guest is checked out.

@@ -80,6 +80,13 @@ reader so that, without a 200 within about 3 seconds, it opens toward the exit a
 otherwise: the service can't open a door while it's down or stalled, or for a reader whose key has
 been revoked.
 
+## For administrators
+- **When you dismiss an administrator or an owner, replace the door keys that they issued,** with
+  `POST /doors/:id/key`. Those keys go on working until you do. If you don't know which they are,
+  replace them all.
+- **Keep a session open for the roll call,** since nobody can log in while the disk is failing.
+  A session ends after 30 days, so log in again before then.
+
 ## What's proved, and what isn't
 The proofs take the libraries at their word, including the store and sign-in. A proof about an
 answer covers the calls that return, and not one that panics or runs out of time. They go by where people
@@ -145,4 +152,4 @@ the list of passes and the writes give no code away, is only tested.
 - That a host can't tell that a colleague has a guest who hasn't come in.
 - Opening the way out within seconds when the disk is full, broken or slow, and keeping the records
   through crashes and races. A disk that stalls while the store rewrites its files does hold up the
-  way out (NOTES.md, question 6).
+  way out, as NOTES.md says.
