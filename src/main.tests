@@ -217,11 +217,14 @@ data Office {
 }
 
 fn open_office() -> Office {
+  open_office_with(office_plan, ["front", "hall", "lab", "fire", "vault", "side"])
+}
+
+fn open_office_with(plan: Str, doors: [Str]) -> Office {
   olive = log_in("olive")
-  expect olive.put("/plan", office_plan).status() == 204
+  expect olive.put("/plan", plan).status() == 204
   rita = hire(olive, "rita", "reception").client
   (ann, bo) = (hire(olive, "ann", "host"), hire(olive, "bo", "host"))
-  doors = ["front", "hall", "lab", "fire", "vault", "side"]
   office = Office {
     olive,
     rita,
@@ -623,6 +626,108 @@ test "when an acceptance races with a new offer, just one of them works" with sc
     expect (accepted, offered) is (204, 404) | (404, 204)
     host = if accepted == 204 { office.bo.id } else { office.ann.id }
     expect office.rita.get("/passes/{gus}").text_at("host") == host
+  })
+}
+
+// outside - lobby - lab - store, with two doors from the lobby to the lab.
+const two_door_plan = `
+  {
+    "areas": {
+      "lobby": {"name": "Lobby", "is_restricted": false},
+      "lab": {"name": "Lab", "is_restricted": true},
+      "store": {"name": "Store", "is_restricted": true}
+    },
+    "doors": {
+      "front": {"inner": "lobby", "outer": "outside"},
+      "north": {"inner": "lab", "outer": "lobby"},
+      "south": {"inner": "lab", "outer": "lobby"},
+      "store-door": {"inner": "store", "outer": "lab"}
+    }
+  }
+  `
+
+fn open_two_door_office() -> Office {
+  open_office_with(two_door_plan, ["front", "north", "south", "store-door"])
+}
+
+fn next_second() -> Moment { Moment.from_seconds(Clock.now().seconds() + 1) }
+
+fn Office.enter_at(self, at: Moment, badge: Str, door: Str) -> Text {
+  wait(at - Clock.now())
+  @enter(badge, door)
+}
+
+test "one swipe brings in all of a host's guests, and a long meeting strands nobody"
+    with scenarios {
+  with_server(() => {
+    office = open_two_door_office()
+    _ = (office.issue("gus"), office.issue("hal"))
+    began = next_second()
+    expect office.enter_at(began, "ann", "north") == "allowed"
+    expect office.enter_at(began + 5s, "gus", "north") == "allowed"
+    expect office.enter_at(began + 120s, "hal", "north") == "allowed"
+    wait(2h)
+    expect office.stranded().is_empty()
+    expect office.roll_call() == ["ann in lab", "gus in lab", "hal in lab"]
+  })
+}
+
+test "a guest who comes over two minutes after their host waits for another swipe" with scenarios {
+  with_server(() => {
+    office = open_two_door_office()
+    _ = office.issue("gus")
+    began = next_second()
+    expect office.enter_at(began, "ann", "north") == "allowed"
+    expect office.enter_at(began + each(120_001ms, 121s, 3m), "gus", "north") == "no_escort"
+    expect office.roll_call() == ["ann in lab", "gus in lobby"]
+    for badge in ["ann", "gus"] { expect office.enter(badge, "north") == "allowed" }
+  })
+}
+
+test "a host who went home last week without badging lets nobody in" with scenarios {
+  with_server(() => {
+    office = open_two_door_office()
+    expect office.enter("ann", "north") == "allowed"
+    wait(day * 7)
+    _ = office.issue("gus")
+    expect office.enter("gus", "north") == "no_escort"
+  })
+}
+
+test "a guest needs the door of their host's latest swipe, which outlasts a restart"
+    with scenarios {
+  with_server(() => {
+    office = open_two_door_office()
+    _ = (office.issue("gus"), office.issue("hal"))
+    began = next_second()
+    expect office.enter_at(began, "ann", "north") == "allowed"
+    expect office.enter_at(began + 1s, "gus", "south") == "no_escort"
+    start([])
+    expect office.enter_at(began + 60s, "gus", "north") == "allowed"
+    expect office.enter_at(began + 61s, "ann", "south") == "allowed"
+    expect office.enter_at(began + 70s, "hal", "north") == "no_escort"
+  })
+}
+
+test "a handover needs no recent swipe, and then the guest follows only the new host"
+    with scenarios {
+  with_server(() => {
+    office = open_two_door_office()
+    gus = office.issue("gus")
+    for badge in ["ann", "gus"] { expect office.enter(badge, "north") == "allowed" }
+    expect office.enter("bo", "south") == "allowed"
+    wait(1h)
+    expect offer(office.ann.client, gus, office.bo.id).status() == 204
+    expect accept(office.bo.client, gus).status() == 204
+    expect office.enter("ann", "store-door") == "allowed"
+    expect office.enter("gus", "store-door") == "no_escort"
+    expect office.roll_call() == ["bo in lab", "gus in lab", "ann in store"]
+    expect office.stranded().is_empty()
+
+    for badge in ["bo", "gus"] { expect office.enter(badge, "store-door") == "allowed" }
+    wait(1h)
+    expect office.leave("gus", "store-door") == "way_out"
+    expect office.stranded() == ["gus in lab"]
   })
 }
 
