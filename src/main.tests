@@ -905,6 +905,7 @@ type Step =
   | go_in(Badge, Door)
   | go_out(Badge, Door)
   | escort_in(Guest, Door)
+  | straggle(Guest, Way, Delay, Way)
   | issue(Guest, Badge, Host, needs_escort: Bool)
   | cancel(Guest)
   | check_out(Guest)
@@ -916,8 +917,19 @@ type Step =
   | set_dismissed(Host, Bool)
   | redraw(Plan)
   | issue_key(Door)
+  | pause(Delay)
   | next_day
   | crash
+
+data Way { door: Door, is_inward: Bool }
+
+// These never add up to just under two minutes, where the time that calls take would matter.
+table Delay | length: Duration {
+  moment    | 0s
+  short     | 45s
+  long      | 90s
+  too_long  | 135s
+}
 
 // `ids` has the server's id for each of the model's people, and `answers` those given so far.
 data Twins { office: Office, model: Model, ids: List<Text>, answers: Set<Text> = Set() }
@@ -970,15 +982,29 @@ fn Twins.agree(edit self, reply: Reply, expected: Str) {
   }
 }
 
+fn Twins.swipe(edit self, badge: Badge, way: Way) {
+  expected = @model.swipe(badge, way.door, way.is_inward, Clock.now())
+  direction = if way.is_inward { "inward" } else { "outward" }
+  @agree(@office.swipe(badge.name, way.door.name, direction), expected)
+}
+
+fn Twins.swipe_as(edit self, who: Who, way: Way) {
+  if @model.people[@model.find(who)].badge is some(badge) { @swipe(badge, way) }
+}
+
 fn Twins.take_step(edit self, step: Step) {
   (olive, rita) = (@office.olive, @office.rita)
   match step {
-    :go_in(badge, door) =>
-      @agree(@office.swipe(badge.name, door.name, "inward"), @model.swipe(badge, door, true))
-    :go_out(badge, door) =>
-      @agree(@office.swipe(badge.name, door.name, "outward"), @model.swipe(badge, door, false))
-    :escort_in(guest, door) => for who in [Who.host(@model.visit(guest).host), :guest(guest)] {
-      if @model.people[@model.find(who)].badge is some(badge) { @take_step(:go_in(badge, door)) }
+    :go_in(badge, door) => @swipe(badge, Way { door, is_inward: true })
+    :go_out(badge, door) => @swipe(badge, Way { door, is_inward: false })
+    :escort_in(guest, door) => {
+      way = Way { door, is_inward: true }
+      @take_step(:straggle(guest, way, :moment, way))
+    }
+    :straggle(guest, hosts_way, delay, guests_way) => {
+      @swipe_as(:host(@model.visit(guest).host), hosts_way)
+      wait(delay.length)
+      @swipe_as(:guest(guest), guests_way)
     }
     :issue(guest, badge, host, needs_escort) => {
       body = json.object().put("name", @model.next_name(guest)).put("badge", badge.name)
@@ -1030,6 +1056,7 @@ fn Twins.take_step(edit self, step: Step) {
       @agree(reply, @model.issue_key(door))
       if reply.status() == 201 { @office.readers[door.name] = reader_with(door.name, reply) }
     }
+    :pause(delay) => wait(delay.length)
     // Sessions end after 30 days, which the model leaves out.
     :next_day => if @model.day < 29 {
       wait(day)
@@ -1107,7 +1134,8 @@ fn likely_steps(edit rng: random.Rng) -> List<Step> {
   (badge, door) = (one_of(edit rng, Badge.all), one_of(edit rng, Door.all))
   who = one_of(edit rng, [Who.host(host), :guest(guest)])
   caller = one_of(edit rng, [Caller.reception, :host(:ann), :host(:bo)])
-  match rng.below(100) {
+  (way, delay) = (Way { door, is_inward: rng.chance(0.7) }, one_of(edit rng, Delay.all))
+  match rng.below(115) {
     0..=14 => [:go_in(badge, door)]
     15..=29 => [:go_out(badge, door)]
     30..=44 => [:escort_in(guest, door)]
@@ -1131,6 +1159,17 @@ fn likely_steps(edit rng: random.Rng) -> List<Step> {
     96 => [:escort_in(guest, :vault), :redraw(:no_vault)]
     97 => [:issue_key(door)]
     98 => [:next_day]
+    99..=104 => [:straggle(guest, way, delay, way)]
+    105..=108 => {
+      other_way = Way { door: one_of(edit rng, Door.all), is_inward: rng.chance(0.7) }
+      [:straggle(guest, way, :moment, other_way)]
+    }
+    109..=111 => [
+      :escort_in(guest, door),
+      :go_in(badge, one_of(edit rng, Door.all)),
+      :go_in(badge, door),
+    ]
+    112..=113 => [:pause(delay)]
     else => [:crash]
   }
 }
@@ -1159,7 +1198,7 @@ test "the server agrees with the model over a long run, which reaches every answ
 // The model has no disk, so it counts every exit.
 fn Twins.leave_unsaved(edit self, badge: Badge, door: Door) {
   if not @model.doors_with_keys.has(door) or @model.plan.is_sideways(door) { return }
-  expect @office.leave(badge.name, door.name) == @model.swipe(badge, door, false)
+  expect @office.leave(badge.name, door.name) == @model.swipe(badge, door, false, Clock.now())
 }
 
 test "exits that the disk missed count from the next swipe on, in their turn, and just once"

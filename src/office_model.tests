@@ -53,8 +53,16 @@ pub data Visit {
   is_checked_out: Bool = false,
 }
 
+pub data Swipe { door: Door, is_inward: Bool, did_open: Bool, at: Moment }
+
 // Everyone's name is different. Only a guest has a `visit`.
-pub data Person { name: Text, badge: Badge?, place: Text = "outside", visit: Visit? = none }
+pub data Person {
+  name: Text,
+  badge: Badge?,
+  place: Text = "outside",
+  latest_swipe: Swipe? = none,
+  visit: Visit? = none,
+}
 
 pub data Model {
   people: List<Person> = [Person { name: "ann", badge: :ann }, Person { name: "bo", badge: :bo }],
@@ -94,7 +102,7 @@ pub fn Model.is_alone(self, visit: Visit, area: Str) -> Bool {
   visit.needs_escort and @plan.is_restricted(area) and not is_escorted
 }
 
-pub fn Model.swipe(edit self, badge: Badge, door: Door, is_inward: Bool) -> Text {
+pub fn Model.swipe(edit self, badge: Badge, door: Door, is_inward: Bool, now: Moment) -> Text {
   if not @doors_with_keys.has(door) { return "401" }
   (near, far) = if is_inward { (door.outer, door.inner) } else { (door.inner, door.outer) }
   is_exit = not is_inward and not @plan.is_sideways(door)
@@ -102,18 +110,25 @@ pub fn Model.swipe(edit self, badge: Badge, door: Door, is_inward: Bool) -> Text
     return if is_exit { "way_out" } else { "unknown_badge" }
   }
 
-  reason = if is_exit { Text("way_out") } else { @entry(at, far) }
-  @people[at].place = if reason is "way_out" | "allowed" { far } else { near }
+  reason = if is_exit { Text("way_out") } else { @entry(at, far, door, is_inward, now) }
+  did_open = reason is "way_out" | "allowed"
+  @people[at].place = if did_open { far } else { near }
+  @people[at].latest_swipe = Swipe { door, is_inward, did_open, at: now }
   reason
 }
 
-fn Model.entry(self, at: Int, area: Str) -> Text {
+fn Model.entry(self, at: Int, area: Str, door: Door, is_inward: Bool, now: Moment) -> Text {
   visit = @people[at].visit else {
     return if @dismissed.has(Host.all[at]) { "dismissed" } else { "allowed" }
   }
 
   if @status(visit) != "valid" { return "pass_{@status(visit)}" }
-  if @is_alone(visit, area) { "no_escort" } else { "allowed" }
+  if not (visit.needs_escort and @plan.is_restricted(area)) { return "allowed" }
+  is_just_behind = @people[Int(visit.host)].latest_swipe is some(hosts)
+    and hosts.did_open
+    and (hosts.door, hosts.is_inward) == (door, is_inward)
+    and hosts.at <= now <= hosts.at + 2m
+  if is_just_behind and not @is_alone(visit, area) { "allowed" } else { "no_escort" }
 }
 
 pub fn Model.next_name(self, guest: Guest) -> Text { "{guest.name} {@people.size}" }
