@@ -9,6 +9,9 @@ import ./state { Presence, State }
 pub type Direction = inward | outward
 pub Direction is Json
 
+// One way through the door that has this id.
+pub data Passage { door_id: Text, direction: Direction }
+
 pub table Verdict | opens: Bool {
   way_out         | true
   allowed         | true
@@ -34,6 +37,7 @@ pub fn crossing(door: Door, direction: Direction) -> Crossing {
 // who is refused is recorded on the reader's side, wherever they were thought to be.
 pub fn swipe(
   edit state: State,
+  door_id: Str,
   door: Door,
   direction: Direction,
   code: Str,
@@ -51,7 +55,7 @@ pub fn swipe(
 
   claim every id: Text {
     if promises.holds_badge(old state, id, code) and not is_exit {
-      result.opens == promises.may_enter(old state, id, far_side, now)
+      result.opens == promises.may_enter(old state, id, door_id, direction, far_side, now)
     }
   }
 
@@ -59,6 +63,21 @@ pub fn swipe(
   claim every id: Text {
     if promises.holds_badge(old state, id, code) and result.opens and not is_exit {
       not promises.is_left_alone(state, id)
+    }
+  }
+
+  // Nor does it take them into a restricted area unless their host has just been let through there.
+  claim every id: Text {
+    if promises.holds_badge(old state, id, code)
+        and result.opens
+        and not is_exit
+        and promises.pass_of(state, id) is some(pass)
+        and pass.needs_escort
+        and promises.is_in_restricted_area(state, id) {
+      state.inside.row(pass.host) is some(hosts)
+        and state.inside.row(id) is some(guests)
+        and hosts.opened == guests.opened
+        and 0s <= guests.seen_at - hosts.seen_at <= 2m
     }
   }
 
@@ -71,11 +90,16 @@ pub fn swipe(
     }
   }
 
-  // That's all it changes, and the record has the time of this swipe.
+  // That's all it changes, and the record has the time of this swipe and just what it opened.
   claim identical(state.people, (old state).people) and identical(state.plan, (old state).plan)
   claim every id: Text {
     if promises.holds_badge(old state, id, code) and state.inside.row(id) is some(presence) {
       presence.seen_at == now
+        and if result.opens {
+          promises.has_opened(presence, door_id, direction)
+        } else {
+          presence.opened is none
+        }
     }
   }
 
@@ -84,16 +108,22 @@ pub fn swipe(
     return if way.is_toward_exit { :way_out } else { :unknown_badge }
   }
 
+  passage = Passage { door_id, direction }
   verdict = if way.is_toward_exit { :way_out } else { decide_entry(state, person, way.to, now) }
-  record_place(edit state, id, if verdict.opens { way.to } else { way.from }, now)
+  if verdict.opens {
+    record_place(edit state, id, way.to, now, opened: passage)
+  } else {
+    record_place(edit state, id, way.from, now, opened: none)
+  }
+
   verdict
 }
 
-pub fn record_place(edit state: State, id: Str, place: Str, seen_at: Moment) {
+pub fn record_place(edit state: State, id: Str, place: Str, seen_at: Moment, opened: Passage?) {
   if place == outside {
     state.record_outside(id)
   } else {
-    state.record_inside(id, Presence { area: place, seen_at })
+    state.record_inside(id, Presence { area: place, seen_at, opened })
   }
 }
 

@@ -1,12 +1,12 @@
 // The way out opens even if the exit can't be saved. So each exit is kept in memory until it has
 // been, and each swipe first saves any that were missed. Otherwise a host who had left would go on
 // counting as an escort.
-import ./doors
+import ./doors { Passage }
 import ./floor_plan { Door, outside }
 import ./promises
 import ./state { State }
 
-pub data Exit { person: Text, was_inside: Bool, to: Text, at: Moment }
+pub data Exit { person: Text, was_inside: Bool, door_id: Text, to: Text, at: Moment }
 
 // Exits are numbered as they arrive, and `State.exits_counted` says how far the store has got.
 pub data Numbered { number: Int, exit: Frozen<Exit> }
@@ -29,9 +29,9 @@ pub fn ExitLog.after(edit self, saved_number: Int) -> List<Numbered> {
   @latest.values()
 }
 
-pub fn note(saved: State, door: Door, code: Str, at: Moment) {
+pub fn note(saved: State, door_id: Str, door: Door, code: Str, at: Moment) {
   (person, _) = doors.holder_of(saved, code) else return
-  Exits.add(Exit { was_inside: saved.inside.has(person), person, to: door.outer, at })
+  Exits.add(Exit { was_inside: saved.inside.has(person), person, door_id, to: door.outer, at })
 }
 
 // Another change may have counted some of these since they were listed.
@@ -56,7 +56,8 @@ pub fn catch_up(edit state: State, exits: [Numbered]) {
     state.exits_counted = max(state.exits_counted, each.number)
     exit = each.exit
     if still_counts(state, exit) {
-      doors.record_place(edit state, exit.person, exit.to, exit.at)
+      opened = Passage { door_id: exit.door_id, direction: :outward }
+      doors.record_place(edit state, exit.person, exit.to, exit.at, opened)
     }
   }
 }

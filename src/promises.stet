@@ -1,8 +1,9 @@
 // The terms in which the claims state NOTES.md's rules. They read the stored rows themselves, and
 // call none of the code that they judge, so that one slip can't change both.
+import ./doors { Direction }
 import ./floor_plan { Door, Drawing, FloorPlan }
 import ./people { Pass, PassStatus }
-import ./state { State }
+import ./state { Presence, State }
 
 pub spec fn holds_badge(state: State, id: Str, code: Str) -> Bool {
   state.people.row(id)?.badge is some(badge) and badge == code
@@ -46,10 +47,26 @@ spec fn has_host_in(state: State, pass: Pass, area: Str) -> Bool {
   works_here(state, pass.host) and state.inside.row(pass.host)?.area == area
 }
 
-pub spec fn may_enter(state: State, id: Str, area: Str, now: Moment) -> Bool {
+pub spec fn has_opened(presence: Presence, door_id: Str, direction: Direction) -> Bool {
+  presence.opened is some(passage) and passage.door_id == door_id and passage.direction == direction
+}
+
+pub spec fn may_enter(
+  state: State,
+  id: Str,
+  door_id: Str,
+  direction: Direction,
+  area: Str,
+  now: Moment,
+) -> Bool {
   pass = pass_of(state, id) else return works_here(state, id)
   is_good(pass, now)
-    and if pass.needs_escort and is_restricted(state, area) { has_host_in(state, pass, area) }
+    and if pass.needs_escort and is_restricted(state, area) {
+      has_host_in(state, pass, area)
+        and state.inside.row(pass.host) is some(hosts)
+        and has_opened(hosts, door_id, direction)
+        and hosts.seen_at <= now <= hosts.seen_at + 120s
+    }
 }
 
 pub spec fn is_left_alone(state: State, id: Str) -> Bool {

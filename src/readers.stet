@@ -138,12 +138,15 @@ fn record(
   is_leaving: Bool,
 ) -> Response {
   // The door is the one in the plan as it stands in that same change.
-  claim before doors.swipe(state, door, direction, code, _) {
-    state.plan.doors.row(door_id) == door and direction == sent.direction and code == sent.badge
+  claim before doors.swipe(state, id, door, direction, code, _) {
+    id == door_id
+      and state.plan.doors.row(door_id) == door
+      and direction == sent.direction
+      and code == sent.badge
   }
 
   // Nothing is decided until the exits that came before it have been counted.
-  claim before doors.swipe(_, _, _, _, _) {
+  claim before doors.swipe(_, _, _, _, _, _) {
     any exits.catch_up(_, counted) returned _ {
       any Exits.after returned listed { identical(counted, listed[..]) }
     }
@@ -155,7 +158,7 @@ fn record(
 
   saved = database.state()
   if is_leaving {
-    exits.note(saved, door_of(saved, door_id), sent.badge, Clock.now())
+    exits.note(saved, door_id, door_of(saved, door_id), sent.badge, Clock.now())
   }
 
   unsaved_exits = Exits.after(saved.exits_counted)
@@ -169,7 +172,7 @@ fn record(
     // The change makes one decision, for its own time, and its reply says just that.
     claim doors.swipe.calls.size <= 1
     claim if succeeds {
-      any doors.swipe(_, _, _, _, now) returned verdict {
+      any doors.swipe(_, _, _, _, _, now) returned verdict {
         said = Answer { open: verdict.opens, reason: verdict, is_saved: true }
         now == tx.now and identical(result, http.json_of(200, said))
       }
@@ -177,7 +180,8 @@ fn record(
 
     if is_leaving { tx.allow_when_full() }
     exits.catch_up(edit state, unsaved_exits)
-    verdict = doors.swipe(edit state, door_of(state, door_id), sent.direction, sent.badge, tx.now)
+    door = door_of(state, door_id)
+    verdict = doors.swipe(edit state, door_id, door, sent.direction, sent.badge, tx.now)
     http.json_of(200, answer(verdict, is_saved: true))
   }))
 }

@@ -3,6 +3,7 @@ import error
 import server/saved_state { Tx }
 import server/store
 import ./access { Role }
+import ./doors { Passage }
 import ./floor_plan { FloorPlan }
 import ./people { Badge, Employee, Pass, Person }
 import ./promises
@@ -26,8 +27,9 @@ pub PeopleIndexes is store.Indexes<Text, Person> {
   }
 }
 
-// Where someone was last seen by a door reader.
-pub data Presence { area: Text, seen_at: Moment }
+// Where someone was last seen by a door reader, and what that swipe opened. `opened` is none if it
+// was refused, or was saved by a release that didn't keep its door.
+pub data Presence { area: Text, seen_at: Moment, opened: Passage? = none }
 
 pub data PresenceIndexes { area: store.Index<Text> }
 
