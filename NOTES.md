@@ -3,24 +3,19 @@
 ## Open questions
 SPEC.md is a short brief. These are the places where it could be read two ways, and what was chosen.
 
-2. **What does "with the host" mean to a door reader?** The host is recorded in the area that the
-   guest is entering, so the host badges first. There's no time window, so a host who left without
-   badging counts as present until they badge again or reception signs them out, even a week later,
-   and their guest is let in alone and isn't listed as stranded. So does one whose exit was lost
-   because the service was down or restarted. The alternative is to need a badge from the host in the
-   last few minutes, so that a host who is already in the room would have to badge again.
 8. **Who can remove an owner?** Nobody. An owner can't be dismissed, demoted or invited again, even by
    another owner, so one who leaves keeps their account, and one without a password can't get one.
    The alternative is a higher rank for whoever is named in `ADMIN_NAME`.
 
 ## Rules that must always hold
-1. A guest who needs an escort is let further into a restricted area only when the host who is
-   responsible for them right now is there.
+1. A guest who needs an escort is let further into a restricted area only just behind the host who
+   is responsible for them right now. That host is recorded there, and their latest swipe opened the
+   same door, in the same direction, from 0 to 120 seconds earlier.
 2. Nobody is locked in. A door toward the exit opens for any badge, and every area has a way out.
 3. Everyone recorded as inside is on the roll call exactly once, and nobody else is.
 4. Nobody is let in on an expired or canceled pass, an unknown badge, or after being dismissed.
 5. A guest always has exactly one host, who changes only when a colleague accepts a handover.
-6. A guest who is left alone in a restricted area is on the stranded list.
+6. A guest whom the records show alone in a restricted area is on the stranded list.
 7. A badge stands for one person at a time.
 8. A pass keeps the day and the need for an escort that it was issued with. A cancellation or a
    check-out is final.
@@ -44,8 +39,9 @@ Doors
   next swipe that can be saved, at any door, counts it first. Until then the reports and handovers go
   by the old place. It's dropped if, before that, the server restarts, reception signs the person out
   or takes their badge, or the area that it led to is removed.
-- An entry that can't be saved gets an error. One that's saved counts even if the reader gave up
-  waiting, so with a slow disk someone can be recorded beyond a door that stayed shut.
+- An entry that can't be saved gets an error, and doesn't count as a swipe. One that's saved counts
+  even if the reader gave up waiting, so with a slow disk someone can be recorded beyond a door that
+  stayed shut.
 - The store rewrites its files a minute after each start, and then about every eight hours. If the
   disk is slow or hung just then, nothing is answered until that's done, not even an exit or the roll
   call. Readers have to time out and open toward the exit, and no second process answers for them.
@@ -61,6 +57,10 @@ Guests
   That's by the server's clock, so setting the clock back to its day makes it good again.
 - A guest can't be checked out while recorded in a restricted area. Sign them out first if they've gone.
 - The reports sort names by their bytes, so "de Vries" and "Émile" come after "Zoe".
+- A host's swipe still counts for their guests after a restart. One that was saved by a release
+  that didn't keep its door counts for none.
+- The 120 seconds are by the server's clock, so a swipe doesn't count while the clock is set back to
+  before it. But a step back of up to a minute only makes the service's time stand still.
 - A guest is stranded if they need an escort and are in a restricted area without one, or are still
   inside on a pass that has expired or been canceled.
 - A guest shows as stranded for the moment between their host's badge and their own.

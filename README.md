@@ -74,6 +74,13 @@ Bodies are JSON, and an error is `{"error": code, "message": text}`.
 **Doors.** `inward` is from a door's `outer` side to its `inner` one, and `outward` is toward the
 exit. A door with `"is_sideways": true`, as between two labs, is an entry in both directions.
 
+**Escorts.** A guest who needs an escort enters a restricted area only within 120 seconds after
+their host's latest swipe, which has to have opened the same door in the same direction. One swipe
+serves all of that host's guests, and a host who is already in the room badges at the door again.
+The stranded list and handovers go by where people are recorded, with no time limit, so a long
+meeting strands nobody. **If a host slips out without badging while the guest is inside, the service
+can't tell,** and doesn't list the guest as stranded.
+
 **Readers.** A swipe's answer is `{"open": …, "reason": …, "is_saved": …}`. The reason is `way_out`,
 `allowed`, `no_escort`, `pass_expired`, `pass_canceled`, `dismissed` or `unknown_badge`. Set up each
 reader so that, without a 200 within about 3 seconds, it opens toward the exit and stays shut
@@ -96,8 +103,10 @@ are recorded, and NOTES.md says when that can differ from where they are.
 - The decision at a door toward the exit is always to open.
 - Any other door opens just for the badge of a current employee, or of a guest whose pass is good.
   If that guest needs an escort and the area is restricted, their current host must also be a
-  current employee who is recorded there.
-- A swipe records its holder on the side where they end up, and changes no pass or part of the plan.
+  current employee who is recorded there, by a swipe that opened that door in that direction from 0
+  to 120 seconds earlier.
+- A swipe records its holder on the side where they end up, with its time and the door and direction
+  that it opened, or none if it was refused. It changes no pass or part of the plan.
   It moves someone else only to where an unsaved exit of theirs led. That such exits are
   remembered rightly, and that each is counted before the decision, is only tested.
 - What's decided is the badge and the direction that the reader sent, at the door that its key is

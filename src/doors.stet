@@ -5,6 +5,8 @@ import ./people { Badge, Pass, Person }
 import ./promises
 import ./state { Presence, State }
 
+const longest_gap_behind_host = 120s
+
 // `inward` is from the door's outer side to its inner side.
 pub type Direction = inward | outward
 pub Direction is Json
@@ -109,7 +111,12 @@ pub fn swipe(
   }
 
   passage = Passage { door_id, direction }
-  verdict = if way.is_toward_exit { :way_out } else { decide_entry(state, person, way.to, now) }
+  verdict = if way.is_toward_exit {
+    :way_out
+  } else {
+    decide_entry(state, person, passage, way.to, now)
+  }
+
   if verdict.opens {
     record_place(edit state, id, way.to, now, opened: passage)
   } else {
@@ -132,19 +139,38 @@ pub fn holder_of(state: State, code: Str) -> (Text, Person)? {
   state.people.find(it => it.badge, try Badge.of(code))
 }
 
-fn decide_entry(state: State, person: Person, area: Str, now: Moment) -> Verdict {
+fn decide_entry(state: State, person: Person, passage: Passage, area: Str, now: Moment) -> Verdict {
   match person.kind {
     :employee(employee) => if employee.is_dismissed { :dismissed } else { :allowed }
     :guest(pass) => match pass.status(now) {
       :expired => :pass_expired
       :canceled | :checked_out => :pass_canceled
-      :valid => if lacks_escort(state, pass, area) { :no_escort } else { :allowed }
+      :valid => {
+        is_escorted =
+          is_with_host(state, pass, area) and has_just_opened(state, pass.host, passage, now)
+        if is_escorted or not needs_escort_in(state, pass, area) { :allowed } else { :no_escort }
+      }
     }
   }
 }
 
-// Whether the guest would be without an escort that they need, if they were in this area now.
+// A swipe that's dated after now was made before the clock was set back, so its age is unknown.
+fn has_just_opened(state: State, id: Str, passage: Passage, now: Moment) -> Bool {
+  state.inside.get(id) is some(presence)
+    and presence.opened == passage
+    and 0s <= now - presence.seen_at <= longest_gap_behind_host
+}
+
+// Whether the guest would be without an escort that they need, if they were in this area now. It
+// has no time limit, so a long meeting strands nobody.
 pub fn lacks_escort(state: State, pass: Pass, area: Str) -> Bool {
-  is_host_there = state.is_employed(pass.host) and state.is_in(pass.host, area)
-  pass.needs_escort and state.plan.area(area).is_restricted and not is_host_there
+  needs_escort_in(state, pass, area) and not is_with_host(state, pass, area)
+}
+
+fn needs_escort_in(state: State, pass: Pass, area: Str) -> Bool {
+  pass.needs_escort and state.plan.area(area).is_restricted
+}
+
+fn is_with_host(state: State, pass: Pass, area: Str) -> Bool {
+  state.is_employed(pass.host) and state.is_in(pass.host, area)
 }

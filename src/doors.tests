@@ -24,6 +24,39 @@ test "a guest waits in the lobby alone, and goes further only behind their own h
   expect state.is_in("gus", "hall")
 }
 
+test "a host's swipe lets a guest follow from that moment until 120 seconds later" {
+  var state = office()
+  expect swipe_at(edit state, hall_door, :inward, "ann", noon) == :allowed
+  expect swipe_at(edit state, hall_door, :inward, "gus", noon + each(0s, 120s)) == :allowed
+  expect swipe_at(edit state, hall_door, :inward, "gus", noon + each(-1ms, 120_001ms)) == :no_escort
+}
+
+test "a host who is in the room lets nobody in by a swipe that didn't open its door" {
+  var state = office()
+  expect swipe_at(edit state, hall_door, :inward, "ann", noon) == :allowed
+  state.edit_employee("ann", employee => employee.is_dismissed = true)
+  expect swipe_at(edit state, lab_door, :inward, "ann", noon) == :dismissed
+  state.edit_employee("ann", employee => employee.is_dismissed = false)
+  expect state.is_in("ann", "hall")
+  expect swipe_at(edit state, hall_door, :inward, "gus", noon) == :no_escort
+}
+
+test "a host's record from an earlier release counts for no door, but strands nobody" {
+  var state = office()
+  place(edit state, "ann", "hall")
+  expect swipe_at(edit state, hall_door, :inward, "gus", noon) == :no_escort
+  expect not lacks_escort(state, state.pass("gus") else panic("Gus is a guest"), "hall")
+}
+
+test "a guest follows their host through a sideways door, in the host's direction only" {
+  var state = office()
+  door = Door { ..lab_door, is_sideways: true }
+  (direction, opposite) = each((Direction.inward, Direction.outward), (:outward, :inward))
+  expect swipe_at(edit state, door, direction, "ann", noon) == :allowed
+  expect swipe_at(edit state, door, opposite, "gus", noon) == :no_escort
+  expect swipe_at(edit state, door, direction, "gus", noon) == :allowed
+}
+
 test "a guest who needs no escort goes anywhere until their pass ends" {
   var state = office()
   state.edit_pass("gus", pass => pass.needs_escort = false)
@@ -36,7 +69,7 @@ test "a guest who needs no escort goes anywhere until their pass ends" {
 
 test "a dismissed host is no escort, and can only leave" {
   var state = office()
-  place(edit state, "ann", "lab")
+  expect swipe_at(edit state, lab_door, :inward, "ann", noon) == :allowed
   state.edit_employee("ann", employee => employee.is_dismissed = true)
   expect swipe_at(edit state, lab_door, :inward, "gus", noon) == :no_escort
   expect swipe_at(edit state, lab_door, :outward, "ann", noon) == :way_out
