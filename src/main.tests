@@ -442,6 +442,20 @@ test "a host who badged out while the disk was failing is no escort afterward" w
   })
 }
 
+test "a host's missed exit ends their swipe, even if their badge is then taken" with scenarios {
+  with_server(() => {
+    office = open_office()
+    _ = office.issue("gus")
+    expect office.enter("ann", "hall") == "allowed"
+    set_disk_fault(:error)
+    for door in ["hall", "front"] { expect office.leave("ann", door) == "way_out" }
+    set_disk_fault(:ok)
+    wait(1m)
+    expect office.rita.delete("/people/{office.ann.id}/badge").status() == 204
+    expect office.enter("gus", "hall") == "no_escort"
+  })
+}
+
 test "when swipes race to save a missed exit, it doesn't undo a later entry" with scenarios {
   with_server(() => {
     office = open_office()
