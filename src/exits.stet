@@ -46,6 +46,11 @@ pub fn catch_up(edit state: State, exits: [Numbered]) {
     }
   }
 
+  // The harm: someone who has since badged out is never left with an entry for a guest to follow.
+  claim every each in exits {
+    if each.number > (old state).exits_counted { has_only_left(state, each.exit.person, exits) }
+  }
+
   // None of them can be counted again, which could undo a later entry.
   claim state.exits_counted >= (old state).exits_counted
   claim every each in exits { each.number <= state.exits_counted }
@@ -58,6 +63,15 @@ pub fn catch_up(edit state: State, exits: [Numbered]) {
     if still_counts(state, exit) {
       opened = Passage { door_id: exit.door_id, direction: :outward }
       doors.record_place(edit state, exit.person, exit.to, exit.at, opened)
+    }
+  }
+}
+
+// Whether any door that this person's record has opened was one of their exits.
+spec fn has_only_left(state: State, id: Str, exits: [Numbered]) -> Bool {
+  if state.inside.row(id) is some(presence) and presence.opened is not none {
+    any each in exits {
+      each.exit.person == id and promises.has_opened(presence, each.exit.door_id, :outward)
     }
   }
 }
