@@ -38,7 +38,8 @@ Doors
 - An exit that can't be saved, or isn't within 2 seconds, is answered with `is_saved: false`. The
   next swipe that can be saved, at any door, counts it first. Until then the reports and handovers go
   by the old place. It's dropped if, before that, the server restarts, reception signs the person out
-  or takes their badge, or the area that it led to is removed.
+  or takes their badge, or the area that it led to is removed. Only after a restart can a guest still
+  follow the entry that came before it, for the rest of that entry's 120 seconds.
 - An entry that can't be saved gets an error, and doesn't count as a swipe. One that's saved counts
   even if the reader gave up waiting, so with a slow disk someone can be recorded beyond a door that
   stayed shut.

@@ -107,7 +107,8 @@ are recorded, and NOTES.md says when that can differ from where they are.
   to 120 seconds earlier.
 - A swipe records its holder on the side where they end up, with its time and the door and direction
   that it opened, or none if it was refused. It changes no pass or part of the plan.
-  It moves someone else only to where an unsaved exit of theirs led. That such exits are
+  It moves someone else only to where an unsaved exit of theirs led, and once that exit is counted or
+  dropped, no guest can follow their earlier entry. That such exits are
   remembered rightly, and that each is counted before the decision, is only tested.
 - What's decided is the badge and the direction that the reader sent, at the door that its key is
   for, and the reply to that change is the decision. The reader is sent that reply, an error, or,

@@ -4,7 +4,7 @@
 import ./doors { Passage }
 import ./floor_plan { Door, outside }
 import ./promises
-import ./state { State }
+import ./state { Presence, State }
 
 pub data Exit { person: Text, was_inside: Bool, door_id: Text, to: Text, at: Moment }
 
@@ -42,7 +42,9 @@ pub fn catch_up(edit state: State, exits: [Numbered]) {
     state.inside.row(id) == (old state).inside.row(id) or any each in exits {
       each.number > (old state).exits_counted
         and each.exit.person == id
-        and promises.place_of(state, id) == each.exit.to
+        and (promises.place_of(state, id) == each.exit.to
+          or ((old state).inside.row(id) is some(was)
+            and state.inside.row(id) == Presence { ..was, opened: none }))
     }
   }
 
@@ -63,6 +65,9 @@ pub fn catch_up(edit state: State, exits: [Numbered]) {
     if still_counts(state, exit) {
       opened = Passage { door_id: exit.door_id, direction: :outward }
       doors.record_place(edit state, exit.person, exit.to, exit.at, opened)
+    } else if state.inside.get(exit.person) is some(presence) {
+      // They stay where they were recorded, but the swipe that put them there isn't their latest.
+      state.record_inside(exit.person, Presence { ..presence, opened: none })
     }
   }
 }
