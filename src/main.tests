@@ -865,6 +865,89 @@ test "each swipe is decided and recorded afresh, even if it repeats an idempoten
   })
 }
 
+// Returns the id of the employee who has this login.
+fn id_of(client: TestClient, login: Str) -> Text {
+  staff = client.get("/staff")
+  for at in 0..staff.int_at("staff.size") {
+    if staff.text_at("staff.{at}.login") == login { return staff.text_at("staff.{at}.id") }
+  }
+
+  panic("nobody has that login")
+}
+
+fn roles(client: TestClient) -> List<Text> {
+  staff = client.get("/staff")
+  List.filled_by(staff.int_at("staff.size"), at => staff.text_at("staff.{at}.role"))
+}
+
+fn dismiss(admin: TestClient, id: Str) -> Reply { admin.post("/staff/{id}/dismiss", "") }
+
+fn invite_again(admin: TestClient, id: Str) -> Reply { admin.post("/staff/{id}/invitation", "") }
+
+fn restart_naming(name: Str) {
+  start(["ADMIN_NAME={name}", "ADMIN_PASSWORD={name} password"])
+}
+
+test "the named owner can let another owner in and dismiss them, and nobody can remove her"
+    with scenarios {
+  with_server(() => {
+    office = open_two_door_office()
+    olive = office.olive
+    (olives_id, ritas_id) = (id_of(olive, "olive"), id_of(olive, "rita"))
+    expect office.give_badge(ritas_id, "rita").status() == 204
+    invitation = invite_again(olive, ritas_id)
+    expect set_role(olive, ritas_id, "owner").status() == 204
+    expect join("rita", invitation).status() == 204
+
+    rita = log_in("rita")
+    for caller in [rita, olive] {
+      expect dismiss(caller, olives_id).status() == 403
+      expect set_role(caller, olives_id, "admin").status() == 403
+      expect invite_again(caller, olives_id).status() == 403
+    }
+
+    expect dismiss(olive, ritas_id).status() == 204
+    expect rita.get("/staff").status() == 401
+    expect office.enter("rita", "north") == "dismissed"
+    expect office.leave("rita", "front") == "way_out"
+  })
+}
+
+test "a new name takes over from the named owner, whose invitations to owners then end"
+    with scenarios {
+  with_server(() => {
+    olive = log_in("olive")
+    rita = hire(olive, "rita", "reception").id
+    expect set_role(olive, rita, "owner").status() == 204
+    kept = invite_again(olive, rita)
+    expect kept.status() == 201
+
+    restart_naming("nora")
+    nora = log_in("nora")
+    expect roles(nora) == ["owner", "owner", "owner"]
+    refused = join("rita", kept)
+    expect refused.status() == 403 and refused.text_at("error") == "bad_code"
+    for id in [rita, id_of(nora, "nora")] { expect dismiss(olive, id).status() == 403 }
+    expect dismiss(nora, id_of(nora, "olive")).status() == 204
+    expect join("rita", invite_again(nora, rita)).status() == 204
+  })
+}
+
+test "naming someone who isn't an owner promotes nobody, and leaves no named owner" with scenarios {
+  with_server(() => {
+    olive = log_in("olive")
+    (rita, ann) = (hire(olive, "rita", "reception").id, hire(olive, "ann", "host").client)
+    expect set_role(olive, rita, "owner").status() == 204
+
+    restart_naming("ann")
+    expect roles(olive) == ["owner", "owner", "host"]
+    for caller in [ann, olive] { expect dismiss(caller, rita).status() == 403 }
+
+    restart_naming("olive")
+    expect set_role(olive, rita, "host").status() == 204
+  })
+}
+
 // The next two tests find each route by themselves. All of the staff work in one office, so a
 // "customer" here is a set of colleagues with a guest.
 fn set_up_colleagues(name: Str) -> Customer {
