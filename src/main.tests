@@ -10,6 +10,7 @@ import server/scenarios {
 import server/two_worlds
 import ./access { Role }
 import ./office_model { Badge, Caller, Door, Guest, Host, Model, Plan, Who }
+import ./staff_model { Login }
 
 fn with_server(scene: fn()) {
   // A scene starts at 10:00 on 1 March 2027 in this zone.
@@ -948,6 +949,105 @@ test "naming someone who isn't an owner promotes nobody, and leaves no named own
   })
 }
 
+// The server's accounts, beside those of staff_model.tests. The lists are in the order of Login.
+data StaffTwins {
+  model: staff_model.Model = staff_model.Model {},
+  people: List<Colleague>,
+  invitations: Map<Login, Reply> = Map(),
+}
+
+fn open_staff_twins() -> StaffTwins {
+  olive = log_in("olive")
+  StaffTwins {
+    people: [
+      Colleague { id: id_of(olive, "olive"), client: olive },
+      hire(olive, "nora", "owner"),
+      hire(olive, "rita", "admin"),
+      hire(olive, "ann", "host"),
+    ],
+  }
+}
+
+type Action = dismiss | reinstate | set_role | invite_again | join
+
+// Returns what both of them answered.
+fn StaffTwins.act(
+  edit self,
+  action: Action,
+  caller: Login,
+  target: Login,
+  role: staff_model.Role,
+) -> Text {
+  (client, id) = (@people[Int(caller)].client, @people[Int(target)].id)
+  could_log_in = @model.account(target).can_log_in()
+  (reply, expected) = match action {
+    :dismiss => (dismiss(client, id), @model.dismiss(caller, target))
+    :reinstate => (client.post("/staff/{id}/reinstate", ""), @model.reinstate(caller, target))
+    :set_role => (set_role(client, id, role.name), @model.set_role(caller, target, role))
+    :invite_again => (invite_again(client, id), @model.invite_again(caller, target))
+    :join =>
+      (join(target.name, @invitations.get(target) else return "no code"), @model.join(target))
+  }
+
+  expect_answer(reply, expected)
+  if reply.status() == 201 { @invitations[target] = reply }
+  if @model.account(target).can_log_in() and not could_log_in {
+    @people[Int(target)].client = log_in(target.name)
+  }
+
+  expected
+}
+
+fn StaffTwins.compare_accounts(self) {
+  for viewer, person in @people {
+    listed = person.client.get("/staff")
+    expect listed.status() == if @model.accounts[viewer].can_log_in() { 200 } else { 401 }
+    if listed.status() != 200 { continue }
+    for at, account in @model.accounts {
+      expect listed.text_at("staff.{at}.role") == account.role.name
+      expect listed.json_at("staff.{at}.is_dismissed") == "{account.is_dismissed}"
+    }
+  }
+}
+
+test "whoever is named at each start, the accounts agree with a plain model of who may change whom"
+    with scenarios {
+  set_time_limit(5m)
+  var rng = random.new(each(1, 2)), answers_about_owners = Set<Text>()
+  with_server(() => {
+    var twins = open_staff_twins()
+    for _ in 0..1500 {
+      (anyone, target) = (one_of(edit rng, Login.all), one_of(edit rng, Login.all))
+      if rng.chance(0.05) {
+        restart_naming(anyone.name)
+        twins.model.restart(anyone)
+      } else {
+        caller = if rng.chance(0.4) { twins.model.named else anyone } else { anyone }
+        role = if rng.chance(0.4) {
+          staff_model.Role.owner
+        } else {
+          one_of(edit rng, staff_model.Role.all)
+        }
+
+        action = one_of(edit rng, Action.all[..] + [Action.reinstate, :join])
+        is_owner = twins.model.account(target).role is :owner
+        answer = twins.act(action, caller, target, role)
+        if is_owner { answers_about_owners.add("{action.name} {answer}") }
+      }
+
+      twins.compare_accounts()
+    }
+
+    for action in ["dismiss", "reinstate", "set_role", "invite_again"] {
+      for answer in ["ok", "401", "403"] { expect answers_about_owners.has("{action} {answer}") }
+    }
+
+    for answer in ["join ok", "join bad_code", "invite_again 409"] {
+      expect answers_about_owners.has(answer)
+    }
+  })
+}
+
 // The next two tests find each route by themselves. All of the staff work in one office, so a
 // "customer" here is a set of colleagues with a guest.
 fn set_up_colleagues(name: Str) -> Customer {
@@ -1065,9 +1165,13 @@ fn Twins.client(self, caller: Caller) -> TestClient {
   }
 }
 
-// `expected` is "ok", a door's reason, or an error's code or status.
 fn Twins.agree(edit self, reply: Reply, expected: Str) {
   @answers.add(expected)
+  expect_answer(reply, expected)
+}
+
+// `expected` is "ok", a door's reason, or an error's code or status.
+fn expect_answer(reply: Reply, expected: Str) {
   match reply.status() {
     200 => {
       opens = expected is "allowed" | "way_out"
