@@ -1,11 +1,11 @@
 # Notes
 
 ## Open questions
-SPEC.md is a short brief. These are the places where it could be read two ways, and what was chosen.
+SPEC.md is a short brief. This is where it or a ticket could be read two ways, and what was chosen.
 
-8. **Who can remove an owner?** Nobody. An owner can't be dismissed, demoted or invited again, even by
-   another owner, so one who leaves keeps their account, and one without a password can't get one.
-   The alternative is a higher rank for whoever is named in `ADMIN_NAME`.
+1. **If the account in `ADMIN_NAME` becomes an owner's while the server runs, is that the named
+   owner?** Not until the next start. Otherwise any owner could make a named owner, by promoting that
+   account after resetting its password, and then remove the rest.
 
 ## Rules that must always hold
 1. A guest who needs an escort is let further into a restricted area only just behind the host who
@@ -22,6 +22,8 @@ SPEC.md is a short brief. These are the places where it could be read two ways, 
 9. Nobody drops off the roll call by time. It takes their own badge, or a sign-out or a check-out
    by reception.
 10. Only reception and the roles over it can learn a badge's code.
+11. Only the named owner can change another owner's account, and nobody can remove the named owner.
+    That's the current owner whom `ADMIN_NAME` named when the server started, if there was one.
 
 ## Other rules
 Doors
@@ -73,6 +75,9 @@ Guests
 Staff
 - Any employee may host, and their badge opens every door. Once dismissed they're no escort, but
   their guests stay theirs until handed over.
-- An administrator can only change those of a lower role, and give roles up to their own.
+- Apart from the named owner, an administrator or an owner can only change those of a lower role.
+  They can give roles up to their own, so any owner can make another.
+- `ADMIN_NAME` is matched as a login is, whatever its case.
 - An invitation lasts a week, and only works while its maker could still make it. Whoever makes one
-  could use it, so an administrator can take over the account of anyone below them.
+  could use it, so an administrator can take over the account of anyone below them, and the
+  named owner that of any other owner.

@@ -10,8 +10,8 @@ the rules, and the choices made where SPEC.md is silent.
     stet build
     TIME_ZONE=Europe/Berlin ADMIN_NAME=olive ADMIN_PASSWORD='a long password' tmp/main
 
-`TIME_ZONE` is the office's, and says when a day ends. `ADMIN_NAME` and `ADMIN_PASSWORD` make the
-first account, the owner's. `HOST`, `PORT` and `DATA` default to 127.0.0.1, 8080 and data/.
+`TIME_ZONE` is the office's, and says when a day ends. `ADMIN_NAME` is the named owner's login.
+If it's new, an owner's account is made for it, with `ADMIN_PASSWORD`. `HOST`, `PORT` and `DATA` default to 127.0.0.1, 8080 and data/.
 
 Here the owner describes a building, and then takes a guest into its lab:
 
@@ -88,6 +88,14 @@ otherwise: the service can't open a door while it's down or stalled, or for a re
 been revoked.
 
 ## For administrators
+The owner whom `ADMIN_NAME` names when the server starts is the *named owner*. They alone may
+dismiss, reinstate, invite again and change the role of other owners, and nobody may do those to
+them, not even they themselves. If it names no current owner, nobody has that power, since naming an
+existing account never promotes or reinstates it.
+
+- **To take over from a named owner who has left,** restart with `ADMIN_NAME` set to the login of
+  another current owner who can log in, or to a new login with a new `ADMIN_PASSWORD`. Then log in as
+  that owner and dismiss the old one. Keep the new name for later starts.
 - **When you dismiss an administrator or an owner, replace the door keys that they issued,** with
   `POST /doors/:id/key`. Those keys go on working until you do. If you don't know which they are,
   replace them all.

@@ -1,13 +1,16 @@
 // Who may do what. Handlers don't test the caller's role or identity themselves.
 import error
 import json { Json }
+import settings
+import server/http { Staff }
+import server/members
 import server/saved_state { Tx }
 import server/verbs
 import ./people { Pass, Person }
 import ./state { State }
 
-// Each role includes those above it. The owner is the administrator named in the server's settings,
-// who outranks the others so that somebody can dismiss them.
+// Each role includes those above it. An owner outranks the administrators, so that somebody can
+// dismiss them.
 pub table Role | rank: Int {
   host         | 0
   reception    | 1
@@ -50,6 +53,22 @@ pub fn pass_to_offer(state: State, tx: Tx, id: Str) -> Pass {
   pass
 }
 
+// The account that ADMIN_NAME named when the server started, if that was a current owner's. Nobody
+// can change it, so it stays one for as long as the server runs.
+pub data NamedOwner { id: Text? }
+
+// The library lets staff change only the accounts of lower roles. The one exception is that the
+// named owner may change another owner's.
+pub fn permission_over(admin: Staff<Text>, tx: Tx, id: Str) -> members.Permission {
+  if overrules(tx, tx.user_id, id) { members.allowed_by_app() } else { members.as_staff(admin) }
+}
+
+fn overrules(tx: Tx, user_id: Str, id: Str) -> Bool {
+  settings.Given<NamedOwner>.get().id == user_id
+    and id != user_id
+    and tx.members.get(id)?.role == Role.owner.rank
+}
+
 // An invitation ends with its maker's right to make it. Otherwise an administrator could keep a
 // code, and use it to get back in after being dismissed, or to take a role over their own.
 pub fn check_invitation(state: State, tx: Tx) {
@@ -58,7 +77,8 @@ pub fn check_invitation(state: State, tx: Tx) {
     and tx.members.get(id) is some(inviter)
     and not inviter.disabled
     and tx.members.get(tx.user_id) is some(invitee)
-    and may_invite(inviter.role, invitee.role, employee.was_invited_again)
+    and (may_invite(inviter.role, invitee.role, employee.was_invited_again)
+      or overrules(tx, inviter.id, invitee.id))
   if not stands {
     fail error.forbidden("Ask for a new invitation.", code: "bad_code")
   }

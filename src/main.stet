@@ -69,7 +69,8 @@ fn main() {
   http_config.validate(host)
   with saved_state.Store = database.open(), settings.Given = settings.give(office_zone) {
     staff.add_owner()
-    with Exits = ExitLog(database.state()) {
+    with Exits = ExitLog(database.state()),
+        settings.Given = settings.give(staff.find_named_owner()) {
       cores.each(config.core_count(port), _ => {
         http.serve(
           host,

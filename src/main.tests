@@ -949,6 +949,56 @@ test "naming someone who isn't an owner promotes nobody, and leaves no named own
   })
 }
 
+test "someone who is named and only then made an owner has no power until the next start"
+    with scenarios {
+  with_server(() => {
+    olive = log_in("olive")
+    (olives_id, ann) = (id_of(olive, "olive"), hire(olive, "ann", "host"))
+    restart_naming("ann")
+    expect set_role(olive, ann.id, "owner").status() == 204
+    expect dismiss(ann.client, olives_id).status() == 403
+    start([])
+    expect dismiss(ann.client, olives_id).status() == 204
+  })
+}
+
+test "the name is matched as a login is, and may be of an owner who has yet to join"
+    with scenarios {
+  with_server(() => {
+    olive = log_in("olive")
+    invitation = invite(olive, "nora", "owner")
+    restart_naming("NORA")
+    expect join("nora", invitation).status() == 204
+    expect dismiss(log_in("nora"), id_of(olive, "olive")).status() == 204
+  })
+}
+
+test "a server whose ADMIN_NAME is empty has no named owner" with scenarios {
+  with_server(() => {
+    olive = log_in("olive")
+    nora = hire(olive, "nora", "owner")
+    restart_naming("")
+    expect dismiss(olive, nora.id).status() == 403
+  })
+}
+
+test "when two owners dismiss each other at once, just the named one succeeds" with scenarios {
+  with_server(() => {
+    olive = log_in("olive")
+    (olives_id, nora) = (id_of(olive, "olive"), hire(olive, "nora", "owner"))
+    statuses = simulate(
+      only: [],
+      () => tasks.all(
+        () => dismiss(olive, nora.id).status(),
+        () => dismiss(nora.client, olives_id).status(),
+      ),
+    )
+
+    expect statuses is (204, 401 | 403)
+    expect olive.get("/staff").status() == 200 and nora.client.get("/staff").status() == 401
+  })
+}
+
 // The server's accounts, beside those of staff_model.tests. The lists are in the order of Login.
 data StaffTwins {
   model: staff_model.Model = staff_model.Model {},

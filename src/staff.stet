@@ -2,12 +2,13 @@
 // code with which they choose a password.
 import error
 import json { Json }
+import settings
 import server/auth
 import server/http { Created, Reply, Request, Response, SignedIn, Staff }
 import server/members
 import server/password_reset
 import server/verbs { Verbs }
-import ./access { Role }
+import ./access { NamedOwner, Role }
 import ./people { Employee, Name, Person }
 import ./state { database, State }
 
@@ -32,6 +33,14 @@ pub fn add_owner() {
       draft.state.people.insert(owner.id, Person { name: owner.name, kind })
     },
   )
+}
+
+// Naming an account never promotes or reinstates it.
+pub fn find_named_owner() -> NamedOwner {
+  name = settings.text("ADMIN_NAME") else return NamedOwner { id: none }
+  account = database.members().by_name(name) else return NamedOwner { id: none }
+  is_current_owner = account.role == Role.owner.rank and not account.disabled
+  NamedOwner { id: if is_current_owner { account.id } else { none } }
 }
 
 pub data EmployeeView is Json {
@@ -85,7 +94,7 @@ fn invite_again(admin: Staff<Text>, request: Request, id: Str) -> Response {
   code = auth.new_token()
   database.write(request, admin, (state, tx) => {
     account = error.found(tx.members.get(id))
-    permission = members.as_staff(admin)
+    permission = access.permission_over(admin, tx, id)
     members.set_password(edit tx, id, members.no_password(), permission, database)
     _ = password_reset.invite_by_hand(edit tx, account.name, code, permission, database)
     state.edit_employee(id, employee => {
@@ -101,7 +110,8 @@ data NewRole is Json { role: Role }
 
 fn set_role(admin: Staff<Text>, request: Request, id: Str, new: NewRole) -> Response {
   database.write(request, admin, (_, tx) => {
-    members.set_role(edit tx, id, new.role.rank, members.as_staff(admin), database)
+    permission = access.permission_over(admin, tx, id)
+    members.set_role(edit tx, id, new.role.rank, permission, database)
     http.empty(204)
   })
 }
@@ -110,7 +120,8 @@ fn set_role(admin: Staff<Text>, request: Request, id: Str, new: NewRole) -> Resp
 fn dismiss(admin: Staff<Text>, request: Request, id: Str) -> Response {
   database.write(request, admin, (state, tx) => {
     tx.allow_when_full()
-    members.disable(edit tx, id, members.as_staff(admin), database)
+    permission = access.permission_over(admin, tx, id)
+    members.disable(edit tx, id, permission, database)
     state.edit_employee(id, employee => employee.is_dismissed = true)
     http.empty(204)
   })
@@ -118,7 +129,8 @@ fn dismiss(admin: Staff<Text>, request: Request, id: Str) -> Response {
 
 fn reinstate(admin: Staff<Text>, request: Request, id: Str) -> Response {
   database.write(request, admin, (state, tx) => {
-    members.enable(edit tx, id, members.as_staff(admin), database)
+    permission = access.permission_over(admin, tx, id)
+    members.enable(edit tx, id, permission, database)
     state.edit_employee(id, employee => employee.is_dismissed = false)
     http.empty(204)
   })
