@@ -151,6 +151,10 @@ These stop at the library, which finds a key's door, passes on a change's reply 
   takes them off. The last two move only the person they're for, and a check-out never takes anyone
   from a restricted area. This one stops at src/state.stet, where a new method could edit the table
   directly, and then only the checks below would apply.
+- Dismissing, reinstating, changing a role and ending a password go by the library's rule, which
+  covers only accounts of a lower role than the caller's. It's set aside only for the named owner, and
+  never for their own account. That the right owner is found at the start, that they really can do
+  those things, and when their invitations work, is only tested.
 
 **Also proved:** accepting a handover never leaves the guest without an escort that they need. And
 for a host, nobody's badge makes a difference to a pass or its refusal, to a line of the staff list
@@ -166,7 +170,8 @@ the list of passes and the writes give no code away, is only tested.
 **Only tested**
 - That issuing, canceling, dismissing and the other routes save what they were asked to. A plain
   model of the office is compared with the server after each of thousands of steps.
-- When a day ends, accounts and invitations, and the rest of who may call what.
+- When a day ends, and the rest of accounts, invitations and who may call what. A second model says
+  who may change whose account, whoever is named at each start.
 - That a host can't tell that a colleague has a guest who hasn't come in.
 - Opening the way out within seconds when the disk is full, broken or slow, and keeping the records
   through crashes and races. A disk that stalls while the store rewrites its files does hold up the

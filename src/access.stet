@@ -60,6 +60,11 @@ pub data NamedOwner { id: Text? }
 // The library lets staff change only the accounts of lower roles. The one exception is that the
 // named owner may change another owner's.
 pub fn permission_over(admin: Staff<Text>, tx: Tx, id: Str) -> members.Permission {
+  // The harm: nobody else gets past the library's rule, and nobody gets past it to the named owner.
+  claim before members.allowed_by_app() {
+    any settings.Given<NamedOwner>.get returned named { named.id == tx.user_id and named.id != id }
+  }
+
   if overrules(tx, tx.user_id, id) { members.allowed_by_app() } else { members.as_staff(admin) }
 }
 

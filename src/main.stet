@@ -38,6 +38,20 @@ claim never uses doors.swipe except [readers.swipe]
 claim never uses exits.catch_up except [readers.swipe]
 claim never uses Exits.add except [readers.swipe]
 
+// An account is only changed with a permission that access.permission_over gave for that account,
+// or with the library's own, which covers just the lower roles.
+claim never uses members.allowed_by_app except [access.permission_over]
+claim before members.disable(_, id, permission, _) { is_given_for(id, permission) }
+claim before members.enable(_, id, permission, _) { is_given_for(id, permission) }
+claim before members.set_role(_, id, _, permission, _) { is_given_for(id, permission) }
+claim before members.set_password(_, id, _, permission, _) { is_given_for(id, permission) }
+
+spec fn is_given_for(id: Str, permission: members.Permission) -> Bool {
+  (any access.permission_over(_, _, target) returned given {
+    target == id and identical(given, permission)
+  }) or any members.as_staff(_) returned given { identical(given, permission) }
+}
+
 fn add_routes(edit router: http.Router<Text>) {
   accounts.add_routes(edit router)
   staff.add_routes(edit router)
