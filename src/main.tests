@@ -889,6 +889,21 @@ fn restart_naming(name: Str) {
   start(["ADMIN_NAME={name}", "ADMIN_PASSWORD={name} password"])
 }
 
+test "a dismissed employee has to be reinstated before they're invited again" with scenarios {
+  with_server(() => {
+    olive = log_in("olive")
+    bo = hire(olive, "bo", "host").id
+    expect dismiss(olive, bo).status() == 204
+    refused = invite_again(olive, bo)
+    expect refused.status() == 409 and refused.text_at("error") == "dismissed"
+    expect refused.text_at("message") == "They've been dismissed. Reinstate them first."
+
+    expect olive.post("/staff/{bo}/reinstate", "").status() == 204
+    expect log_in("bo").get("/staff").status() == 200
+    expect invite_again(olive, bo).status() == 201
+  })
+}
+
 test "the named owner can let another owner in and dismiss them, and nobody can remove her"
     with scenarios {
   with_server(() => {
