@@ -1107,7 +1107,7 @@ test "whoever is named at each start, the accounts agree with a plain model of w
       for answer in ["ok", "401", "403"] { expect answers_about_owners.has("{action} {answer}") }
     }
 
-    for answer in ["join ok", "join bad_code", "invite_again 409"] {
+    for answer in ["join ok", "join bad_code", "invite_again dismissed"] {
       expect answers_about_owners.has(answer)
     }
   })

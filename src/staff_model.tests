@@ -71,7 +71,7 @@ pub fn Model.set_role(edit self, caller: Login, target: Login, role: Role) -> Te
 
 pub fn Model.invite_again(edit self, caller: Login, target: Login) -> Text {
   if @refusal(caller, target) is some(refusal) { return refusal }
-  if @account(target).is_dismissed { return "409" }
+  if @account(target).is_dismissed { return "dismissed" }
   @accounts[Int(target)].has_password = false
   @accounts[Int(target)].invited_by = caller
   "ok"
