@@ -66,7 +66,7 @@ Bodies are JSON, and an error is `{"error": code, "message": text}`.
 | admin | `PUT /plan` | `areas`, `doors` | Replaces the whole plan, of up to 1 MiB |
 | admin | `POST`, `DELETE /doors/:id/key` | | Issues or revokes the `key` of a door's reader |
 | admin | `POST /staff` | `login`, `name`, `role` | Adds an employee, and returns their invitation's `code` |
-| admin | `POST /staff/:id/invitation` | | Ends their password, and returns a new `code` |
+| admin | `POST /staff/:id/invitation` | | Ends their password, and returns a new `code`. If they're dismissed, it changes nothing and gets 409 `dismissed` |
 | admin | `PUT /staff/:id/role` | `role` | Changes their role |
 | admin | `POST /staff/:id/dismiss`, `/reinstate` | | Ends or restores their access |
 | a door's key | `POST /swipes` | `badge`, `direction` | Decides, and records, one badge |

@@ -96,6 +96,12 @@ fn invite_again(admin: Staff<Text>, request: Request, id: Str) -> Response {
     account = error.found(tx.members.get(id))
     permission = access.permission_over(admin, tx, id)
     members.set_password(edit tx, id, members.no_password(), permission, database)
+
+    // That call refuses a caller who may not change them, so it comes first. Failing undoes it.
+    if account.disabled {
+      fail error.conflict("They've been dismissed. Reinstate them first.", code: "dismissed")
+    }
+
     _ = password_reset.invite_by_hand(edit tx, account.name, code, permission, database)
     state.edit_employee(id, employee => {
       employee.invited_by = tx.user_id
