@@ -709,6 +709,18 @@ test "a host who went home last week without badging lets nobody in" with scenar
   })
 }
 
+test "a host's swipe doesn't count once the clock is set back to over a minute before it"
+    with scenarios {
+  (step, reason) = each((-50s, "allowed"), (-70s, "no_escort"), (-1h, "no_escort"))
+  with_server(() => {
+    office = open_two_door_office()
+    _ = office.issue("gus")
+    expect office.enter("ann", "north") == "allowed"
+    scenarios.move_clock(step)
+    expect office.enter("gus", "north") == reason
+  })
+}
+
 test "a guest needs the door of their host's latest swipe, which outlasts a restart"
     with scenarios {
   with_server(() => {
