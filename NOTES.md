@@ -1,11 +1,15 @@
 # Notes
 
 ## Open questions
-SPEC.md is a short brief. This is where it or a ticket could be read two ways, and what was chosen.
+SPEC.md is a short brief. These are the places where it or a ticket could be read two ways, and what
+was chosen.
 
 1. **If the account in `ADMIN_NAME` becomes an owner's while the server runs, is that the named
    owner?** Not until the next start. Otherwise any owner could make a named owner, by promoting that
    account after resetting its password, and then remove the rest.
+2. **Does a first invitation still work once its account is the named owner's?** It does while its
+   maker is a current owner, since they could still add an owner, and the named owner would otherwise
+   be locked out. But its maker could use it, so don't name someone who hasn't joined yet.
 
 ## Rules that must always hold
 1. A guest who needs an escort is let further into a restricted area only just behind the host who
@@ -64,6 +68,8 @@ Guests
   that didn't keep its door counts for none.
 - The 120 seconds are by the server's clock, so a swipe doesn't count while the clock is set back to
   before it. But a step back of up to a minute only makes the service's time stand still.
+- A host who leaves without badging, or whose exit is lost, stays recorded in the room until they
+  badge again or reception signs them out.
 - A guest is stranded if they need an escort and are in a restricted area without one, or are still
   inside on a pass that has expired or been canceled.
 - A guest shows as stranded for the moment between their host's badge and their own.
@@ -79,5 +85,5 @@ Staff
   They can give roles up to their own, so any owner can make another.
 - `ADMIN_NAME` is matched as a login is, whatever its case.
 - An invitation lasts a week, and only works while its maker could still make it. Whoever makes one
-  could use it, so an administrator can take over the account of anyone below them, and the
-  named owner that of any other owner.
+  could use it, so an administrator can take over the account of anyone below them, and the named
+  owner that of any other owner.

@@ -11,7 +11,8 @@ the rules, and the choices made where SPEC.md is silent.
     TIME_ZONE=Europe/Berlin ADMIN_NAME=olive ADMIN_PASSWORD='a long password' tmp/main
 
 `TIME_ZONE` is the office's, and says when a day ends. `ADMIN_NAME` is the named owner's login.
-If it's new, an owner's account is made for it, with `ADMIN_PASSWORD`. `HOST`, `PORT` and `DATA` default to 127.0.0.1, 8080 and data/.
+If it's new, an owner's account is made for it, with `ADMIN_PASSWORD`. `HOST`, `PORT` and `DATA`
+default to 127.0.0.1, 8080 and data/.
 
 Here the owner describes a building, and then takes a guest into its lab:
 
@@ -115,9 +116,9 @@ are recorded, and NOTES.md says when that can differ from where they are.
   to 120 seconds earlier.
 - A swipe records its holder on the side where they end up, with its time and the door and direction
   that it opened, or none if it was refused. It changes no pass or part of the plan.
-  It moves someone else only to where an unsaved exit of theirs led, and once that exit is counted or
-  dropped, no guest can follow their earlier entry. That such exits are
-  remembered rightly, and that each is counted before the decision, is only tested.
+- It moves someone else only to where an unsaved exit of theirs led. Once that exit is counted or
+  dropped by a swipe, no guest can follow their earlier entry. That such exits are remembered rightly,
+  and that each is counted before the decision, is only tested.
 - What's decided is the badge and the direction that the reader sent, at the door that its key is
   for, and the reply to that change is the decision. The reader is sent that reply, an error, or,
   only at its own way out, "open" with `is_saved: false`.
@@ -154,7 +155,7 @@ These stop at the library, which finds a key's door, passes on a change's reply 
 - Dismissing, reinstating, changing a role and ending a password go by the library's rule, which
   covers only accounts of a lower role than the caller's. It's set aside only for the named owner, and
   never for their own account. That the right owner is found at the start, that they really can do
-  those things, and when their invitations work, is only tested.
+  those things, and which invitations work, is only tested.
 
 **Also proved:** accepting a handover never leaves the guest without an escort that they need. And
 for a host, nobody's badge makes a difference to a pass or its refusal, to a line of the staff list
