@@ -4,30 +4,36 @@
 SPEC.md is a short brief. These are the places where it or a ticket could be read two ways, and what
 was chosen.
 
-1. **If the account in `ADMIN_NAME` becomes an owner's while the server runs, is that the named
-   owner?** Not until the next start. Otherwise any owner could make a named owner, by promoting that
-   account after resetting its password, and then remove the rest.
-2. **Does a first invitation still work once its account is the named owner's?** It does while its
-   maker is a current owner, since they could still add an owner, and the named owner would otherwise
-   be locked out. But its maker could use it, so don't name someone who hasn't joined yet.
+1. **Does an exit that the disk missed count in an evacuation before it's saved?** Yes, for who is
+   listed and who is safe, though the line's `area` stays the roll call's. Otherwise closing could
+   sign out someone who had badged inside since their tick. A restart before any swipe or change to
+   the evacuation is saved loses that exit, and the tick then stands.
+2. **Can anyone accept a guest who is safe, but still recorded in a restricted area?** No. A tick
+   doesn't change the roll call, so it still takes a colleague who is recorded there and isn't safe.
 
 ## Rules that must always hold
 1. A guest who needs an escort is let further into a restricted area only just behind the host who
-   is responsible for them right now. That host is recorded there, and their latest swipe opened the
-   same door, in the same direction, from 0 to 120 seconds earlier.
+   is responsible for them right now. That host is recorded there, isn't safe in an open evacuation,
+   and their latest swipe opened the same door, in the same direction, from 0 to 120 seconds earlier.
 2. Nobody is locked in. A door toward the exit opens for any badge, and every area has a way out.
+   That's so during an evacuation too.
 3. Everyone recorded as inside is on the roll call exactly once, and nobody else is.
 4. Nobody is let in on an expired or canceled pass, an unknown badge, or after being dismissed.
 5. A guest always has exactly one host, who changes only when a colleague accepts a handover.
-6. A guest whom the records show alone in a restricted area is on the stranded list.
+6. A guest whom the records show alone in a restricted area is on the stranded list, unless
+   they're safe in the open evacuation. A host who is safe in it is no escort.
 7. A badge stands for one person at a time.
 8. A pass keeps the day and the need for an escort that it was issued with. A cancellation or a
    check-out is final.
-9. Nobody drops off the roll call by time. It takes their own badge, or a sign-out or a check-out
-   by reception.
+9. Nobody drops off the roll call by time. It takes their own badge, or reception's sign-out,
+   check-out or closing of an evacuation.
 10. Only reception and the roles over it can learn a badge's code.
 11. Only the named owner can change another owner's account, and nobody can remove the named owner.
     That's the current owner whom `ADMIN_NAME` named when the server started, if there was one.
+12. Everyone recorded as inside at any time during an evacuation is on its list exactly once, and is
+    safe only if they've been ticked off since their last swipe that left them inside.
+13. Closing an evacuation never takes a missing person off the roll call.
+14. At most one evacuation is open, and a closed one is kept unchanged for good.
 
 ## Other rules
 Doors
@@ -78,12 +84,26 @@ Guests
 - Reception may offer any guest to any employee, who still has to accept.
 - Passes, with their guests' names, are kept for good.
 
+Evacuations
+- An exit that the disk missed counts from when it was made. If it led to an area, it ends an earlier
+  tick but not a later one, even if the person then badged outside or was signed out. It doesn't put
+  someone back on the roll call once closing has signed them out.
+- A tick that's sent at the same time as a swipe may count as before it or after it.
+- Undoing a tick makes a host an escort again, by the swipe that they had made before it.
+- Ticking or undoing in a closed evacuation gets 409 `closed` whoever asks, and whoever it's for, so
+  it doesn't tell a host who was on the list.
+- Closing takes no body, or JSON with an optional `force`. Anything else gets 400.
+- The area `outside` is sorted among the others, by its bytes.
+
 Staff
 - Any employee may host, and their badge opens every door. Once dismissed they're no escort, but
   their guests stay theirs until handed over.
 - Apart from the named owner, an administrator or an owner can only change those of a lower role.
   They can give roles up to their own, so any owner can make another.
-- `ADMIN_NAME` is matched as a login is, whatever its case.
+- `ADMIN_NAME` is matched as a login is, whatever its case. If that account becomes an owner's while
+  the server runs, it's the named owner's only from the next start.
 - An invitation lasts a week, and only works while its maker could still make it. Whoever makes one
   could use it, so an administrator can take over the account of anyone below them, and the named
   owner that of any other owner.
+- A first invitation still works once its account is the named owner's, while its maker is a current
+  owner. Its maker could use it, so don't name someone who hasn't joined yet.
