@@ -12,6 +12,7 @@ import ./access { Role }
 import ./accounts
 import ./building
 import ./doors
+import ./evacuations
 import ./exits { ExitLog, Exits }
 import ./front_desk
 import ./handovers
@@ -61,6 +62,7 @@ fn add_routes(edit router: http.Router<Text>) {
   handovers.add_routes(edit router)
   front_desk.add_routes(edit router)
   reports.add_routes(edit router)
+  evacuations.add_routes(edit router)
   router.health("/healthz", () => true)
 }
 

@@ -878,6 +878,116 @@ test "each swipe is decided and recorded afresh, even if it repeats an idempoten
   })
 }
 
+const current = "/evacuations/current"
+
+fn start_evacuation(by: TestClient) -> Reply { by.post("/evacuations", "") }
+
+// Bo is in the lobby, and Ann is in the lab with her guest Gus. Cy and Rita are outside.
+data Drill { office: Office, cy: Colleague, gus: Text }
+
+fn set_up_drill() -> Drill {
+  office = open_two_door_office()
+  (cy, gus) = (hire(office.olive, "cy", "host"), office.issue("gus"))
+  expect office.give_badge(cy.id, "cy").status() == 204
+  expect office.enter("bo", "front") == "allowed"
+  for badge in ["ann", "gus"] { expect office.enter(badge, "north") == "allowed" }
+  Drill { office, cy, gus }
+}
+
+fn start_drill() -> Drill {
+  drill = set_up_drill()
+  expect start_evacuation(drill.cy.client).status() == 201
+  drill
+}
+
+// Returns a line such as "gus missing in lab" for each person in an evacuation.
+fn statuses_of(evacuation: Reply) -> List<Text> {
+  List.filled_by(evacuation.int_at("people.size"), at => {
+    name = evacuation.text_at("people.{at}.name")
+    "{name} {evacuation.text_at("people.{at}.status")} in {evacuation.text_at("people.{at}.area")}"
+  })
+}
+
+fn counts_of(evacuation: Reply) -> (Int, Int) {
+  (evacuation.int_at("missing"), evacuation.int_at("safe"))
+}
+
+fn Drill.read(self) -> Reply { @cy.client.get(current) }
+
+fn Drill.lines(self) -> List<Text> { statuses_of(@read()) }
+
+test "any employee starts an evacuation, which lists the roll call as missing" with scenarios {
+  with_server(() => {
+    drill = set_up_drill()
+    (office, cy) = (drill.office, drill.cy)
+    expect drill.read().status() == 404
+    started = start_evacuation(cy.client)
+    expect started.status() == 201 and counts_of(started) == (3, 0)
+    expect statuses_of(started)
+      == ["ann missing in lab", "gus missing in lab", "bo missing in lobby"]
+    expect started.json_at("started_by")
+      == json.object().put("id", cy.id).put("name", "cy").finish()
+    expect started.text_at("people.1.host.name") == "ann" and not started.body.contains("closed")
+    roll_call = office.rita.get("/roll-call")
+    for at in 0..3 {
+      expect started.json_at("people.{at}")
+        == roll_call.json_at("people.{at}").trim_suffix("}") + `,"status":"missing"}`
+    }
+
+    refused = start_evacuation(office.bo.client)
+    expect refused.status() == 409 and refused.text_at("error") == "already_open"
+    expect cy.client.get("/evacuations/{started.text_at("id")}").body == started.body
+    expect cy.client.get("/evacuations/unknown").status() == 404
+    wait(day)
+    power_loss()
+    start([])
+    expect drill.read().body == started.body
+  })
+}
+
+test "whoever badges out or is signed out stays missing, and whoever comes in is added"
+    with scenarios {
+  with_server(() => {
+    drill = start_drill()
+    office = drill.office
+    for door in ["north", "front"] { expect office.leave("ann", door) == "way_out" }
+    expect office.rita.post("/people/{office.bo.id}/sign-out", "").status() == 204
+    expect office.enter("cy", "front") == "allowed"
+    listed = drill.read()
+    expect statuses_of(listed) == [
+      "gus missing in lab",
+      "cy missing in lobby",
+      "ann missing in outside",
+      "bo missing in outside",
+    ]
+
+    for at in 0..4 {
+      expect listed.json_at("people.{at}").contains("seen_at") == (at < 2)
+    }
+
+    expect office.roll_call() == ["gus in lab", "cy in lobby"]
+    expect office.leave("stranger", "front") == "way_out"
+    expect drill.read().body == listed.body
+  })
+}
+
+test "of two who start an evacuation at once one succeeds, and it lists whoever is coming in"
+    with scenarios {
+  with_server(() => {
+    drill = set_up_drill()
+    outcome = simulate(
+      only: [],
+      () => tasks.all(
+        () => tasks.map([drill.cy.client, drill.office.rita], by => start_evacuation(by).status()),
+        () => drill.office.enter("cy", "front"),
+      ),
+    )
+
+    expect outcome.0.sorted() == [201, 409] and outcome.1 == "allowed"
+    expect counts_of(drill.read()) == (4, 0)
+  })
+}
+
 // Returns the id of the employee who has this login.
 fn id_of(client: TestClient, login: Str) -> Text {
   staff = client.get("/staff")
@@ -1155,7 +1265,8 @@ fn set_up_colleagues(name: Str) -> Customer {
       (desk, "/doors/*"),
       (
         host.client,
-        "POST PUT DELETE /* except /passes/:id/handover/* /password /logout /login /join",
+        "POST PUT DELETE /* except /passes/:id/handover/* /password /logout /login /join "
+          + "/evacuations",
       ),
       (reader, "/* except /swipes /login /join /healthz"),
     ],

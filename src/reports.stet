@@ -4,7 +4,7 @@ import json { Json }
 import server/http { Request, SignedIn }
 import server/verbs { Verbs }
 import ./doors
-import ./people { PassStatus }
+import ./people { PassStatus, Person }
 import ./promises
 import ./state { database, Presence, State }
 
@@ -21,9 +21,13 @@ pub data Host is Json { id: Text, name: Text }
 // Only a guest has a `host`.
 pub data Occupant is Json { id: Text, name: Text, area: Text, seen_at: Moment, host: Host? }
 
+pub fn host_of(state: State, person: Person) -> Host? {
+  person.pass().map(pass => Host { id: pass.host, name: state.person(pass.host).name })
+}
+
 fn occupant(state: State, id: Str, presence: Presence) -> Occupant {
   person = state.person(id)
-  host = person.pass().map(pass => Host { id: pass.host, name: state.person(pass.host).name })
+  host = host_of(state, person)
   Occupant { id, name: person.name, area: presence.area, seen_at: presence.seen_at, host }
 }
 

@@ -5,6 +5,7 @@ import server/store
 import ./access { Role }
 import ./doors { Passage }
 import ./floor_plan { FloorPlan }
+import ./muster { Muster }
 import ./people { Badge, Employee, Pass, Person }
 import ./promises
 
@@ -48,6 +49,8 @@ pub type State {
 
   // The number of the latest exit that `inside` allows for (exits.stet).
   pub exits_counted: Int = 0,
+
+  pub muster: Muster = Muster(),
 }
 
 pub State is store.Tables
@@ -126,6 +129,7 @@ pub fn State.take_badge(edit self, id: Str) {
 // main.stet says what may call these two, so edit `inside` in no other way.
 pub fn State.record_inside(edit self, id: Str, take presence: Presence) {
   @inside.put(id, presence)
+  @muster.add(id)
 }
 
 pub fn State.record_outside(edit self, id: Str) { @inside.remove(id) }
@@ -135,7 +139,7 @@ pub State is saved_state.Stored {
 
   fn rules(before: State, after: State, edit tx: Tx) {
     // A new table won't compile until it's listed here.
-    State { plan, people, inside, exits_counted: _ } = after
+    State { plan, people, inside, exits_counted: _, muster: _ } = after
 
     nobody_removed = people.all_changes(before.people, (_, _, person) => person is not none)
     kept_nobody_removed = tx.keeps_rule("nobody's record is removed", nobody_removed)

@@ -1,0 +1,73 @@
+// What an evacuation's report says.
+import format { Flat }
+import json { Json }
+import ./floor_plan { outside }
+import ./muster { Start, Status }
+import ./reports { Host }
+import ./state { State }
+
+pub data Colleague is Json { id: Text, name: Text }
+
+pub data Summary is Json {
+  id: Text,
+  started_at: Moment,
+  started_by: Colleague,
+  missing: Int,
+  safe: Int,
+}
+
+pub type LineStatus = missing | safe
+pub LineStatus is Json
+
+// Only someone on the roll call has a `seen_at`.
+pub data Line is Json {
+  id: Text,
+  name: Text,
+  area: Text,
+  seen_at: Moment?,
+  host: Host?,
+  status: LineStatus,
+}
+
+pub data Report is Json { summary: Flat<Summary>, people: List<Line> }
+
+// The open evacuation as it stands.
+pub fn report(state: State, start: Start) -> Report {
+  people = lines(state)
+  safe = people.count(each => each.status is :safe)
+  summary = Summary {
+    id: start.id,
+    started_at: start.at,
+    started_by: colleague(state, start.by),
+    missing: people.size - safe,
+    safe,
+  }
+
+  Report { summary: Flat(summary), people }
+}
+
+fn colleague(state: State, id: Str) -> Colleague { Colleague { id, name: state.person(id).name } }
+
+// The list is in order of id, and the sort keeps that among namesakes.
+fn lines(state: State) -> List<Line> {
+  var people = state.muster.list.all().to_list().map(((id, status)) => line(state, id, status))
+  people.sort_by(each => (each.group(), each.area[..], each.name[..]))
+  people
+}
+
+fn line(state: State, id: Str, status: Status) -> Line {
+  (person, presence) = (state.person(id), state.inside.get(id))
+  Line {
+    id,
+    name: person.name,
+    area: presence?.area else outside,
+    seen_at: presence?.seen_at,
+    host: reports.host_of(state, person),
+    status: if status is :safe(_) { :safe } else { :missing },
+  }
+}
+
+// The missing who are inside come first, then the other missing, and then the safe.
+fn Line.group(self) -> Int {
+  if @status is :safe { 2 } else if @area == outside { 1 } else { 0 }
+}

@@ -1,0 +1,28 @@
+// The open evacuation, and its list of people. The list is only edited here.
+import server/store
+
+pub data Start { id: Text, at: Moment, by: Text }
+pub data Tick { at: Moment, by: Text }
+
+pub type Muster {
+  pub readonly open: Start? = none,
+
+  // Its keys are people's ids, so nobody can be on it twice. It's empty unless one is open.
+  pub readonly list: store.Table<Text, Status> = store.Table(),
+}
+
+pub type Status = missing | safe(Tick)
+
+pub Muster is store.Tables
+
+pub fn Muster.new() -> Muster { Muster {} }
+
+pub fn Muster.start(edit self, take start: Start, ids: [Text]) {
+  @open = start
+  for id in ids { @list.put(id, :missing) }
+}
+
+// Someone who is on the list already keeps their status.
+pub fn Muster.add(edit self, id: Str) {
+  if @open is not none and not @list.has(id) { @list.put(id, :missing) }
+}
