@@ -123,6 +123,7 @@ pub fn swipe(
     record_place(edit state, id, way.from, now, opened: none)
   }
 
+  if state.inside.has(id) { state.muster.mark_missing(id) }
   verdict
 }
 

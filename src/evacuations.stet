@@ -3,7 +3,7 @@ import error
 import server/http { Created, Reply, Request, Response, SignedIn }
 import server/verbs { Verbs }
 import ./fire_log { Report }
-import ./muster { Start }
+import ./muster { Start, Tick }
 import ./state { database, State }
 
 pub fn add_routes(edit router: http.Router<Text>) {
@@ -11,6 +11,8 @@ pub fn add_routes(edit router: http.Router<Text>) {
   router.with(http.Options { slow: :finish, cpu: 5s }, group => {
     group.write("POST /evacuations", start)
     group.read("GET /evacuations/:id", show)
+    group.write("PUT /evacuations/:id/safe/:person", tick_off)
+    group.write("DELETE /evacuations/:id/safe/:person", undo_tick)
   })
 }
 
@@ -28,6 +30,22 @@ fn start(caller: SignedIn<Text>, request: Request) -> Response {
 
 fn show(_: SignedIn<Text>, request: Request, id: Str) -> Report {
   database.read(request, state => fire_log.report(state, find_open(state, id)))
+}
+
+fn tick_off(caller: SignedIn<Text>, request: Request, id: Str, person: Str) -> Response {
+  database.write(request, caller, (state, tx) => {
+    _ = find_open(state, id)
+    state.muster.tick_off(person, Tick { at: tx.now, by: tx.user_id })
+    http.empty(204)
+  })
+}
+
+fn undo_tick(caller: SignedIn<Text>, request: Request, id: Str, person: Str) -> Response {
+  database.write(request, caller, (state, _) => {
+    _ = find_open(state, id)
+    state.muster.undo_tick(person)
+    http.empty(204)
+  })
 }
 
 fn find_open(state: State, id: Str) -> Start {

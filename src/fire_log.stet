@@ -19,7 +19,7 @@ pub data Summary is Json {
 pub type LineStatus = missing | safe
 pub LineStatus is Json
 
-// Only someone on the roll call has a `seen_at`.
+// Only someone on the roll call has a `seen_at`, and only someone who is safe has a tick.
 pub data Line is Json {
   id: Text,
   name: Text,
@@ -27,6 +27,8 @@ pub data Line is Json {
   seen_at: Moment?,
   host: Host?,
   status: LineStatus,
+  ticked_at: Moment?,
+  ticked_by: Colleague?,
 }
 
 pub data Report is Json { summary: Flat<Summary>, people: List<Line> }
@@ -57,13 +59,16 @@ fn lines(state: State) -> List<Line> {
 
 fn line(state: State, id: Str, status: Status) -> Line {
   (person, presence) = (state.person(id), state.inside.get(id))
+  tick = if status is :safe(made) { some(made) } else { none }
   Line {
     id,
     name: person.name,
     area: presence?.area else outside,
     seen_at: presence?.seen_at,
     host: reports.host_of(state, person),
-    status: if status is :safe(_) { :safe } else { :missing },
+    status: if tick is none { :missing } else { :safe },
+    ticked_at: tick?.at,
+    ticked_by: tick.map(made => colleague(state, made.by)),
   }
 }
 

@@ -988,6 +988,109 @@ test "of two who start an evacuation at once one succeeds, and it lists whoever 
   })
 }
 
+fn tick(by: TestClient, person: Str) -> Reply { by.put("{current}/safe/{person}", "") }
+
+fn undo_tick(by: TestClient, person: Str) -> Reply { by.delete("{current}/safe/{person}") }
+
+// Cy does the ticking.
+fn Drill.tick_off(self, people: [Text]) {
+  for person in people { expect tick(@cy.client, person).status() == 204 }
+}
+
+fn Drill.all_three(self) -> List<Text> { [@office.ann.id, @office.bo.id, @gus] }
+
+test "the first tick stands, changes nothing on the roll call, and outlasts a restart"
+    with scenarios {
+  with_server(() => {
+    drill = start_drill()
+    (office, cy) = (drill.office, drill.cy)
+    roll_call = office.rita.get("/roll-call").body
+    drill.tick_off([office.ann.id])
+    ticked = drill.read()
+    wait(5s)
+    expect tick(office.bo.client, office.ann.id).status() == 204
+    expect undo_tick(cy.client, office.bo.id).status() == 204
+    expect statuses_of(ticked) == ["gus missing in lab", "bo missing in lobby", "ann safe in lab"]
+    expect ticked.json_at("people.2.ticked_by")
+      == json.object().put("id", cy.id).put("name", "cy").finish()
+    expect ticked.text_at("people.2.ticked_at") >= ticked.text_at("started_at")
+    for person in [id_of(cy.client, "rita"), "nobody", "x".repeat(4000)] {
+      expect tick(cy.client, person).status() == 404
+      expect undo_tick(cy.client, person).status() == 404
+    }
+
+    expect cy.client.put("/evacuations/unknown/safe/{drill.gus}", "").status() == 404
+    expect office.rita.get("/roll-call").body == roll_call
+    start([])
+    expect drill.read().body == ticked.body
+  })
+}
+
+test "a swipe that leaves someone inside makes them missing again, and one to outside doesn't"
+    with scenarios {
+  with_server(() => {
+    drill = start_drill()
+    office = drill.office
+    drill.tick_off(drill.all_three())
+    expect office.leave("bo", "front") == "way_out"
+    expect drill.lines() == ["ann safe in lab", "gus safe in lab", "bo safe in outside"]
+    expect office.leave("ann", "north") == "way_out"
+    expect drill.lines()[0] == "ann missing in lobby"
+    expect not drill.read().json_at("people.0").contains("ticked")
+    expect office.enter("gus", "north") == "no_escort"
+    expect drill.lines() == ["ann missing in lobby", "gus missing in lobby", "bo safe in outside"]
+    expect office.enter("bo", "front") == "allowed"
+    expect counts_of(drill.read()) == (3, 0)
+    expect tick(office.rita, office.ann.id).status() == 204
+    expect drill.read().text_at("people.2.ticked_by.name") == "rita"
+  })
+}
+
+test "a swipe ends a tick even if the clock has been set back to before it" with scenarios {
+  with_server(() => {
+    drill = start_drill()
+    expect tick(drill.office.ann.client, drill.office.ann.id).status() == 204
+    scenarios.move_clock(-1h)
+    expect drill.office.swipe("ann", "north", each("inward", "outward")).status() == 200
+    expect counts_of(drill.read()) == (3, 0)
+  })
+}
+
+test "a guest who is checked out stays on the list, apart from their badge's next holder"
+    with scenarios {
+  with_server(() => {
+    drill = set_up_drill()
+    office = drill.office
+    for badge in ["ann", "gus"] { expect office.leave(badge, "north") == "way_out" }
+    expect start_evacuation(drill.cy.client).status() == 201
+    expect office.rita.post("/passes/{drill.gus}/check-out", "").status() == 204
+    expect office.give_badge(office.issue("hal"), "gus").status() == 204
+    expect office.enter("gus", "front") == "allowed"
+    expect drill.lines() == [
+      "ann missing in lobby",
+      "bo missing in lobby",
+      "hal missing in lobby",
+      "gus missing in outside",
+    ]
+
+    drill.tick_off([drill.gus])
+    expect counts_of(drill.read()) == (3, 1)
+    expect drill.read().text_at("people.3.host.name") == "ann"
+  })
+}
+
+test "whatever fails, a tick that was answered is kept" with scenarios {
+  with_server(() => {
+    drill = start_drill()
+    replies = simulate(() => tasks.map(drill.all_three(), person => tick(drill.cy.client, person)))
+    lines = drill.lines()
+    expect lines.size == 3
+    for at, line in ["ann safe in lab", "bo safe in lobby", "gus safe in lab"] {
+      if replies[at].end is :status(204) { expect lines.has(line) }
+    }
+  })
+}
+
 // Returns the id of the employee who has this login.
 fn id_of(client: TestClient, login: Str) -> Text {
   staff = client.get("/staff")
@@ -1266,7 +1369,7 @@ fn set_up_colleagues(name: Str) -> Customer {
       (
         host.client,
         "POST PUT DELETE /* except /passes/:id/handover/* /password /logout /login /join "
-          + "/evacuations",
+          + "/evacuations /evacuations/:id/safe/:person",
       ),
       (reader, "/* except /swipes /login /join /healthz"),
     ],
