@@ -172,6 +172,9 @@ fn needs_escort_in(state: State, pass: Pass, area: Str) -> Bool {
   pass.needs_escort and state.plan.area(area).is_restricted
 }
 
+// A host who is safe is at the assembly point, wherever they're recorded.
 fn is_with_host(state: State, pass: Pass, area: Str) -> Bool {
-  state.is_employed(pass.host) and state.is_in(pass.host, area)
+  state.is_employed(pass.host)
+    and state.is_in(pass.host, area)
+    and not state.muster.is_safe(pass.host)
 }

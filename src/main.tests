@@ -1091,6 +1091,52 @@ test "whatever fails, a tick that was answered is kept" with scenarios {
   })
 }
 
+test "a safe host is no escort, and a safe guest isn't stranded" with scenarios {
+  with_server(() => {
+    drill = start_drill()
+    (office, ann) = (drill.office, drill.office.ann.id)
+    drill.tick_off([ann])
+    expect office.stranded() == ["gus in lab"]
+    expect office.rita.get("/stranded").json_at("people.0.lacks_escort") == "true"
+    drill.tick_off([drill.gus])
+    expect office.stranded().is_empty()
+    for person in [ann, drill.gus] { expect undo_tick(drill.cy.client, person).status() == 204 }
+    expect office.stranded().is_empty()
+
+    drill.tick_off([ann])
+    expect office.enter("gus", "north") == "no_escort"
+    expect office.enter("ann", "north") == "allowed"
+    expect drill.lines()[0] == "ann missing in lab"
+    expect office.enter("gus", "north") == "allowed"
+  })
+}
+
+test "a safe guest isn't stranded by a pass that has ended" with scenarios {
+  with_server(() => {
+    drill = start_drill()
+    wait(day)
+    expect drill.office.stranded() == ["gus in lab"]
+    drill.tick_off([drill.gus])
+    expect drill.office.stranded().is_empty()
+  })
+}
+
+test "a safe colleague can't accept a guest who needs an escort there" with scenarios {
+  with_server(() => {
+    drill = set_up_drill()
+    (office, bo) = (drill.office, drill.office.bo)
+    expect office.enter("bo", "north") == "allowed"
+    expect offer(office.ann.client, drill.gus, bo.id).status() == 204
+    expect start_evacuation(drill.cy.client).status() == 201
+    drill.tick_off([bo.id])
+    refused = accept(bo.client, drill.gus)
+    expect refused.status() == 409 and refused.text_at("error") == "not_with_guest"
+    expect undo_tick(drill.cy.client, bo.id).status() == 204
+    expect accept(bo.client, drill.gus).status() == 204
+    expect drill.read().text_at("people.2.host.id") == bo.id
+  })
+}
+
 // Returns the id of the employee who has this login.
 fn id_of(client: TestClient, login: Str) -> Text {
   staff = client.get("/staff")

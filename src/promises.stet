@@ -43,8 +43,12 @@ pub spec fn is_in_restricted_area(state: State, id: Str) -> Bool {
   state.inside.row(id) is some(presence) and is_restricted(state, presence.area)
 }
 
+pub spec fn is_safe(state: State, id: Str) -> Bool { state.muster.list.row(id) is some(:safe(_)) }
+
 spec fn has_host_in(state: State, pass: Pass, area: Str) -> Bool {
-  works_here(state, pass.host) and state.inside.row(pass.host)?.area == area
+  works_here(state, pass.host)
+    and state.inside.row(pass.host)?.area == area
+    and not is_safe(state, pass.host)
 }
 
 pub spec fn has_opened(presence: Presence, door_id: Str, direction: Direction) -> Bool {

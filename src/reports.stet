@@ -85,7 +85,8 @@ pub data StrandedGuest is Json { guest: Flat<Occupant>, lacks_escort: Bool, pass
 fn stranded(state: State, now: Moment) -> List<StrandedGuest> {
   claim every id: Text {
     result.any(each => each.guest.value.id == id)
-      == (promises.is_left_alone(state, id) or promises.has_overstayed(state, id, now))
+      == ((promises.is_left_alone(state, id) or promises.has_overstayed(state, id, now))
+        and not promises.is_safe(state, id))
   }
 
   claim every i in 0..result.size {
@@ -105,6 +106,7 @@ fn stranded(state: State, now: Moment) -> List<StrandedGuest> {
 
 pub fn as_stranded(state: State, guest: Occupant, now: Moment) -> StrandedGuest? {
   pass = try state.pass(guest.id)
+  if state.muster.is_safe(guest.id) { return none }
   (lacks_escort, status) = (doors.lacks_escort(state, pass, guest.area), pass.status(now))
   if not lacks_escort and status is :valid { return none }
   StrandedGuest { guest: Flat(guest), lacks_escort, pass: status }
