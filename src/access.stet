@@ -6,6 +6,7 @@ import server/http { Staff }
 import server/members
 import server/saved_state { Tx }
 import server/verbs
+import ./fire_log { Report }
 import ./people { Pass, Person }
 import ./state { State }
 
@@ -51,6 +52,12 @@ pub fn pass_to_offer(state: State, tx: Tx, id: Str) -> Pass {
   pass = pass_for(state, tx.user_id, tx.role, id)
   if not (works_the_desk(tx.role) or pass.host == tx.user_id) { fail error.forbidden() }
   pass
+}
+
+// The fire log is for reception.
+pub fn closed_evacuation(state: State, rank: Int, id: Str) -> Report {
+  if state.fire_log.has(id) and not works_the_desk(rank) { fail error.forbidden() }
+  error.found(state.fire_log.get(id))
 }
 
 // The account that ADMIN_NAME named when the server started, if that was a current owner's. Nobody

@@ -1,8 +1,11 @@
 // The routes that run an evacuation.
 import error
+import format { Flat }
+import json { Json }
 import server/http { Created, Reply, Request, Response, SignedIn }
 import server/verbs { Verbs }
-import ./fire_log { Report }
+import ./access { Reception }
+import ./fire_log { Line, Report, Summary }
 import ./muster { Start, Tick }
 import ./state { database, State }
 
@@ -10,10 +13,18 @@ pub fn add_routes(edit router: http.Router<Text>) {
   // As with the roll call, a busy server still answers these, and in one piece.
   router.with(http.Options { slow: :finish, cpu: 5s }, group => {
     group.write("POST /evacuations", start)
+    group.read("GET /evacuations", list)
     group.read("GET /evacuations/:id", show)
     group.write("PUT /evacuations/:id/safe/:person", tick_off)
     group.write("DELETE /evacuations/:id/safe/:person", undo_tick)
+    group.write("POST /evacuations/:id/close", close)
   })
+}
+
+data ReportView is Json { summary: Flat<Summary>, people: List<Line> }
+
+fn view(take report: Report) -> ReportView {
+  ReportView { summary: Flat(report.summary), people: report.people }
 }
 
 fn start(caller: SignedIn<Text>, request: Request) -> Response {
@@ -24,17 +35,34 @@ fn start(caller: SignedIn<Text>, request: Request) -> Response {
 
     started = Start { id: tx.new_id(), at: tx.now, by: tx.user_id }
     state.muster.start(started, state.inside.all().keys())
-    Created(fire_log.report(state, started)).respond()
+    Created(view(fire_log.report(state, started))).respond()
   })
 }
 
-fn show(_: SignedIn<Text>, request: Request, id: Str) -> Report {
-  database.read(request, state => fire_log.report(state, find_open(state, id)))
+data SummaryList is Json { evacuations: List<Summary> }
+
+// Newest first.
+fn list(_: Reception, request: Request) -> SummaryList {
+  database.read(request, state => {
+    var evacuations = List<Summary>()
+    if state.muster.open is some(open) { evacuations.push(fire_log.report(state, open).summary) }
+    for row in state.fire_log.all().reversed() { evacuations.push(row.value().summary) }
+    SummaryList { evacuations }
+  })
+}
+
+fn show(caller: SignedIn<Text>, request: Request, id: Str) -> ReportView {
+  database.read(request, state => view(report_for(state, caller.role, id)))
+}
+
+pub fn report_for(state: State, rank: Int, id: Str) -> Report {
+  open = find_open(state, id) else return access.closed_evacuation(state, rank, id)
+  fire_log.report(state, open)
 }
 
 fn tick_off(caller: SignedIn<Text>, request: Request, id: Str, person: Str) -> Response {
   database.write(request, caller, (state, tx) => {
-    _ = find_open(state, id)
+    _ = open_to_change(state, id)
     state.muster.tick_off(person, Tick { at: tx.now, by: tx.user_id })
     http.empty(204)
   })
@@ -42,13 +70,54 @@ fn tick_off(caller: SignedIn<Text>, request: Request, id: Str, person: Str) -> R
 
 fn undo_tick(caller: SignedIn<Text>, request: Request, id: Str, person: Str) -> Response {
   database.write(request, caller, (state, _) => {
-    _ = find_open(state, id)
+    _ = open_to_change(state, id)
     state.muster.undo_tick(person)
     http.empty(204)
   })
 }
 
-fn find_open(state: State, id: Str) -> Start {
-  if state.muster.open is some(open) and (id == "current" or id == open.id) { return open }
-  fail error.not_found()
+data Closing is Json { force: Bool = false }
+
+fn close(
+  desk: Reception,
+  request: Request,
+  id: Str,
+  body: http.Body,
+  closing: http.Later<Closing>,
+) -> Response {
+  is_forced = not body.bytes.is_empty() and closing.read().force
+  database.write(request, desk.caller, (state, tx) => {
+    open = open_to_change(state, id)
+    http.json_of(200, view(finish(edit state, open, is_forced, tx.user_id, tx.now)))
+  })
+}
+
+pub fn finish(edit state: State, open: Start, is_forced: Bool, by: Str, now: Moment) -> Report {
+  var report = fire_log.report(state, open)
+  if report.summary.missing > 0 and not is_forced {
+    fail error.conflict("Someone is still missing.", code: "still_missing")
+  }
+
+  report.summary.closed_at = now
+  report.summary.closed_by = fire_log.colleague(state, by)
+  state.fire_log.insert(open.id, report)
+  for id in state.inside.all().keys() {
+    if state.muster.is_safe(id) { state.record_outside(id) }
+  }
+
+  state.muster.close()
+  report
+}
+
+fn find_open(state: State, id: Str) -> Start? {
+  open = try state.muster.open
+  if id == "current" or id == open.id { open } else { none }
+}
+
+fn open_to_change(state: State, id: Str) -> Start {
+  if state.fire_log.has(id) {
+    fail error.conflict("That evacuation is closed.", code: "closed")
+  }
+
+  error.found(find_open(state, id))
 }

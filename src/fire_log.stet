@@ -1,5 +1,4 @@
-// What an evacuation's report says.
-import format { Flat }
+// An evacuation's report. The fire log keeps each closed one as it stood, so these types are saved.
 import json { Json }
 import ./floor_plan { outside }
 import ./muster { Start, Status }
@@ -14,6 +13,8 @@ pub data Summary is Json {
   started_by: Colleague,
   missing: Int,
   safe: Int,
+  closed_at: Moment? = none,
+  closed_by: Colleague? = none,
 }
 
 pub type LineStatus = missing | safe
@@ -31,7 +32,7 @@ pub data Line is Json {
   ticked_by: Colleague?,
 }
 
-pub data Report is Json { summary: Flat<Summary>, people: List<Line> }
+pub data Report { summary: Summary, people: List<Line> }
 
 // The open evacuation as it stands.
 pub fn report(state: State, start: Start) -> Report {
@@ -45,10 +46,12 @@ pub fn report(state: State, start: Start) -> Report {
     safe,
   }
 
-  Report { summary: Flat(summary), people }
+  Report { summary, people }
 }
 
-fn colleague(state: State, id: Str) -> Colleague { Colleague { id, name: state.person(id).name } }
+pub fn colleague(state: State, id: Str) -> Colleague {
+  Colleague { id, name: state.person(id).name }
+}
 
 // The list is in order of id, and the sort keeps that among namesakes.
 fn lines(state: State) -> List<Line> {

@@ -23,12 +23,13 @@ import ./reports
 import ./staff
 import ./state { database, State }
 
-// Only a badge puts someone on the roll call, and only a badge, a sign-out or a check-out takes
-// them off. Each of those has a claim that it moves nobody else.
+// Only a badge puts someone on the roll call, and only a badge, a sign-out, a check-out or the
+// closing of an evacuation takes them off. Each of those has a claim that it moves nobody else.
 claim never uses State.record_inside except [doors.swipe, exits.catch_up]
 
 claim never uses State.record_outside except [
   doors.swipe,
+  evacuations.finish,
   exits.catch_up,
   front_desk.sign_out,
   passes.check_out,

@@ -331,6 +331,7 @@ test "nothing that a host is sent depends on a badge's code" with scenarios {
     for badge in ["ann", "gus"] { expect office.enter(badge, "hall") == "allowed" }
     expect office.leave("ann", "hall") == "way_out"
     expect offer(office.ann.client, gus, office.bo.id).status() == 204
+    expect start_evacuation(office.rita).status() == 201
     holder = if is_guests { gus } else { office.ann.id }
     _ = worlds.secretly_either(
       owner: office.rita,
@@ -341,6 +342,14 @@ test "nothing that a host is sent depends on a badge's code" with scenarios {
     expect accept(office.ann.client, gus).status() == 409
     expect accept(office.bo.client, gus).status() == 409
     expect accept(anonymous(), gus).status() == 401
+    for (outsider, status) in [
+      (office.ann.client, 204),
+      (office.bo.client, 204),
+      (anonymous(), 401),
+    ] {
+      expect tick(outsider, holder).status() == status
+      expect undo_tick(outsider, holder).status() == status
+    }
   })
 }
 
@@ -348,6 +357,7 @@ test "a host can't tell that a colleague has a guest who hasn't come in" with sc
   two_worlds.run(with_server, worlds => {
     office = open_office()
     expect office.rita.post("/passes", new_pass("gwen", office.bo.id)).status() == 201
+    expect start_evacuation(office.rita).status() == 201
     issued = worlds.secretly(
       owner: office.rita,
       outsiders: [office.bo.client, anonymous()],
@@ -355,6 +365,11 @@ test "a host can't tell that a colleague has a guest who hasn't come in" with sc
     )
     expect accept(office.bo.client, issued.text_at("id")).status() == 404
     expect accept(anonymous(), issued.text_at("id")).status() == 401
+    for (outsider, status) in [(office.bo.client, 404), (anonymous(), 401)] {
+      expect tick(outsider, issued.text_at("id")).status() == status
+      expect undo_tick(outsider, issued.text_at("id")).status() == status
+    }
+
     worlds.also_get(["/passes?limit=1"])
   })
 }
@@ -1137,6 +1152,142 @@ test "a safe colleague can't accept a guest who needs an escort there" with scen
   })
 }
 
+const force = `{"force": true}`
+
+fn close(by: TestClient, body: Str = "") -> Reply { by.post("{current}/close", body) }
+
+test "a forced closing leaves the missing where they are, and is kept for the fire log"
+    with scenarios {
+  with_server(() => {
+    drill = start_drill()
+    (office, cy) = (drill.office, drill.cy.client)
+    drill.tick_off([office.ann.id, office.bo.id])
+    expect close(cy, force).status() == 403
+    for body in ["", `{}`, `{"force": false}`] {
+      refused = close(office.rita, body)
+      expect refused.status() == 409 and refused.text_at("error") == "still_missing"
+    }
+
+    for body in [`{"force": "yes"}`, "force"] { expect close(office.rita, body).status() == 400 }
+    expect office.roll_call().size == 3
+    before = drill.read()
+    closed = close(office.rita, force)
+    expect closed.status() == 200 and counts_of(closed) == (1, 2)
+    expect statuses_of(closed) == ["gus missing in lab", "ann safe in lab", "bo safe in lobby"]
+    expect closed.json_at("people") == before.json_at("people")
+    expect closed.json_at("closed_by")
+      == json.object().put("id", id_of(cy, "rita")).put("name", "rita").finish()
+    expect closed.text_at("closed_at") >= closed.text_at("people.2.ticked_at")
+    expect office.roll_call() == ["gus in lab"] and office.stranded() == ["gus in lab"]
+
+    for reply in [drill.read(), tick(cy, drill.gus), close(office.rita)] {
+      expect reply.status() == 404
+    }
+
+    path = "/evacuations/{closed.text_at("id")}"
+    for reply in [
+      cy.put("{path}/safe/{drill.gus}", ""),
+      cy.put("{path}/safe/nobody", ""),
+      cy.delete("{path}/safe/{office.ann.id}"),
+      office.rita.post("{path}/close", force),
+    ] {
+      expect reply.status() == 409 and reply.text_at("error") == "closed"
+    }
+
+    for door in ["north", "front"] { expect office.leave("gus", door) == "way_out" }
+    start([])
+    expect office.rita.get(path).body == closed.body
+    expect cy.get(path).status() == 403
+  })
+}
+
+test "after a closing people badge back in, and the next evacuation starts afresh" with scenarios {
+  with_server(() => {
+    drill = start_drill()
+    office = drill.office
+    expect offer(office.ann.client, drill.gus, office.bo.id).status() == 204
+    passes = office.rita.get("/passes").body
+    drill.tick_off(drill.all_three())
+    expect close(office.rita).status() == 200
+    expect office.roll_call().is_empty() and office.rita.get("/passes").body == passes
+    expect office.enter("gus", "front") == "allowed"
+    expect office.enter("gus", "north") == "no_escort"
+    for badge in ["ann", "gus"] { expect office.enter(badge, "north") == "allowed" }
+    second = start_evacuation(office.bo.client)
+    expect statuses_of(second) == ["ann missing in lab", "gus missing in lab"]
+
+    listed = office.rita.get("/evacuations")
+    expect listed.int_at("evacuations.size") == 2 and not listed.body.contains("people")
+    for at, (name, missing, safe) in [("bo", 2, 0), ("cy", 0, 3)] {
+      expect listed.text_at("evacuations.{at}.started_by.name") == name
+      expect listed.int_at("evacuations.{at}.missing") == missing
+      expect listed.int_at("evacuations.{at}.safe") == safe
+    }
+
+    // The first one's id doesn't reach the second.
+    first = "/evacuations/{listed.text_at("evacuations.1.id")}"
+    expect office.rita.put("{first}/safe/{drill.gus}", "").text_at("error") == "closed"
+    expect close(office.rita, force).status() == 200
+    expect office.rita.get("/evacuations").text_at("evacuations.0.id") == second.text_at("id")
+    expect drill.cy.client.get("/evacuations").status() == 403
+  })
+}
+
+test "when a closing races with an entry and an undo, nobody who is missing is signed out"
+    with scenarios {
+  with_server(() => {
+    drill = start_drill()
+    office = drill.office
+    drill.tick_off(drill.all_three())
+    (closed, reason, undone) = simulate(
+      only: [],
+      () => tasks.all(
+        () => close(office.rita, force),
+        () => office.enter("ann", "north"),
+        () => undo_tick(drill.cy.client, office.bo.id).status(),
+      ),
+    )
+
+    expect reason == "allowed" and undone is 204 | 404
+    expect statuses_of(closed).has("bo missing in lobby") == (undone == 204)
+    expect office.roll_call()
+      == if undone == 204 { ["ann in lab", "bo in lobby"] } else { ["ann in lab"] }
+  })
+}
+
+test "whatever fails, a closing happens altogether or not at all" with scenarios {
+  with_server(() => {
+    drill = start_drill()
+    office = drill.office
+    drill.tick_off([office.ann.id, office.bo.id])
+    open = drill.read()
+    reply = simulate(() => close(office.rita, force))
+    now = office.rita.get("/evacuations/{open.text_at("id")}")
+    expect now.json_at("people") == open.json_at("people")
+    is_closed = now.body.contains("closed_at")
+    expect office.roll_call().size == if is_closed { 1 } else { 3 }
+    expect drill.read().status() == if is_closed { 404 } else { 200 }
+    if reply.end is :status(200) { expect now.body == reply.body }
+  })
+}
+
+test "a change to an evacuation that can't be saved changes nothing, and the way out opens"
+    with scenarios {
+  with_server(() => {
+    drill = start_drill()
+    (office, cy) = (drill.office, drill.cy.client)
+    drill.tick_off([office.ann.id])
+    before = drill.read().body
+    set_disk_fault(each(scenarios.DiskFault.full, :error))
+    for reply in [tick(cy, drill.gus), undo_tick(cy, office.ann.id), close(office.rita, force)] {
+      expect reply.status() >= 500
+    }
+
+    expect drill.read().body == before and office.roll_call().size == 3
+    expect office.leave("bo", "front") == "way_out"
+  })
+}
+
 // Returns the id of the employee who has this login.
 fn id_of(client: TestClient, login: Str) -> Text {
   staff = client.get("/staff")
@@ -1406,6 +1557,10 @@ fn set_up_colleagues(name: Str) -> Customer {
   expect offer(host.client, guest, colleague.id).status() == 204
   expect accept(colleague.client, guest).status() == 204
   expect offer(colleague.client, guest, host.id).status() == 204
+  expect close(desk, force).status() == 200
+  expect start_evacuation(host.client).status() == 201
+  expect tick(host.client, host.id).status() == 204
+  expect undo_tick(host.client, host.id).status() == 204
   Customer {
     people: [admin, desk, host.client, colleague.client, reader],
     refused: [
@@ -1417,21 +1572,30 @@ fn set_up_colleagues(name: Str) -> Customer {
         "POST PUT DELETE /* except /passes/:id/handover/* /password /logout /login /join "
           + "/evacuations /evacuations/:id/safe/:person",
       ),
+      (host.client, "GET /evacuations"),
       (reader, "/* except /swipes /login /join /healthz"),
     ],
   }
 }
 
+// Each customer closes an evacuation and starts the next, so the first needs one to be open.
+fn with_evacuation(scene: fn()) {
+  with_server(() => {
+    expect start_evacuation(log_in("olive")).status() == 201
+    scene()
+  })
+}
+
 test "each route refuses strangers, and the roles that it isn't for" with scenarios {
   set_time_limit(5m)
-  access_test.run(with_server, set_up_colleagues, [:shared("/*")])
+  access_test.run(with_evacuation, set_up_colleagues, [:shared("/*")])
 }
 
 // This sends thousands of generated requests, and fails if one breaks a rule in state.stet, causes
 // a panic or gets a 500.
 test "no sequence of requests breaks a rule" (seed: request_search.Seed) with scenarios {
   set_time_limit(5m)
-  request_search.run(with_server, seed, set_up_colleagues)
+  request_search.run(with_evacuation, seed, set_up_colleagues)
 }
 
 // The rest of this file takes the same steps on the server and in office_model.tests.

@@ -23,6 +23,11 @@ pub fn Muster.start(edit self, take start: Start, ids: [Text]) {
   for id in ids { @list.put(id, :missing) }
 }
 
+pub fn Muster.close(edit self) {
+  @open = none
+  @list.clear()
+}
+
 // Someone who is on the list already keeps their status.
 pub fn Muster.add(edit self, id: Str) {
   if @open is not none and not @list.has(id) { @list.put(id, :missing) }

@@ -4,6 +4,7 @@ import server/saved_state { Tx }
 import server/store
 import ./access { Role }
 import ./doors { Passage }
+import ./fire_log { Report }
 import ./floor_plan { FloorPlan }
 import ./muster { Muster }
 import ./people { Badge, Employee, Pass, Person }
@@ -51,6 +52,9 @@ pub type State {
   pub exits_counted: Int = 0,
 
   pub muster: Muster = Muster(),
+
+  // The closed evacuations, oldest first.
+  pub fire_log: store.Table<Text, Report> = store.Table(),
 }
 
 pub State is store.Tables
@@ -139,7 +143,7 @@ pub State is saved_state.Stored {
 
   fn rules(before: State, after: State, edit tx: Tx) {
     // A new table won't compile until it's listed here.
-    State { plan, people, inside, exits_counted: _, muster: _ } = after
+    State { plan, people, inside, exits_counted: _, muster, fire_log } = after
 
     nobody_removed = people.all_changes(before.people, (_, _, person) => person is not none)
     kept_nobody_removed = tx.keeps_rule("nobody's record is removed", nobody_removed)
@@ -236,6 +240,18 @@ pub State is saved_state.Stored {
       "an area isn't removed while someone is in it",
       removed_areas_are_empty,
       message: "Someone is still in an area that this would remove.",
+    )
+
+    is_closing = before.muster.open is not none and muster.open != before.muster.open
+    tx.guard_rule("only reception closes an evacuation", is_desk or not is_closing)
+
+    missing_stay =
+      not is_closing or inside.all_changes(before.inside, (id, _, _) => before.muster.is_safe(id))
+    tx.guard_rule("closing takes nobody who is missing off the roll call", missing_stay)
+
+    tx.guard_rule(
+      "a closed evacuation is kept for good",
+      fire_log.all_old_rows(before.fire_log, _ => false),
     )
 
     // This one is only proved, since testing it would read the whole plan at each change.

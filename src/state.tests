@@ -2,6 +2,7 @@
 // would notice if a rule were weakened or removed.
 import ./access { Role }
 import ./floor_plan { Area, Door, Drawing }
+import ./muster { Start, Tick }
 import ./sample_office { add_guest, noon, office, place }
 
 // Returns the rule that `user_id` would break by this edit, starting with Gus in the lab and
@@ -15,6 +16,10 @@ fn broken_rule(user_id: Str, role: Role = :host, make_edit: fn(edit State)) -> T
   before.edit_pass("otto", pass => pass.is_checked_out = true)
   for id in ["gwen", "otto"] { before.take_badge(id) }
   place(edit before, "gwen", "lobby")
+  rule_broken_from(before, user_id, role, make_edit)
+}
+
+fn rule_broken_from(before: State, user_id: Str, role: Role, make_edit: fn(edit State)) -> Text? {
   var after = copy before, tx = saved_state.fake_tx(user_id, noon, role.rank)
   make_edit(edit after)
   saved_state.run_rules(before, after, edit tx)
@@ -117,4 +122,49 @@ test "only an administrator changes the plan" {
   expect broken_rule("bo", :admin, state => state.plan.replace(drawing)) is none
   expect broken_rule("bo", :reception, state => state.plan.replace(drawing))
     == "only an administrator changes the plan"
+}
+
+// Returns the rule that this edit would break while Ann is safe and Gus is missing, both in the
+// lab, and the fire log has one evacuation.
+fn broken_in_evacuation(role: Role, make_edit: fn(edit State)) -> Text? {
+  var before = office()
+  for id in ["ann", "gus"] { place(edit before, id, "lab") }
+  before.fire_log.insert("first", fire_log.report(before, Start {
+    id: "first",
+    at: noon,
+    by: "bo",
+  }))
+
+  before.muster.start(Start { id: "second", at: noon, by: "bo" }, ["ann", "gus"])
+  before.muster.tick_off("ann", Tick { at: noon, by: "bo" })
+  rule_broken_from(before, "bo", role, make_edit)
+}
+
+test "only reception closes an evacuation" {
+  expect broken_in_evacuation(:reception, state => state.muster.close()) is none
+  expect broken_in_evacuation(:host, state => state.muster.close())
+    == "only reception closes an evacuation"
+}
+
+test "closing takes nobody who is missing off the roll call" {
+  id = each("ann", "gus")
+  rule = broken_in_evacuation(:reception, state => {
+    state.record_outside(id)
+    state.muster.close()
+  })
+
+  expect rule
+    == if id == "gus" {
+      some("closing takes nobody who is missing off the roll call")
+    } else {
+      none
+    }
+}
+
+test "a closed evacuation is kept for good" {
+  rule = "a closed evacuation is kept for good"
+  expect broken_in_evacuation(:owner, state => state.fire_log.remove("first")) == rule
+  expect broken_in_evacuation(:owner, state => {
+    _ = state.fire_log.update("first", report => report.summary.safe += 1)
+  }) == rule
 }
