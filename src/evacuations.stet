@@ -5,6 +5,7 @@ import json { Json }
 import server/http { Created, Reply, Request, Response, SignedIn }
 import server/verbs { Verbs }
 import ./access { Reception }
+import ./exits { Numbered }
 import ./fire_log { Line, Report, Summary }
 import ./muster { Start, Tick }
 import ./state { database, State }
@@ -28,13 +29,17 @@ fn view(take report: Report) -> ReportView {
 }
 
 fn start(caller: SignedIn<Text>, request: Request) -> Response {
+  unsaved = exits.unsaved()
   database.write(request, caller, (state, tx) => {
     if state.muster.open is not none {
       fail error.conflict("An evacuation is open already.", code: "already_open")
     }
 
+    // An exit from before the start only lists someone whom it still has inside.
+    exits.update_list(edit state, unsaved)
+    inside = state.inside.all().keys() + exits.still_inside(state, unsaved)
     started = Start { id: tx.new_id(), at: tx.now, by: tx.user_id }
-    state.muster.start(started, state.inside.all().keys())
+    state.muster.start(started, inside)
     Created(view(fire_log.report(state, started))).respond()
   })
 }
@@ -43,34 +48,52 @@ data SummaryList is Json { evacuations: List<Summary> }
 
 // Newest first.
 fn list(_: Reception, request: Request) -> SummaryList {
+  unsaved = exits.unsaved()
   database.read(request, state => {
     var evacuations = List<Summary>()
-    if state.muster.open is some(open) { evacuations.push(fire_log.report(state, open).summary) }
+    if state.muster.open is some(open) {
+      evacuations.push(report_now(state, open, unsaved).summary)
+    }
+
     for row in state.fire_log.all().reversed() { evacuations.push(row.value().summary) }
     SummaryList { evacuations }
   })
 }
 
 fn show(caller: SignedIn<Text>, request: Request, id: Str) -> ReportView {
-  database.read(request, state => view(report_for(state, caller.role, id)))
+  unsaved = exits.unsaved()
+  database.read(request, state => view(report_for(state, caller.role, id, unsaved)))
 }
 
-pub fn report_for(state: State, rank: Int, id: Str) -> Report {
+pub fn report_for(state: State, rank: Int, id: Str, unsaved: [Numbered]) -> Report {
   open = find_open(state, id) else return access.closed_evacuation(state, rank, id)
-  fire_log.report(state, open)
+  report_now(state, open, unsaved)
+}
+
+// A read saves nothing, but has to show as missing whoever a closing would find so.
+fn report_now(state: State, open: Start, unsaved: [Numbered]) -> Report {
+  var updated = copy state
+
+  // allow(lost-edit): the next change to be saved makes the same one.
+  exits.update_list(edit updated, unsaved)
+  fire_log.report(updated, open)
 }
 
 fn tick_off(caller: SignedIn<Text>, request: Request, id: Str, person: Str) -> Response {
+  unsaved = exits.unsaved()
   database.write(request, caller, (state, tx) => {
     _ = open_to_change(state, id)
+    exits.update_list(edit state, unsaved)
     state.muster.tick_off(person, Tick { at: tx.now, by: tx.user_id })
     http.empty(204)
   })
 }
 
 fn undo_tick(caller: SignedIn<Text>, request: Request, id: Str, person: Str) -> Response {
+  unsaved = exits.unsaved()
   database.write(request, caller, (state, _) => {
     _ = open_to_change(state, id)
+    exits.update_list(edit state, unsaved)
     state.muster.undo_tick(person)
     http.empty(204)
   })
@@ -86,8 +109,11 @@ fn close(
   closing: http.Later<Closing>,
 ) -> Response {
   is_forced = not body.bytes.is_empty() and closing.read().force
+  unsaved = exits.unsaved()
   database.write(request, desk.caller, (state, tx) => {
     open = open_to_change(state, id)
+    exits.update_list(edit state, unsaved)
+    exits.drop_those_of_the_safe(edit state, unsaved)
     http.json_of(200, view(finish(edit state, open, is_forced, tx.user_id, tx.now)))
   })
 }

@@ -1,26 +1,36 @@
 // The way out opens even if the exit can't be saved. So each exit is kept in memory until it has
 // been, and each swipe first saves any that were missed. Otherwise a host who had left would go on
-// counting as an escort.
+// counting as an escort. An evacuation can't wait for that swipe, so its list allows for them at
+// once.
 import ./doors { Passage }
 import ./floor_plan { Door, outside }
 import ./promises
-import ./state { Presence, State }
+import ./state { database, Presence, State }
 
 pub data Exit { person: Text, was_inside: Bool, door_id: Text, to: Text, at: Moment }
 
 // Exits are numbered as they arrive, and `State.exits_counted` says how far the store has got.
-pub data Numbered { number: Int, exit: Frozen<Exit> }
+// `last_to_area` is the number of this person's latest exit that left them inside, or 0.
+pub data Numbered { number: Int, exit: Frozen<Exit>, last_to_area: Int = 0 }
 
 // It has each person's latest exit.
 pub locked type ExitLog { last_number: Int, latest: Map<Text, Numbered> = Map() }
 
 pub locked port Exits = ExitLog { add, after }
 
-pub fn ExitLog.new(saved: State) -> ExitLog { ExitLog { last_number: saved.exits_counted } }
+pub fn ExitLog.new(saved: State) -> ExitLog {
+  ExitLog { last_number: max(saved.exits_counted, saved.exits_listed) }
+}
 
 pub fn ExitLog.add(edit self, take exit: Exit) {
   @last_number += 1
-  @latest.put(copy exit.person, Numbered { number: @last_number, exit: Frozen.of(exit) })
+  earlier = @latest.get(exit.person)?.last_to_area else 0
+  last_to_area = if exit.to == outside { earlier } else { @last_number }
+  @latest.put(copy exit.person, Numbered {
+    number: @last_number,
+    exit: Frozen.of(exit),
+    last_to_area,
+  })
 }
 
 // Forgets the exits up to this number, and returns the rest.
@@ -32,6 +42,34 @@ pub fn ExitLog.after(edit self, saved_number: Int) -> List<Numbered> {
 pub fn note(saved: State, door_id: Str, door: Door, code: Str, at: Moment) {
   (person, _) = doors.holder_of(saved, code) else return
   Exits.add(Exit { was_inside: saved.inside.has(person), person, door_id, to: door.outer, at })
+}
+
+pub fn unsaved() -> List<Numbered> { Exits.after(database.state().exits_counted) }
+
+// Makes missing whoever these exits left inside, and moves nobody. Each exit does so just once, and
+// a tick is only made after this call, so an exit ends the ticks before it and no later one.
+pub fn update_list(edit state: State, exits: [Numbered]) {
+  listed = state.exits_listed
+  for each in exits {
+    state.exits_listed = max(state.exits_listed, each.number)
+    if each.last_to_area > listed { state.muster.mark_missing(each.exit.person) }
+  }
+}
+
+// Those whom these exits will record inside.
+pub fn still_inside(state: State, exits: [Numbered]) -> List<Text> {
+  exits
+    .filter(each => {
+      each.number > state.exits_counted and each.exit.to != outside and still_counts(state, each)
+    })
+    .map(each => each.exit.person)
+}
+
+// For a closing, which signs out those who are safe even if no saved swipe has them inside.
+pub fn drop_those_of_the_safe(edit state: State, exits: [Numbered]) {
+  for each in exits {
+    if state.muster.is_safe(each.exit.person) { state.exits_dropped.add(each.number) }
+  }
 }
 
 // Another change may have counted some of these since they were listed.
@@ -57,12 +95,13 @@ pub fn catch_up(edit state: State, exits: [Numbered]) {
   claim state.exits_counted >= (old state).exits_counted
   claim every each in exits { each.number <= state.exits_counted }
 
+  update_list(edit state, exits)
   counted = state.exits_counted
   for each in exits {
     if each.number <= counted { continue }
     state.exits_counted = max(state.exits_counted, each.number)
     exit = each.exit
-    if still_counts(state, exit) {
+    if still_counts(state, each) {
       opened = Passage { door_id: exit.door_id, direction: :outward }
       doors.record_place(edit state, exit.person, exit.to, exit.at, opened)
     } else if state.inside.get(exit.person) is some(presence) {
@@ -70,6 +109,9 @@ pub fn catch_up(edit state: State, exits: [Numbered]) {
       state.record_inside(exit.person, Presence { ..presence, opened: none })
     }
   }
+
+  last_counted = state.exits_counted
+  state.exits_dropped.retain(number => number > last_counted)
 }
 
 // Whether any door that this person's record has opened was one of their exits.
@@ -82,8 +124,10 @@ spec fn has_only_left(state: State, id: Str, exits: [Numbered]) -> Bool {
 }
 
 // Since the exit, reception may have signed them out or taken their badge, or the area may be gone.
-fn still_counts(state: State, exit: Exit) -> Bool {
-  is_signed_out = exit.was_inside and not state.inside.has(exit.person)
+fn still_counts(state: State, numbered: Numbered) -> Bool {
+  exit = numbered.exit
+  is_signed_out = (exit.was_inside and not state.inside.has(exit.person))
+    or state.exits_dropped.has(numbered.number)
   has_badge = state.person(exit.person).badge is not none
   has_badge and not is_signed_out and (exit.to == outside or state.plan.areas.has(exit.to))
 }

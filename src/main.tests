@@ -1288,6 +1288,132 @@ test "a change to an evacuation that can't be saved changes nothing, and the way
   })
 }
 
+// They badge outward at each of these doors while the disk is failing.
+fn Office.leave_unsaved(self, badge: Str, doors: [Str]) {
+  set_disk_fault(:error)
+  for door in doors {
+    expect @swipe(badge, door, "outward").json_at("is_saved") == "false"
+  }
+
+  set_disk_fault(:ok)
+  wait(1m)
+}
+
+// Any swipe saves the exits that were missed.
+fn Office.save_exits(self) { expect @enter("stranger", "front") == "unknown_badge" }
+
+test "a missed exit to an area ends an earlier tick at once, whatever follows it" with scenarios {
+  with_server(() => {
+    drill = start_drill()
+    (office, ann) = (drill.office, drill.office.ann.id)
+    drill.tick_off(drill.all_three())
+    office.leave_unsaved("ann", ["north"])
+    office.leave_unsaved("bo", ["front"])
+    sequel = each("nothing", "leaves", "is signed out")
+    if sequel == "leaves" { office.leave_unsaved("ann", ["front"]) }
+    if sequel == "is signed out" {
+      expect office.rita.post("/people/{ann}/sign-out", "").status() == 204
+    }
+
+    expect counts_of(drill.read()) == (1, 2)
+    expect office.rita.get("/evacuations").int_at("evacuations.0.missing") == 1
+    expect close(office.rita).text_at("error") == "still_missing"
+    office.save_exits()
+    expect drill.lines() == [
+      if sequel == "nothing" { "ann missing in lobby" } else { "ann missing in outside" },
+      "gus safe in lab",
+      "bo safe in outside",
+    ]
+  })
+}
+
+test "a missed exit doesn't end a later tick, even a second one" with scenarios {
+  with_server(() => {
+    drill = start_drill()
+    (office, ann) = (drill.office, drill.office.ann.id)
+    if each(true, false) { drill.tick_off([ann]) }
+    office.leave_unsaved("ann", ["north"])
+    roll_call = office.roll_call()
+    expect tick(office.rita, ann).status() == 204
+    expect office.roll_call() == roll_call
+    office.save_exits()
+    expect drill.lines()[2] == "ann safe in lobby"
+    expect drill.read().text_at("people.2.ticked_by.name") == "rita"
+  })
+}
+
+test "an exit that's waiting for a slow disk doesn't end a later tick" with scenarios {
+  with_server(() => {
+    drill = start_drill()
+    (office, cy) = (drill.office, drill.cy.client)
+    set_disk_fault(:slow(4s))
+    statuses = simulate(
+      only: [],
+      () => tasks.all(
+        () => tick(cy, drill.gus).status(),
+        () => {
+          expect office.swipe("ann", "north", "outward").json_at("is_saved") == "false"
+          tick(cy, office.ann.id).status()
+        },
+      ),
+    )
+
+    set_disk_fault(:ok)
+    wait(1m)
+    expect statuses == (204, 204)
+    expect drill.lines() == ["bo missing in lobby", "gus safe in lab", "ann safe in lobby"]
+  })
+}
+
+test "after a restart has lost a missed exit, the next one still ends a tick" with scenarios {
+  with_server(() => {
+    drill = start_drill()
+    office = drill.office
+    office.leave_unsaved("ann", ["north"])
+    drill.tick_off([office.ann.id])
+    start([])
+    office.leave_unsaved("ann", ["north"])
+    office.save_exits()
+    expect counts_of(drill.read()) == (3, 0)
+  })
+}
+
+test "a closing leaves on the roll call just those whose missed exit came after their tick"
+    with scenarios {
+  with_server(() => {
+    drill = start_drill()
+    office = drill.office
+    drill.tick_off([office.ann.id])
+
+    // Cy has slipped into the lab, so no saved swipe has him inside.
+    for badge in ["ann", "gus", "cy"] { office.leave_unsaved(badge, ["north"]) }
+    drill.tick_off([drill.gus, drill.cy.id, office.bo.id])
+    expect statuses_of(close(office.rita, force))
+      == ["ann missing in lab", "gus safe in lab", "bo safe in lobby", "cy safe in outside"]
+    expect office.roll_call() == ["ann in lab"]
+    office.save_exits()
+    expect office.roll_call() == ["ann in lobby"]
+    office.leave_unsaved("cy", ["north"])
+    office.save_exits()
+    expect office.roll_call() == ["ann in lobby", "cy in lobby"]
+  })
+}
+
+test "a missed exit lists whoever it had inside during the evacuation, and nobody else"
+    with scenarios {
+  (is_before, has_left) = (each(true, false), each(true, false))
+  with_server(() => {
+    drill = set_up_drill()
+    if not is_before { expect start_evacuation(drill.cy.client).status() == 201 }
+    drill.office.leave_unsaved("cy", ["north", "front"].first_items(if has_left { 2 } else { 1 }))
+    if is_before { expect start_evacuation(drill.cy.client).status() == 201 }
+    counts = (if is_before and has_left { 3 } else { 4 }, 0)
+    expect counts_of(drill.read()) == counts
+    drill.office.save_exits()
+    expect counts_of(drill.read()) == counts
+  })
+}
+
 // Returns the id of the employee who has this login.
 fn id_of(client: TestClient, login: Str) -> Text {
   staff = client.get("/staff")

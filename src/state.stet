@@ -51,6 +51,12 @@ pub type State {
   // The number of the latest exit that `inside` allows for (exits.stet).
   pub exits_counted: Int = 0,
 
+  // The same for an evacuation's list, which may be further on.
+  pub exits_listed: Int = 0,
+
+  // The exits still to be counted of those whom a closing has since signed out.
+  pub exits_dropped: Set<Int> = Set(),
+
   pub muster: Muster = Muster(),
 
   // The closed evacuations, oldest first.
@@ -143,7 +149,16 @@ pub State is saved_state.Stored {
 
   fn rules(before: State, after: State, edit tx: Tx) {
     // A new table won't compile until it's listed here.
-    State { plan, people, inside, exits_counted: _, muster, fire_log } = after
+    State {
+      plan,
+      people,
+      inside,
+      exits_counted: _,
+      exits_listed: _,
+      exits_dropped: _,
+      muster,
+      fire_log,
+    } = after
 
     nobody_removed = people.all_changes(before.people, (_, _, person) => person is not none)
     kept_nobody_removed = tx.keeps_rule("nobody's record is removed", nobody_removed)
