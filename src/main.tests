@@ -1741,6 +1741,9 @@ type Step =
   | set_dismissed(Host, Bool)
   | redraw(Plan)
   | issue_key(Door)
+  | start_evacuation(Caller)
+  | set_safe(Caller, Who, Bool)
+  | close(Caller, is_forced: Bool)
   | pause(Delay)
   | next_day
   | crash
@@ -1884,6 +1887,19 @@ fn Twins.take_step(edit self, step: Step) {
       @agree(reply, @model.issue_key(door))
       if reply.status() == 201 { @office.readers[door.name] = reader_with(door.name, reply) }
     }
+    :start_evacuation(caller) =>
+      @agree(start_evacuation(@client(caller)), @model.start_evacuation(caller))
+    :set_safe(caller, who, is_safe) => {
+      (client, id) = (@client(caller), @id(who))
+      reply = if is_safe { tick(client, id) } else { undo_tick(client, id) }
+      @agree(reply, @model.set_safe(caller, who, is_safe))
+    }
+    :close(caller, is_forced) => {
+      reply = close(@client(caller), if is_forced { force } else { "" })
+      expected = @model.close(caller, is_forced)
+      if expected != "ok" { return @agree(reply, expected) }
+      expect reply.status() == 200 and counts_of(reply) == @model.fire_log.last()
+    }
     :pause(delay) => wait(delay.length)
     // Sessions end after 30 days, which the model leaves out.
     :next_day => if @model.day < 29 {
@@ -1918,7 +1934,19 @@ fn Twins.lines(self, reply: Reply, list: Str, fields: [Str]) -> List<Text> {
   lines
 }
 
+fn Twins.compare_evacuation(self) {
+  open = @office.rita.get(current)
+  expected = @model.evacuation_lines() else {
+    expect open.status() == 404
+    return
+  }
+
+  fields = ["name", "area", "host.name", "status", "ticked_by.name"]
+  expect @lines(open, "people", fields) == expected and counts_of(open) == @model.counts()
+}
+
 fn Twins.compare_reports(self) {
+  @compare_evacuation()
   (roll_call, stranded) = (@office.rita.get("/roll-call"), @office.rita.get("/stranded"))
   for (name, host) in [("name", "host.name"), ("id", "host.id")] {
     expect @lines(roll_call, "people", [name, "area", host]) == @model.roll_call()
@@ -1963,7 +1991,7 @@ fn likely_steps(edit rng: random.Rng) -> List<Step> {
   who = one_of(edit rng, [Who.host(host), :guest(guest)])
   caller = one_of(edit rng, [Caller.reception, :host(:ann), :host(:bo)])
   (way, delay) = (Way { door, is_inward: rng.chance(0.7) }, one_of(edit rng, Delay.all))
-  match rng.below(115) {
+  match rng.below(140) {
     0..=14 => [:go_in(badge, door)]
     15..=29 => [:go_out(badge, door)]
     30..=44 => [:escort_in(guest, door)]
@@ -1998,6 +2026,19 @@ fn likely_steps(edit rng: random.Rng) -> List<Step> {
       :go_in(badge, door),
     ]
     112..=113 => [:pause(delay)]
+    114..=116 => [:start_evacuation(caller)]
+    117..=128 => [:set_safe(caller, who, rng.chance(0.8))]
+    129..=132 => [
+      :escort_in(guest, door),
+      :set_safe(caller, :host(host), true),
+      :go_in(badge, door),
+    ]
+    133..=134 => [
+      :offer(:reception, guest, host),
+      :set_safe(caller, who, true),
+      :accept(host, guest),
+    ]
+    135..=138 => [:close(if rng.chance(0.8) { :reception } else { caller }, rng.chance(0.5))]
     else => [:crash]
   }
 }
@@ -2017,9 +2058,16 @@ test "the server agrees with the model over a long run, which reaches every answ
 
     reasons = "way_out allowed no_escort pass_expired pass_canceled dismissed unknown_badge"
     codes = "not_a_host same_host not_offered not_with_guest badge_in_use checked_out still_inside"
-    for answer in "{reasons} {codes} no_way_out 401 403 404 409".words() {
+    for answer in "{reasons} {codes} no_way_out already_open still_missing 401 403 404 409".words() {
       expect twins.answers.has(answer)
     }
+
+    twins.take_step(:close(:reception, is_forced: true))
+    logged = twins.office.rita.get("/evacuations")
+    expect twins.model.fire_log.reversed()
+      == List.filled_by(logged.int_at("evacuations.size"), at => {
+        (logged.int_at("evacuations.{at}.missing"), logged.int_at("evacuations.{at}.safe"))
+      })
   })
 }
 
@@ -2057,10 +2105,26 @@ test "exits that the disk missed count from the next swipe on, in their turn, an
         twins.take_step(:set_badge(who, one_of(edit rng, Badge.all)))
       }
 
+      // An evacuation has to allow for those exits already.
+      if twins.model.counts() is some(counts) {
+        expect counts_of(twins.office.rita.get(current)) == counts
+      }
+
+      for _ in 0..rng.below(4) {
+        ticked = one_of(edit rng, [Who.host(:ann), :host(:bo), :guest(:gus), :guest(:gwen)])
+        twins.take_step(:set_safe(:reception, ticked, rng.chance(0.9)))
+      }
+
+      if rng.chance(0.15) {
+        twins.take_step(:close(:reception, is_forced: rng.chance(0.7)))
+      }
+
       for door in [one_of(edit rng, [Door.front, :hall, :lab]), :front] {
         twins.take_step(:go_in(one_of(edit rng, Badge.all), door))
         twins.compare_reports()
       }
+
+      if rng.chance(0.5) { twins.take_step(:start_evacuation(:reception)) }
     }
   })
 }

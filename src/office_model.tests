@@ -64,12 +64,20 @@ pub data Person {
   visit: Visit? = none,
 }
 
+// `ticks` has the position in `people` of everyone on the list, and the name of whoever ticked
+// them.
+pub data Evacuation { ticks: Map<Int, Text?> = Map() }
+
 pub data Model {
   people: List<Person> = [Person { name: "ann", badge: :ann }, Person { name: "bo", badge: :bo }],
   dismissed: Set<Host> = Set(),
   plan: Plan = :usual,
   doors_with_keys: Set<Door> = Set.of(Door.all),
   day: Int = 0,
+  evacuation: Evacuation? = none,
+
+  // The counts of the missing and the safe in each closed evacuation.
+  fire_log: List<(Int, Int)> = [],
 }
 
 // Returns their position in `people`.
@@ -98,7 +106,9 @@ pub fn Model.status(self, visit: Visit) -> Text {
 }
 
 pub fn Model.is_alone(self, visit: Visit, area: Str) -> Bool {
-  is_escorted = @people[Int(visit.host)].place == area and not @dismissed.has(visit.host)
+  is_escorted = @people[Int(visit.host)].place == area
+    and not @dismissed.has(visit.host)
+    and not @is_safe(Int(visit.host))
   visit.needs_escort and @plan.is_restricted(area) and not is_escorted
 }
 
@@ -114,6 +124,7 @@ pub fn Model.swipe(edit self, badge: Badge, door: Door, is_inward: Bool, now: Mo
   did_open = reason is "way_out" | "allowed"
   @people[at].place = if did_open { far } else { near }
   @people[at].latest_swipe = Swipe { door, is_inward, did_open, at: now }
+  if @people[at].place != "outside" and edit @evacuation is some(open) { open.ticks[at] = none }
   reason
 }
 
@@ -230,15 +241,86 @@ pub fn Model.issue_key(edit self, door: Door) -> Text {
   "ok"
 }
 
-// The next three give a line for each person in a report, in that report's order.
+fn Model.is_safe(self, at: Int) -> Bool {
+  @evacuation is some(open) and open.ticks.get(at) is some(some(_))
+}
+
+fn Model.is_logged_out(self, caller: Caller) -> Bool {
+  caller is :host(host) and @dismissed.has(host)
+}
+
+pub fn Model.start_evacuation(edit self, caller: Caller) -> Text {
+  if @is_logged_out(caller) { return "401" }
+  if @evacuation is not none { return "already_open" }
+  var started = Evacuation {}
+  for at, person in @people {
+    if person.place != "outside" { started.ticks[at] = none }
+  }
+
+  @evacuation = started
+  "ok"
+}
+
+pub fn Model.set_safe(edit self, caller: Caller, who: Who, is_safe: Bool) -> Text {
+  if @is_logged_out(caller) { return "401" }
+  at = @find(who)
+  was_safe = @is_safe(at)
+  edit open = @evacuation else return "404"
+  if not open.ticks.has(at) { return "404" }
+  if not is_safe { open.ticks[at] = none }
+  if is_safe and not was_safe {
+    open.ticks[at] = Text(if caller is :host(host) { host.name } else { "rita" })
+  }
+
+  "ok"
+}
+
+pub fn Model.close(edit self, caller: Caller, is_forced: Bool) -> Text {
+  if @is_logged_out(caller) { return "401" }
+  if caller is not :reception { return "403" }
+  counts = @counts() else return "404"
+  if counts.0 > 0 and not is_forced { return "still_missing" }
+  for at in 0..@people.size {
+    if @is_safe(at) { @people[at].place = "outside" }
+  }
+
+  @fire_log.push(counts)
+  @evacuation = none
+  "ok"
+}
+
+// How many are missing, and how many are safe.
+pub fn Model.counts(self) -> (Int, Int)? {
+  ticks = (try @evacuation).ticks.values()
+  (ticks.count(by => by is none), ticks.count(by => by is not none))
+}
+
+// The next four give a line for each person in a report, in that report's order.
 pub fn Model.roll_call(self) -> List<Text> { @inside().map(person => person.line()) }
 
 pub fn Model.stranded(self) -> List<Text> {
   @inside().filter_map(person => {
     visit = try person.visit
+    if @people.find(person) is some(at) and @is_safe(at) { return none }
     (is_alone, status) = (@is_alone(visit, person.place), @status(visit))
     if is_alone or status != "valid" { "{person.line()} {is_alone} {status}" } else { none }
   })
+}
+
+pub fn Model.evacuation_lines(self) -> List<Text>? {
+  var inside = List<Text>(), outside = List<Text>(), safe = List<Text>()
+  ticks = (try @evacuation).ticks
+  for at in ticks.keys().sorted_by(key => (@people[key].place[..], @people[key].name[..])) {
+    person = @people[at]
+    if ticks.get(at) is some(some(by)) {
+      safe.push("{person.line()} safe {by}")
+    } else {
+      edit group = if person.place == "outside" { outside } else { inside }
+      group.push("{person.line()} missing -")
+    }
+  }
+
+  inside + outside + safe
 }
 
 pub fn Model.open_visits(self, caller: Caller) -> List<Text> {
