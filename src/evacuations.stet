@@ -55,7 +55,11 @@ fn list(_: Reception, request: Request) -> SummaryList {
       evacuations.push(report_now(state, open, unsaved).summary)
     }
 
-    for row in state.fire_log.all().reversed() { evacuations.push(row.value().summary) }
+    // A walk's values would copy each one's lines.
+    for id in state.fire_log.all().reversed().keys() {
+      evacuations.push(state.fire_log.read(id, it => it.summary) else panic("it was just listed"))
+    }
+
     SummaryList { evacuations }
   })
 }

@@ -10,10 +10,11 @@ import web
 data Session is Json { id: Text, token: Text }
 data DoorKey is Json { key: Text }
 data Answer is Json { open: Bool }
-data Occupant is Json { name: Text }
+data Occupant is Json { id: Text, name: Text }
 data Report is Json { people: List<Occupant> }
+data Evacuation is Json { id: Text, missing: Int, safe: Int, people: List<Occupant> }
 
-const guest_count = 5000
+const guest_count = 10_000
 
 // Starts the server, and waits until it says that it's ready.
 fn start() -> exec.Child {
@@ -55,6 +56,35 @@ fn strand_guest(desk: web.Client, reader: web.Client, host: Str, number: Int) {
   if reader.post_json<Answer>("/swipes", swipe).open { panic("a lone guest was let in") }
 }
 
+// Returns the body of the reply.
+fn call_in_time(desk: web.Client, method: Str, path: Url, body: Str = "") -> List<u8> {
+  began = Clock.monotonic()
+  reply = desk.request(path, web.Request { method, body: :bytes("application/json", body) })
+  if Clock.monotonic() - began >= 2s { panic("a call took 2 seconds or more") }
+  reply.body
+}
+
+fn check_counts(reply: [u8], missing: Int) -> Evacuation {
+  evacuation = json.decode<Evacuation>(reply)
+  counts = (evacuation.missing, evacuation.safe, evacuation.people.size)
+  if counts != (missing, guest_count - missing, guest_count) { panic("a count is wrong") }
+  evacuation
+}
+
+// Everyone but one is ticked off. Returns the reply to the closing.
+fn run_drill(desk: web.Client) -> List<u8> {
+  people = check_counts(call_in_time(desk, "POST", "/evacuations"), missing: guest_count).people
+  _ = tasks.map(
+    people,
+    max_tasks: 32,
+    it => call_in_time(desk, "PUT", "/evacuations/current/safe/{it.id}"),
+  )
+  _ = call_in_time(desk, "DELETE", "/evacuations/current/safe/{people[0].id}")
+  _ = check_counts(call_in_time(desk, "GET", "/evacuations/current"), missing: 1)
+  _ = call_in_time(desk, "GET", "/evacuations")
+  call_in_time(desk, "POST", "/evacuations/current/close", `{"force":true}`)
+}
+
 fn main() {
   url = settings.url("URL") else panic("URL isn't set")
   var desk = web.Client { site: web.site(url) }, server = start()
@@ -82,6 +112,15 @@ fn main() {
       panic("a guest is missing, or is listed twice")
     }
   }
+
+  closed = run_drill(desk)
+  _ = exec.stop(server, :kill, 0s)
+  server = start()
+  if call_in_time(desk, "GET", "/evacuations/{check_counts(closed, missing: 1).id}") != closed {
+    panic("the fire log has changed")
+  }
+
+  if desk.get_json<Report>("/roll-call").people.size != 1 { panic("just one guest was missing") }
 
   // On Windows, :term is a kill.
   stopped = exec.stop(server, :term, 10s)
