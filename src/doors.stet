@@ -92,7 +92,18 @@ pub fn swipe(
     }
   }
 
-  // That's all it changes, and the record has the time of this swipe and just what it opened.
+  // If that leaves them inside during an evacuation, they're missing. No other status changes.
+  claim every id: Text {
+    if promises.holds_badge(old state, id, code)
+        and state.inside.row(id) is not none
+        and state.muster.open is not none {
+      state.muster.list.row(id) is some(:missing)
+    } else {
+      state.muster.list.row(id) == (old state).muster.list.row(id)
+    }
+  }
+
+  // It changes no pass or plan, and the record has the time of this swipe and just what it opened.
   claim identical(state.people, (old state).people) and identical(state.plan, (old state).plan)
   claim every id: Text {
     if promises.holds_badge(old state, id, code) and state.inside.row(id) is some(presence) {

@@ -7,7 +7,8 @@ import server/verbs { Verbs }
 import ./access { Reception }
 import ./exits { Numbered }
 import ./fire_log { Line, Report, Summary }
-import ./muster { Start, Tick }
+import ./muster { Muster, Start, Tick }
+import ./promises
 import ./state { database, State }
 
 pub fn add_routes(edit router: http.Router<Text>) {
@@ -69,7 +70,7 @@ fn show(caller: SignedIn<Text>, request: Request, id: Str) -> ReportView {
   database.read(request, state => view(report_for(state, caller.role, id, unsaved)))
 }
 
-pub fn report_for(state: State, rank: Int, id: Str, unsaved: [Numbered]) -> Report {
+fn report_for(state: State, rank: Int, id: Str, unsaved: [Numbered]) -> Report {
   open = find_open(state, id) else return access.closed_evacuation(state, rank, id)
   report_now(state, open, unsaved)
 }
@@ -84,6 +85,8 @@ fn report_now(state: State, open: Start, unsaved: [Numbered]) -> Report {
 }
 
 fn tick_off(caller: SignedIn<Text>, request: Request, id: Str, person: Str) -> Response {
+  claim before Muster.tick_off(_, who, _) { who == person }
+
   unsaved = exits.unsaved()
   database.write(request, caller, (state, tx) => {
     _ = open_to_change(state, id)
@@ -122,7 +125,32 @@ fn close(
   })
 }
 
-pub fn finish(edit state: State, open: Start, is_forced: Bool, by: Str, now: Moment) -> Report {
+fn finish(edit state: State, open: Start, is_forced: Bool, by: Str, now: Moment) -> Report {
+  // It signs out just those who are safe, and unless it's forced, that has to be everyone.
+  claim if succeeds {
+    every id: Text {
+      state.inside.row(id)
+        == if promises.is_safe(old state, id) { none } else { (old state).inside.row(id) }
+    }
+  }
+
+  claim if succeeds and not is_forced {
+    every id: Text {
+      if promises.is_listed(old state, id) { promises.is_safe(old state, id) }
+    }
+  }
+
+  claim if fails {
+    not is_forced and any id: Text {
+      promises.is_listed(state, id) and not promises.is_safe(state, id)
+    }
+  }
+
+  claim identical(state.people, (old state).people)
+  claim if succeeds {
+    state.muster.open is none and state.fire_log.row(open.id) == result
+  }
+
   var report = fire_log.report(state, open)
   if report.summary.missing > 0 and not is_forced {
     fail error.conflict("Someone is still missing.", code: "still_missing")

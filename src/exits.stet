@@ -49,6 +49,20 @@ pub fn unsaved() -> List<Numbered> { Exits.after(database.state().exits_counted)
 // Makes missing whoever these exits left inside, and moves nobody. Each exit does so just once, and
 // a tick is only made after this call, so an exit ends the ticks before it and no later one.
 pub fn update_list(edit state: State, exits: [Numbered]) {
+  claim identical(state.inside, (old state).inside) and state.muster.open == (old state).muster.open
+  claim every id: Text {
+    if state.muster.open is not none and any each in exits {
+      each.exit.person == id and each.last_to_area > (old state).exits_listed
+    } {
+      state.muster.list.row(id) is some(:missing)
+    } else {
+      state.muster.list.row(id) == (old state).muster.list.row(id)
+    }
+  }
+
+  claim state.exits_listed >= (old state).exits_listed
+  claim every each in exits { each.number <= state.exits_listed }
+
   listed = state.exits_listed
   for each in exits {
     state.exits_listed = max(state.exits_listed, each.number)

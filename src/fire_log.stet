@@ -2,6 +2,7 @@
 import json { Json }
 import ./floor_plan { outside }
 import ./muster { Start, Status }
+import ./promises
 import ./reports { Host }
 import ./state { State }
 
@@ -36,6 +37,9 @@ pub data Report { summary: Summary, people: List<Line> }
 
 // The open evacuation as it stands.
 pub fn report(state: State, start: Start) -> Report {
+  claim result.summary.safe == result.people.count(each => each.status is :safe)
+  claim result.summary.missing + result.summary.safe == result.people.size
+
   people = lines(state)
   safe = people.count(each => each.status is :safe)
   summary = Summary {
@@ -55,6 +59,19 @@ pub fn colleague(state: State, id: Str) -> Colleague {
 
 // The list is in order of id, and the sort keeps that among namesakes.
 fn lines(state: State) -> List<Line> {
+  claim every id: Text {
+    result.any(each => each.id == id) == promises.is_listed(state, id)
+  }
+
+  claim every i in 0..result.size {
+    every j in 0..i { result[i].id != result[j].id }
+  }
+
+  claim every each in result {
+    (each.status is :safe) == promises.is_safe(state, each.id)
+      and each.area == promises.place_of(state, each.id)
+  }
+
   var people = state.muster.list.all().to_list().map(((id, status)) => line(state, id, status))
   people.sort_by(each => (each.group(), each.area[..], each.name[..]))
   people

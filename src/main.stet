@@ -16,6 +16,7 @@ import ./evacuations
 import ./exits { ExitLog, Exits }
 import ./front_desk
 import ./handovers
+import ./muster { Muster }
 import ./passes
 import ./privacy
 import ./readers
@@ -39,6 +40,10 @@ claim never uses State.record_outside except [
 claim never uses doors.swipe except [readers.swipe]
 claim never uses exits.catch_up except [readers.swipe]
 claim never uses Exits.add except [readers.swipe]
+
+// Only a tick makes someone safe, and only a closing ends an evacuation.
+claim never uses Muster.tick_off except [evacuations.tick_off]
+claim never uses Muster.close except [evacuations.finish]
 
 // An account is only changed with a permission that access.permission_over gave for that account,
 // or with the library's own, which covers just the lower roles.

@@ -3,6 +3,8 @@
 import error
 import server/members
 import ./access { Role }
+import ./fire_log
+import ./muster { Start }
 import ./passes { PassView }
 import ./people { Badge, Person }
 import ./reports
@@ -74,4 +76,13 @@ pub fn stranded_line_hides_badges(
   before = reports.as_stranded(state, line, now)
   change_badge(edit state, holder, badge)
   before == reports.as_stranded(state, line, now)
+}
+
+pub fn evacuation_hides_badges(edit state: State, holder: Str, badge: Badge?, open: Start) -> Bool
+    fails nothing {
+  claim result
+
+  before = fire_log.report(state, open)
+  change_badge(edit state, holder, badge)
+  before == fire_log.report(state, open)
 }

@@ -45,6 +45,20 @@ pub spec fn is_in_restricted_area(state: State, id: Str) -> Bool {
 
 pub spec fn is_safe(state: State, id: Str) -> Bool { state.muster.list.row(id) is some(:safe(_)) }
 
+pub spec fn is_listed(state: State, id: Str) -> Bool { state.muster.list.row(id) is not none }
+
+pub spec fn lists_everyone_inside(state: State) -> Bool {
+  every id: Text {
+    if state.muster.open is none {
+      not is_listed(state, id)
+    } else if state.inside.row(id) is not none {
+      is_listed(state, id)
+    } else {
+      true
+    }
+  }
+}
+
 spec fn has_host_in(state: State, pass: Pass, area: Str) -> Bool {
   works_here(state, pass.host)
     and state.inside.row(pass.host)?.area == area

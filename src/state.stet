@@ -269,11 +269,29 @@ pub State is saved_state.Stored {
       fire_log.all_old_rows(before.fire_log, _ => false),
     )
 
-    // This one is only proved, since testing it would read the whole plan at each change.
+    // These are only proved, since testing them would read the whole plan or list at each change.
     if not tx.skips_proof {
       proved require if promises.traps_nobody(before.plan) { promises.traps_nobody(plan) }
+      proved require if promises.lists_everyone_inside(before) {
+        promises.lists_everyone_inside(after)
+      }
+
+      proved require every id: Text {
+        if promises.is_listed(before, id) and muster.open is not none {
+          promises.is_listed(after, id)
+        }
+      }
+
+      proved require every id: Text {
+        if muster.list.row(id) is some(:safe(tick)) {
+          before.muster.list.row(id) == muster.list.row(id)
+            or (tick.by == tx.user_id and tick.at == tx.now)
+        }
+      }
     }
   }
 }
 
 pub proof fn new_state_traps_nobody() { claim promises.traps_nobody(State {}.plan) }
+
+pub proof fn new_state_lists_everyone() { claim promises.lists_everyone_inside(State {}) }
