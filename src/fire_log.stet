@@ -37,6 +37,7 @@ pub data Report { summary: Summary, people: List<Line> }
 
 // The open evacuation as it stands.
 pub fn report(state: State, start: Start) -> Report {
+  claim result.people == lines(state)
   claim result.summary.safe == result.people.count(each => each.status is :safe)
   claim result.summary.missing + result.summary.safe == result.people.size
 
