@@ -5,9 +5,9 @@ SPEC.md is a short brief. These are the places where it or a ticket could be rea
 was chosen.
 
 1. **Does an exit that the disk missed count in an evacuation before it's saved?** Yes, for who is
-   listed and who is safe, though the line's `area` stays the roll call's. Otherwise closing could
-   sign out someone who had badged inside since their tick. A restart before any swipe or change to
-   the evacuation is saved loses that exit, and the tick then stands.
+   listed and who is safe. Otherwise closing could sign out someone who had badged inside since their
+   tick. But the line's `area`, the stranded list and handovers go by what's saved. A restart before
+   any swipe or change to the evacuation is saved loses that exit, and the tick then stands.
 2. **Can anyone accept a guest who is safe, but still recorded in a restricted area?** No. A tick
    doesn't change the roll call, so it still takes a colleague who is recorded there and isn't safe.
 
@@ -93,6 +93,8 @@ Evacuations
 - Ticking or undoing in a closed evacuation gets 409 `closed` whoever asks, and whoever it's for, so
   it doesn't tell a host who was on the list.
 - Closing takes no body, or JSON with an optional `force`. Anything else gets 400.
+- A tick isn't kept in memory as an exit is, so it gets an error if the disk can't take it. An
+  evacuation can still be read then.
 - The area `outside` is sorted among the others, by its bytes.
 
 Staff

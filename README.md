@@ -2,8 +2,8 @@
 
 An HTTP service for an office's front desk. Reception issues day passes, door readers report each
 badge, and the service decides each entry and follows who is in which area. Hosts hand guests over
-to each other, and any employee can get the list of stranded guests or the roll call. NOTES.md has
-the rules, and the choices made where SPEC.md is silent.
+to each other, and any employee can get the list of stranded guests or the roll call, and tick people
+off in an evacuation. NOTES.md has the rules, and the choices made where SPEC.md is silent.
 
 ## Running it
 
@@ -41,6 +41,41 @@ call $token GET /stranded                                            # Gus, in t
 call $token GET /roll-call                                           # Gus and olive
 ```
 
+## A drill
+Going on from there, Gus is in the lab and the owner is in the lobby when the alarm sounds. Any
+employee may start the evacuation and tick people off, but it takes reception to close it.
+
+```sh
+gus=$(call $token GET /stranded | python3 -c "import json, sys; print(json.load(sys.stdin)['people'][0]['id'])")
+
+call $token POST /evacuations                       # Gus and olive are missing
+call $token PUT /evacuations/current/safe/$olive    # she's at the assembly point
+call $token GET /evacuations/current                # Gus is missing, and was last seen in the lab
+call $token POST /evacuations/current/close         # still_missing
+call $token PUT /evacuations/current/safe/$gus      # he's been found
+call $token POST /evacuations/current/close         # signs both of them out
+call $token GET /roll-call                          # nobody
+call $token GET /evacuations                        # the fire log
+```
+
+**Close it before you let people back in.** While it's open, whoever badges in is missing again.
+
+- **The list** has everyone on the roll call at the start, and anyone whom a reader records inside
+  before it's closed. Nobody leaves it. Only a tick makes someone safe: badging out, a sign-out and a
+  check-out don't.
+- **A tick** doesn't change the roll call, and a second one keeps the first one's details. Any later
+  swipe that leaves the person recorded inside ends it, even a refused one or a way out. Someone who
+  is safe is no escort, and isn't on the stranded list.
+- **Closing** signs out everyone who is safe, and leaves passes, badges and offers alone. If anyone
+  is missing it takes `{"force": true}`, and they stay where they're recorded. The evacuation is then
+  kept for good, with its lines as they stood.
+
+An evacuation has `id`, `started_at`, `started_by`, the counts `missing` and `safe`, `people` and,
+once closed, `closed_at` and `closed_by`. Each of its `people` is a line of the roll call, with a
+`status` and, if that's `safe`, `ticked_at` and `ticked_by`. Someone who is off the roll call has the
+`area` `outside`, and no `seen_at`. The missing who are inside come first, then the other missing and
+then the safe, each by area, name and id.
+
 ## Routes
 The roles are `host`, `reception`, `admin` and `owner`, and each may do what those before it may.
 Bodies are JSON, and an error is `{"error": code, "message": text}`.
@@ -54,6 +89,9 @@ Bodies are JSON, and an error is `{"error": code, "message": text}`.
 | host | `PUT /password` | `old_password`, `password` | Changes it, and returns a new `token` |
 | host | `GET /roll-call` | | Everyone inside, by area and name |
 | host | `GET /stranded` | | Guests to fetch, with `lacks_escort` and their `pass`'s status |
+| host | `POST /evacuations` | | Starts one, or gets 409 `already_open` |
+| host | `GET /evacuations/:id` | | Shows it, but a closed one only to reception. In each of these routes, `current` stands for the open one's id |
+| host | `PUT`, `DELETE /evacuations/:id/safe/:person` | | Ticks off someone on its list, or undoes that. A closed one gets 409 `closed` |
 | host | `GET /staff`, `GET /plan` | | The employees, and the building |
 | host | `GET /passes`, `GET /passes/:id` | | The caller's guests, or all for reception. The list has those not checked out, and takes `limit`, and `from` for a page's `next` |
 | host | `PUT /passes/:id/handover` | `to` | Offers a guest to a colleague |
@@ -64,6 +102,8 @@ Bodies are JSON, and an error is `{"error": code, "message": text}`.
 | reception | `POST /passes/:id/check-out` | | Ends the visit, and frees the badge |
 | reception | `PUT`, `DELETE /people/:id/badge` | `badge` | Gives or takes a badge. The id is an employee's or a pass's |
 | reception | `POST /people/:id/sign-out` | | Records that someone left without badging |
+| reception | `POST /evacuations/:id/close` | `force`, or no body | Closes it, or gets 409 `still_missing` or `closed` |
+| reception | `GET /evacuations` | | All of them, newest first, without `people` |
 | admin | `PUT /plan` | `areas`, `doors` | Replaces the whole plan, of up to 1 MiB |
 | admin | `POST`, `DELETE /doors/:id/key` | | Issues or revokes the `key` of a door's reader |
 | admin | `POST /staff` | `login`, `name`, `role` | Adds an employee, and returns their invitation's `code` |
@@ -113,7 +153,7 @@ are recorded, and NOTES.md says when that can differ from where they are.
 - Any other door opens just for the badge of a current employee, or of a guest whose pass is good.
   If that guest needs an escort and the area is restricted, their current host must also be a
   current employee who is recorded there, by a swipe that opened that door in that direction from 0
-  to 120 seconds earlier.
+  to 120 seconds earlier, and who isn't safe in an evacuation.
 - A swipe records its holder on the side where they end up, with its time and the door and direction
   that it opened, or none if it was refused. It changes no pass or part of the plan.
 - It moves someone else only to where an unsaved exit of theirs led. Once that exit is counted or
@@ -139,19 +179,33 @@ These stop at the library, which finds a key's door, passes on a change's reply 
 - The roll call has everyone recorded as inside exactly once, and nobody else. Each has their stored
   name, area and time, and a guest has their current host's id and name.
 - The stranded list has just the guests who are inside without an escort that they need, or on a
-  pass that has ended. Each is there once, with those same details, and `lacks_escort` and `pass`
-  are right.
+  pass that has ended, and who aren't safe in an evacuation. Each is there once, with those same
+  details, and `lacks_escort` and `pass` are right.
 - The two routes return those lists, with the right `count`. Their order and JSON are only tested.
+
+**Proved of an evacuation**
+- Whichever route is called, everyone recorded as inside is on the open evacuation's list, and nobody
+  leaves it until it's closed. That nobody else is put on it is only tested.
+- Only the route for ticks makes someone safe, and only the person it's for, in the caller's name. The
+  first two stop at src/muster.stet, where a new method could edit the list directly.
+- A swipe that leaves its holder recorded inside makes them missing, and one that leaves them outside
+  doesn't. That an exit which the disk missed is remembered, and counts in its turn among the ticks
+  and the closing, is only tested.
+- The open evacuation's report has everyone on the list exactly once and nobody else, with the right
+  status, area and counts. Its other fields, its order and that the routes send it are only tested.
+- Closing takes just those who are safe off the roll call, changes no pass or badge, and saves the
+  report that it returns. Once the open evacuation is found, it's refused just if someone is missing
+  and it isn't forced. Finding it, and reading `force`, are only tested.
 
 **Proved of every route,** including any that's added later
 - A guest's host changes only if the caller is the colleague to whom the guest was offered, and only
   the host or reception makes an offer. Only a current employee becomes a host.
 - A pass's day and its need for an escort never change, a cancellation or a check-out is never
   undone, and nobody's record is removed.
-- Only a reader's swipe puts someone on the roll call, and only that, a sign-out or a check-out
-  takes them off. The last two move only the person they're for, and a check-out never takes anyone
-  from a restricted area. This one stops at src/state.stet, where a new method could edit the table
-  directly, and then only the checks below would apply.
+- Only a reader's swipe puts someone on the roll call, and only that, a sign-out, a check-out or
+  closing an evacuation takes them off. A sign-out or a check-out moves only the person it's for, and
+  a check-out never takes anyone from a restricted area. This one stops at src/state.stet, where a
+  new method could edit the table directly, and then only the checks below would apply.
 - Dismissing, reinstating, changing a role and ending a password go by the library's rule, which
   covers only accounts of a lower role than the caller's. It's set aside only for the named owner, and
   never for their own account. That the right owner is found at the start, that they really can do
@@ -159,20 +213,23 @@ These stop at the library, which finds a key's door, passes on a change's reply 
 
 **Also proved:** accepting a handover never leaves the guest without an escort that they need. And
 for a host, nobody's badge makes a difference to a pass or its refusal, to a line of the staff list
-or the stranded list, or to the roll call. That the routes pass on the caller's real role, and that
-the list of passes and the writes give no code away, is only tested.
+or the stranded list, or to the roll call or an evacuation's report. That the routes pass on the
+caller's real role, and that the list of passes and the writes give no code away, is only tested.
 
 **Checked on every change,** as the server runs
 - A badge has one holder, and only reception gives out a pass or a badge.
 - Only a reader records someone as inside. Only reception, or a reader if they have a badge, records
   them as gone.
 - Only an administrator changes the plan, and nobody is in an area that doesn't exist.
+- Only reception closes an evacuation, which takes nobody who is missing off the roll call. A closed
+  one is never changed or removed.
 
 **Only tested**
 - That issuing, canceling, dismissing and the other routes save what they were asked to. A plain
   model of the office is compared with the server after each of thousands of steps.
 - When a day ends, and the rest of accounts, invitations and who may call what. A second model says
   who may change whose account, whoever is named at each start.
+- That each call of an evacuation takes under 2 seconds, with 10,000 people on its list.
 - That a host can't tell that a colleague has a guest who hasn't come in.
 - Opening the way out within seconds when the disk is full, broken or slow, and keeping the records
   through crashes and races. A disk that stalls while the store rewrites its files does hold up the
