@@ -4,12 +4,12 @@
 SPEC.md is a short brief. These are the places where it or a ticket could be read two ways, and what
 was chosen.
 
-1. **Does an exit that the disk missed count in an evacuation before it's saved?** Yes, for who is
-   listed and who is safe. Otherwise closing could sign out someone who had badged inside since their
-   tick. But the line's `area`, the stranded list and handovers go by what's saved. A restart before
-   any swipe or change to the evacuation is saved loses that exit, and the tick then stands.
-2. **Can anyone accept a guest who is safe, but still recorded in a restricted area?** No. A tick
-   doesn't change the roll call, so it still takes a colleague who is recorded there and isn't safe.
+1. **Should forgetting a guest reach the evacuations that are already closed?** The ticket wants
+   `Former guest` wherever the name would be shown, but rule 14, which it doesn't mention, keeps a
+   closed evacuation unchanged. The rule was kept. Forgetting that guest still gets 204 and works
+   everywhere else, but the fire log keeps their name for good, and shows it to reception and the roles
+   over it. Taking it out would need an exception to rule 14, and could still be done later, since each
+   line has its pass's id.
 
 ## Rules that must always hold
 1. A guest who needs an escort is let further into a restricted area only just behind the host who
@@ -34,6 +34,9 @@ was chosen.
     safe only if they've been ticked off since their last swipe that left them inside.
 13. Closing an evacuation never takes a missing person off the roll call.
 14. At most one evacuation is open, and a closed one is kept unchanged for good.
+15. Only reception and the roles over it can have a name forgotten, and only that of a guest who has
+    been checked out. It can't be undone.
+16. Forgetting a guest changes nothing but that guest's name.
 
 ## Other rules
 Doors
@@ -82,12 +85,21 @@ Guests
 - A guest who needs an escort and is in a restricted area can only be accepted by a colleague who is
   there. An offer stands until it's accepted, replaced or called off, or the guest is checked out.
 - Reception may offer any guest to any employee, who still has to accept.
-- Passes, with their guests' names, are kept for good.
+- Passes are kept for good, and so are their guests' names unless they're forgotten.
+- Repeating the `idempotency-key` of a pass's issue or an evacuation's start gets the first answer, in
+  its first order, but with `Former guest` for anyone who has since been forgotten.
 
 Evacuations
 - An exit that the disk missed counts from when it was made. If it led to an area, it ends an earlier
   tick but not a later one, even if the person then badged outside or was signed out. It doesn't put
   someone back on the roll call once closing has signed them out.
+- Until such an exit is saved, it counts only for who is listed and who is safe. The line's `area`, the
+  stranded list and handovers go by what's saved. A restart before any swipe or change to the
+  evacuation is saved loses that exit, and the tick then stands.
+- A tick doesn't change the roll call, so accepting a guest who is safe, but still recorded in a
+  restricted area where they need an escort, takes a colleague who is recorded there and isn't safe.
+- A guest who is forgotten stays on the open evacuation's list, missing or safe as before. Their line
+  says `Former guest`, is sorted by that name, and goes into the fire log that way.
 - A tick that's sent at the same time as a swipe may count as before it or after it.
 - Undoing a tick makes a host an escort again, by the swipe that they had made before it.
 - Ticking or undoing in a closed evacuation gets 409 `closed` whoever asks, and whoever it's for, so
