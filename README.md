@@ -100,6 +100,7 @@ Bodies are JSON, and an error is `{"error": code, "message": text}`.
 | reception | `POST /passes` | `name`, `badge`, `host`, `needs_escort` | Issues a pass for today |
 | reception | `POST /passes/:id/cancel` | | Stops any more entries |
 | reception | `POST /passes/:id/check-out` | | Ends the visit, and frees the badge |
+| reception | `POST /passes/:id/forget` | | Replaces the guest's name with `Former guest`, or gets 409 `not_checked_out` |
 | reception | `PUT`, `DELETE /people/:id/badge` | `badge` | Gives or takes a badge. The id is an employee's or a pass's |
 | reception | `POST /people/:id/sign-out` | | Records that someone left without badging |
 | reception | `POST /evacuations/:id/close` | `force`, or no body | Closes it, or gets 409 `still_missing` or `closed` |

@@ -1414,6 +1414,201 @@ test "a missed exit lists whoever it had inside during the evacuation, and nobod
   })
 }
 
+fn forget(by: TestClient, pass: Str) -> Reply { by.post("/passes/{pass}/forget", "") }
+
+fn Office.check_out(self, pass: Str) {
+  expect @rita.post("/passes/{pass}/check-out", "").status() == 204
+}
+
+fn Office.check_out_and_forget(self, pass: Str) {
+  @check_out(pass)
+  expect forget(@rita, pass).status() == 204
+}
+
+fn Office.name_on(self, pass: Str) -> Text { @rita.get("/passes/{pass}").text_at("name") }
+
+// Returns the id of a pass for a guest of Ann's, who has badged into the lobby.
+fn Office.welcome(self, name: Str) -> Text {
+  pass = @issue(name)
+  expect @enter(name, "front") == "allowed"
+  pass
+}
+
+// Returns the reply's body, with "Former guest" in place of Gus's name.
+fn without_gus(reply: Reply) -> Text {
+  expect reply.body.contains(`"name":"gus"`)
+  reply.body.replace(`"name":"gus"`, `"name":"Former guest"`)
+}
+
+test "forgetting a guest changes just the name on their pass, once and for good" with scenarios {
+  with_server(() => {
+    office = open_office()
+    gus = office.welcome("gus")
+    office.check_out(gus)
+    before = office.rita.get("/passes/{gus}")
+    expect before.text_at("status") == "checked_out"
+    for _ in 0..2 {
+      expect forget(office.rita, gus).status() == 204
+      for viewer in [office.rita, office.ann.client] {
+        expect viewer.get("/passes/{gus}").body == without_gus(before)
+      }
+    }
+
+    power_loss()
+    start([])
+    expect office.rita.get("/passes/{gus}").body == without_gus(before)
+  })
+}
+
+test "a guest can't be forgotten until they're checked out, even if their pass has ended"
+    with scenarios {
+  with_server(() => {
+    office = open_office()
+    gus = office.welcome("gus")
+    refused = forget(office.rita, gus)
+    expect refused.status() == 409 and refused.text_at("error") == "not_checked_out"
+    expect office.roll_call() == ["gus in lobby"]
+    if each("canceled", "expired") == "canceled" {
+      expect office.rita.post("/passes/{gus}/cancel", "").status() == 204
+    } else {
+      wait(day)
+    }
+
+    expect office.leave("gus", "front") == "way_out"
+    again = forget(office.rita, gus)
+    expect again.status() == 409 and again.text_at("error") == "not_checked_out"
+    expect office.name_on(gus) == "gus"
+    office.check_out_and_forget(gus)
+  })
+}
+
+test "only reception and the roles over it have a name forgotten, and only a guest's"
+    with scenarios {
+  with_server(() => {
+    office = open_office()
+    gus = office.welcome("gus")
+    office.check_out(gus)
+    expect forget(office.ann.client, gus).status() == 403
+    expect forget(anonymous(), gus).status() == 401
+    for id in [office.ann.id, "nobody", "x".repeat(4000)] {
+      expect forget(office.rita, id).status() == 404
+    }
+
+    expect office.name_on(gus) == "gus"
+    expect office.rita.get("/staff").text_at("staff.2.name") == "ann"
+    expect forget(office.olive, gus).status() == 204
+    expect office.name_on(gus) == "Former guest"
+  })
+}
+
+test "forgetting a guest leaves another pass with their name and badge alone" with scenarios {
+  with_server(() => {
+    office = open_office()
+    first = office.welcome("gus")
+    office.check_out(first)
+    second = office.rita.post("/passes", new_pass("gus", office.bo.id))
+    expect forget(office.rita, first).status() == 204
+    expect office.enter("gus", "front") == "allowed"
+    roll_call = office.rita.get("/roll-call")
+    expect lines_of(roll_call) == ["gus in lobby"]
+    expect roll_call.text_at("people.0.id") == second.text_at("id")
+    expect roll_call.text_at("people.0.host.id") == office.bo.id
+    expect office.rita.get("/passes").json_at("passes") == "[{second.body}]"
+  })
+}
+
+test "a forgotten guest stays checked out" with scenarios {
+  with_server(() => {
+    office = open_office()
+    gus = office.welcome("gus")
+    office.check_out_and_forget(gus)
+    for refused in [office.give_badge(gus, "spare"), offer(office.rita, gus, office.bo.id)] {
+      expect refused.status() == 409 and refused.text_at("error") == "checked_out"
+    }
+
+    expect office.enter("gus", "front") == "unknown_badge"
+    expect office.leave("gus", "front") == "way_out"
+    expect office.roll_call().is_empty()
+  })
+}
+
+test "a guest who is forgotten during an evacuation stays on its list, and keeps their tick"
+    with scenarios {
+  with_server(() => {
+    office = open_office()
+    gus = office.welcome("gus")
+    expect start_evacuation(office.ann.client).status() == 201
+    if each(true, false) { expect tick(office.ann.client, gus).status() == 204 }
+    office.check_out(gus)
+    before = office.ann.client.get(current)
+    expect forget(office.rita, gus).status() == 204
+    after = office.ann.client.get(current)
+    expect after.body == without_gus(before)
+    expect close(office.rita, force).json_at("people") == after.json_at("people")
+  })
+}
+
+test "an evacuation that was closed before a guest is forgotten stays as it was" with scenarios {
+  with_server(() => {
+    office = open_office()
+    gus = office.welcome("gus")
+    expect start_evacuation(office.ann.client).status() == 201
+    closed = close(office.rita, force)
+    expect statuses_of(closed) == ["gus missing in lobby"]
+    office.check_out_and_forget(gus)
+    expect office.name_on(gus) == "Former guest"
+    expect office.rita.get("/evacuations/{closed.text_at("id")}").body == closed.body
+  })
+}
+
+test "forgetting gets an error, and changes nothing, if it can't be saved" with scenarios {
+  with_server(() => {
+    office = open_office()
+    gus = office.welcome("gus")
+    office.check_out(gus)
+    set_disk_fault(each(scenarios.DiskFault.full, :error))
+    refused = forget(office.rita, gus)
+    expect refused.status() >= 500 and not refused.text_at("message").is_empty()
+    expect office.name_on(gus) == "gus"
+    set_disk_fault(:ok)
+    start([])
+    expect office.name_on(gus) == "gus"
+  })
+}
+
+test "whatever fails, a name that's said to be forgotten is" with scenarios {
+  with_server(() => {
+    office = open_office()
+    gus = office.welcome("gus")
+    office.check_out(gus)
+    before = office.rita.get("/passes/{gus}")
+    reply = simulate(() => forget(office.rita, gus))
+    after = office.rita.get("/passes/{gus}").body
+    expect after == without_gus(before) or (reply.end is not :status(204) and after == before.body)
+  })
+}
+
+test "when forgetting races with a check-out and an entry, nobody inside loses their name"
+    with scenarios {
+  with_server(() => {
+    office = open_office()
+    gus = office.issue("gus", needs_escort: false)
+    (checked_out, forgotten, reason) = simulate(
+      only: [],
+      () => tasks.all(
+        () => office.rita.post("/passes/{gus}/check-out", "").status(),
+        () => forget(office.olive, gus).status(),
+        () => office.enter("gus", "hall"),
+      ),
+    )
+
+    expect (checked_out, forgotten, reason) is (204, 204 | 409, "unknown_badge")
+      | (409, 409, "allowed")
+    expect office.name_on(gus) == if forgotten == 204 { "Former guest" } else { "gus" }
+    expect office.roll_call() == if checked_out == 204 { [] } else { ["gus in hall"] }
+  })
+}
+
 // Returns the id of the employee who has this login.
 fn id_of(client: TestClient, login: Str) -> Text {
   staff = client.get("/staff")

@@ -16,6 +16,7 @@ pub fn add_routes(edit router: http.Router<Text>) {
   router.read("GET /passes/:id", show)
   router.write("POST /passes/:id/cancel", cancel)
   router.write("POST /passes/:id/check-out", check_out)
+  router.write("POST /passes/:id/forget", forget)
 }
 
 pub data PassView is Json {
@@ -128,4 +129,20 @@ fn check_out(desk: Reception, request: Request, id: Str) -> Response {
     state.record_outside(id)
     http.empty(204)
   })
+}
+
+fn forget(desk: Reception, request: Request, id: Str) -> Response {
+  database.write(request, desk.caller, (state, _) => {
+    forget_name(edit state, id)
+    http.empty(204)
+  })
+}
+
+// A closed evacuation keeps its own copy of the name, since it may never change (NOTES.md).
+fn forget_name(edit state: State, id: Str) {
+  if not error.found(state.pass(id)).is_checked_out {
+    fail error.conflict("That guest hasn't been checked out.", code: "not_checked_out")
+  }
+
+  state.people.put(id, Person { ..state.person(id), name: people.former_guest })
 }

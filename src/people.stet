@@ -3,6 +3,9 @@ import json { Json }
 
 pub type Name = Text where 1 <= it.size <= 200 and not it.is_blank(), "must have 1 to 200 bytes"
 
+// The name of a guest who has asked for theirs to be forgotten.
+pub const former_guest = "Former guest"
+
 // The code that a door reader reads from a badge.
 pub type Badge = Text where 1 <= it.size <= 200, "must have 1 to 200 bytes"
 
