@@ -9,6 +9,7 @@ import ./exits { Numbered }
 import ./fire_log { Line, Report, Summary }
 import ./muster { Muster, Start, Tick }
 import ./promises
+import ./replays
 import ./state { database, State }
 
 pub fn add_routes(edit router: http.Router<Text>) {
@@ -31,7 +32,7 @@ fn view(take report: Report) -> ReportView {
 
 fn start(caller: SignedIn<Text>, request: Request) -> Response {
   unsaved = exits.unsaved()
-  database.write(request, caller, (state, tx) => {
+  response = database.write(request, caller, (state, tx) => {
     if state.muster.open is not none {
       fail error.conflict("An evacuation is open already.", code: "already_open")
     }
@@ -42,6 +43,10 @@ fn start(caller: SignedIn<Text>, request: Request) -> Response {
     started = Start { id: tx.new_id(), at: tx.now, by: tx.user_id }
     state.muster.start(started, inside)
     Created(view(fire_log.report(state, started))).respond()
+  })
+
+  replays.with_current_names<ReportView>(response, (state, report) => {
+    for edit line in report.people { line.name = state.person(line.id).name }
   })
 }
 

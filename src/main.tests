@@ -1609,6 +1609,45 @@ test "when forgetting races with a check-out and an entry, nobody inside loses t
   })
 }
 
+test "repeating the issue of a pass doesn't bring a forgotten name back" with scenarios {
+  with_server(() => {
+    office = open_office()
+    names = ["gus", "gwen"]
+    firsts = names.map(name => office.issue_with_key(name))
+    office.check_out(firsts[0].text_at("id"))
+    expect forget(office.olive, firsts[0].text_at("id")).status() == 204
+    if each(true, false) { start([]) }
+    repeats = names.map(name => office.issue_with_key(name))
+    expect repeats[0].body == without_gus(firsts[0]) and repeats[1].body == firsts[1].body
+    for repeat in repeats {
+      expect repeat.status() == 201 and repeat.contains("x-already-done")
+    }
+
+    expect office.rita.get("/passes").int_at("passes.size") == 1
+  })
+}
+
+fn Office.issue_with_key(self, name: Str) -> Reply {
+  @rita.with_header("idempotency-key", "for-{name}").post("/passes", new_pass(name, @ann.id))
+}
+
+test "repeating the start of an evacuation doesn't bring a forgotten name back" with scenarios {
+  with_server(() => {
+    office = open_office()
+    (gus, _) = (office.welcome("gus"), office.welcome("gwen"))
+    expect office.enter("ann", "front") == "allowed"
+    starter = office.bo.client.with_header("idempotency-key", "the-alarm")
+    first = start_evacuation(starter)
+    expect start_evacuation(starter).body == first.body
+    if each(true, false) { expect close(office.rita, force).status() == 200 }
+    office.check_out_and_forget(gus)
+    repeat = start_evacuation(starter)
+    expect repeat.status() == 201 and repeat.contains("x-already-done")
+    expect repeat.body == without_gus(first)
+    expect office.rita.get("/evacuations").int_at("evacuations.size") == 1
+  })
+}
+
 // Returns the id of the employee who has this login.
 fn id_of(client: TestClient, login: Str) -> Text {
   staff = client.get("/staff")

@@ -8,6 +8,7 @@ import server/verbs { Verbs }
 import ./access { Reception }
 import ./people { Badge, Name, Pass, PassStatus, Person }
 import ./promises
+import ./replays
 import ./state { database, State }
 
 pub fn add_routes(edit router: http.Router<Text>) {
@@ -56,7 +57,7 @@ data NewPass is Json { name: Name, badge: Badge, host: Text, needs_escort: Bool 
 
 fn issue(desk: Reception, request: Request, new: NewPass) -> Response {
   office = settings.Given<Zone>.get()
-  database.write(request, desk.caller, (state, tx) => {
+  response = database.write(request, desk.caller, (state, tx) => {
     state.check_can_host(new.host)
     (starts, ends) = day_around(tx.now, office)
     pass = Pass { host: new.host, needs_escort: new.needs_escort, starts, ends }
@@ -65,6 +66,11 @@ fn issue(desk: Reception, request: Request, new: NewPass) -> Response {
     state.give_badge(id, new.badge)
     Created(view(state, id, tx.role, tx.now)).respond()
   })
+
+  replays.with_current_names<PassView>(
+    response,
+    (state, pass) => pass.name = state.person(pass.id).name,
+  )
 }
 
 type PageSize = Int where 1 <= it <= 1000
