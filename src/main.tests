@@ -1917,6 +1917,9 @@ fn set_up_colleagues(name: Str) -> Customer {
   expect offer(host.client, guest, colleague.id).status() == 204
   expect accept(colleague.client, guest).status() == 204
   expect offer(colleague.client, guest, host.id).status() == 204
+  former = desk.post("/passes", new_pass("{name}-former", host.id)).text_at("id")
+  expect desk.post("/passes/{former}/check-out", "").status() == 204
+  expect forget(desk, former).status() == 204
   expect close(desk, force).status() == 200
   expect start_evacuation(host.client).status() == 201
   expect tick(host.client, host.id).status() == 204
@@ -1967,6 +1970,7 @@ type Step =
   | issue(Guest, Badge, Host, needs_escort: Bool)
   | cancel(Guest)
   | check_out(Guest)
+  | forget(Caller, Who)
   | sign_out(Who)
   | set_badge(Who, Badge?)
   | offer(Caller, Guest, to: Host)
@@ -2084,6 +2088,13 @@ fn Twins.take_step(edit self, step: Step) {
       @agree(rita.post("/passes/{@id(:guest(guest))}/cancel", ""), @model.cancel(guest))
     :check_out(guest) =>
       @agree(rita.post("/passes/{@id(:guest(guest))}/check-out", ""), @model.check_out(guest))
+    :forget(caller, who) => {
+      @agree(forget(@client(caller), @id(who)), @model.forget(caller, who))
+      for guest in Guest.all {
+        at = @model.find(:guest(guest))
+        expect @office.name_on(@ids[at]) == @model.people[at].name
+      }
+    }
     :sign_out(who) => @agree(rita.post("/people/{@id(who)}/sign-out", ""), @model.sign_out(who))
     :set_badge(who, badge) => {
       reply = if badge is some(given) {
@@ -2225,7 +2236,7 @@ fn likely_steps(edit rng: random.Rng) -> List<Step> {
   who = one_of(edit rng, [Who.host(host), :guest(guest)])
   caller = one_of(edit rng, [Caller.reception, :host(:ann), :host(:bo)])
   (way, delay) = (Way { door, is_inward: rng.chance(0.7) }, one_of(edit rng, Delay.all))
-  match rng.below(140) {
+  match rng.below(146) {
     0..=14 => [:go_in(badge, door)]
     15..=29 => [:go_out(badge, door)]
     30..=44 => [:escort_in(guest, door)]
@@ -2273,6 +2284,12 @@ fn likely_steps(edit rng: random.Rng) -> List<Step> {
       :accept(host, guest),
     ]
     135..=138 => [:close(if rng.chance(0.8) { :reception } else { caller }, rng.chance(0.5))]
+    139..=141 => [:forget(caller, who)]
+    142..=144 => [
+      :check_out(guest),
+      :forget(:reception, :guest(guest)),
+      :issue(guest, badge, host, needs_escort: rng.chance(0.7)),
+    ]
     else => [:crash]
   }
 }
@@ -2292,7 +2309,8 @@ test "the server agrees with the model over a long run, which reaches every answ
 
     reasons = "way_out allowed no_escort pass_expired pass_canceled dismissed unknown_badge"
     codes = "not_a_host same_host not_offered not_with_guest badge_in_use checked_out still_inside"
-    for answer in "{reasons} {codes} no_way_out already_open still_missing 401 403 404 409".words() {
+    more_codes = "no_way_out already_open still_missing not_checked_out"
+    for answer in "{reasons} {codes} {more_codes} 401 403 404 409".words() {
       expect twins.answers.has(answer)
     }
 

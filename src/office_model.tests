@@ -55,7 +55,7 @@ pub data Visit {
 
 pub data Swipe { door: Door, is_inward: Bool, did_open: Bool, at: Moment }
 
-// Everyone's name is different. Only a guest has a `visit`.
+// Everyone's name is different, until it's forgotten. Only a guest has a `visit`.
 pub data Person {
   name: Text,
   badge: Badge?,
@@ -166,6 +166,16 @@ pub fn Model.check_out(edit self, guest: Guest) -> Text {
 
   _ = @set_badge(:guest(guest), none)
   @sign_out(:guest(guest))
+}
+
+pub fn Model.forget(edit self, caller: Caller, who: Who) -> Text {
+  if @is_logged_out(caller) { return "401" }
+  if caller is not :reception { return "403" }
+  at = @find(who)
+  visit = @people[at].visit else return "404"
+  if not visit.is_checked_out { return "not_checked_out" }
+  @people[at].name = "Former guest"
+  "ok"
 }
 
 pub fn Model.sign_out(edit self, who: Who) -> Text {
@@ -310,7 +320,7 @@ pub fn Model.stranded(self) -> List<Text> {
 pub fn Model.evacuation_lines(self) -> List<Text>? {
   var inside = List<Text>(), outside = List<Text>(), safe = List<Text>()
   ticks = (try @evacuation).ticks
-  for at in ticks.keys().sorted_by(key => (@people[key].place[..], @people[key].name[..])) {
+  for at in ticks.keys().sorted_by(key => (@people[key].place[..], @people[key].name[..], key)) {
     person = @people[at]
     if ticks.get(at) is some(some(by)) {
       safe.push("{person.line()} safe {by}")

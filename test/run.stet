@@ -85,6 +85,14 @@ fn run_drill(desk: web.Client) -> List<u8> {
   call_in_time(desk, "POST", "/evacuations/current/close", `{"force":true}`)
 }
 
+// Each of these guests has been signed out.
+fn forget_guests(desk: web.Client, guests: [Occupant]) {
+  _ = tasks.map(guests, max_tasks: 32, guest => {
+    _ = call_in_time(desk, "POST", "/passes/{guest.id}/check-out")
+    _ = call_in_time(desk, "POST", "/passes/{guest.id}/forget")
+  })
+}
+
 fn main() {
   url = settings.url("URL") else panic("URL isn't set")
   var desk = web.Client { site: web.site(url) }, server = start()
@@ -114,13 +122,22 @@ fn main() {
   }
 
   closed = run_drill(desk)
+  drill = check_counts(closed, missing: 1)
+  forget_guests(desk, drill.people[1..])
   _ = exec.stop(server, :kill, 0s)
   server = start()
-  if call_in_time(desk, "GET", "/evacuations/{check_counts(closed, missing: 1).id}") != closed {
+  if call_in_time(desk, "GET", "/evacuations/{drill.id}") != closed {
     panic("the fire log has changed")
   }
 
   if desk.get_json<Report>("/roll-call").people.size != 1 { panic("just one guest was missing") }
+
+  for at, guest in drill.people {
+    name = desk.get_json<Occupant>("/passes/{guest.id}").name
+    if name != if at == 0 { guest.name } else { "Former guest" } {
+      panic("a pass has the wrong name")
+    }
+  }
 
   // On Windows, :term is a kill.
   stopped = exec.stop(server, :term, 10s)
