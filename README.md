@@ -76,6 +76,34 @@ once closed, `closed_at` and `closed_by`. Each of its `people` is a line of the 
 `area` `outside`, and no `seen_at`. The missing who are inside come first, then the other missing and
 then the safe, each by area, name and id.
 
+## Forgetting a guest's name
+If a guest asks for their name not to be kept, reception checks them out and then forgets it. It
+can't be undone. Going on from the drill:
+
+```sh
+call $token POST /passes/$gus/forget      # not_checked_out, as for an expired or canceled pass
+call $token POST /passes/$gus/check-out
+call $token POST /passes/$gus/forget
+call $token GET /passes/$gus              # the same pass, with the name Former guest
+```
+
+It goes by the pass, so a guest who came three times has three to forget. `GET /passes` doesn't list
+those that are checked out, so keep a note of their ids.
+
+**What to tell the guest**
+- **At once,** their pass and any open evacuation say `Former guest`. The rest of the pass stays, so
+  it's still known that there was a visit, on which day and to whom.
+- **The fire log keeps their name for good** if they were on the list of an evacuation that had
+  already been closed, as Gus was here. A closed one never changes, so reception and the roles over it
+  can still read the name there, and it stays in the data files. To find out, look for the pass's id in
+  the evacuations that were open at any time between their arrival and their check-out.
+- **Otherwise it can stay in the data files for up to two days.** It's one day, unless the pass was
+  issued or an evacuation started with an `idempotency-key` in the day before. That takes a running
+  server with a working disk, so add any time without one. The disk blocks that the files no longer
+  use aren't wiped.
+- **Backups keep it.** Any that was made before it left the files has it until that backup is deleted.
+  Restoring one from before it was forgotten shows the name again, so forget it again then.
+
 ## Routes
 The roles are `host`, `reception`, `admin` and `owner`, and each may do what those before it may.
 Bodies are JSON, and an error is `{"error": code, "message": text}`.
@@ -231,6 +259,8 @@ caller's real role, and that the list of passes and the writes give no code away
 - When a day ends, and the rest of accounts, invitations and who may call what. A second model says
   who may change whose account, whoever is named at each start.
 - That each call of an evacuation takes under 2 seconds, with 10,000 people on its list.
+- That a forgotten name leaves the data files in time, and isn't in the answer to a repeated issue of
+  a pass or start of an evacuation.
 - That a host can't tell that a colleague has a guest who hasn't come in.
 - Opening the way out within seconds when the disk is full, broken or slow, and keeping the records
   through crashes and races. A disk that stalls while the store rewrites its files does hold up the

@@ -1648,6 +1648,23 @@ test "repeating the start of an evacuation doesn't bring a forgotten name back" 
   })
 }
 
+// README.md gives reception these times. A key makes the store keep the answer that had the name.
+test "a forgotten name leaves the files within a day, or two after a key, and was never logged"
+    with scenarios {
+  (has_key, restarts) = (each(true, false), each(true, false))
+  with_server(() => {
+    (office, since, name) = (open_office(), scenarios.checkpoint(), "Gustav Quill")
+    gus = if has_key { office.issue_with_key(name).text_at("id") } else { office.issue(name) }
+    wait(5m)
+    office.check_out_and_forget(gus)
+    expect scenarios.count_files_containing(name) > 0
+    if restarts { start([]) }
+    wait(if has_key { day * 2 } else { day })
+    expect scenarios.count_files_containing(name) == 0
+    expect since.places_reached(name).is_empty()
+  })
+}
+
 // Returns the id of the employee who has this login.
 fn id_of(client: TestClient, login: Str) -> Text {
   staff = client.get("/staff")
