@@ -226,11 +226,17 @@ These stop at the library, which finds a key's door, passes on a change's reply 
   report that it returns. Once the open evacuation is found, it's refused just if someone is missing
   and it isn't forced. Finding it, and reading `force`, are only tested.
 
+**Proved of forgetting a guest**
+- It works just for the pass of a guest who has been checked out. It then makes their stored name
+  `Former guest`, and changes nothing else about any person, the roll call, the plan or an evacuation.
+  That the route passes on the right id and does no more, and which error it sends, is only tested.
+
 **Proved of every route,** including any that's added later
 - A guest's host changes only if the caller is the colleague to whom the guest was offered, and only
   the host or reception makes an offer. Only a current employee becomes a host.
 - A pass's day and its need for an escort never change, a cancellation or a check-out is never
   undone, and nobody's record is removed.
+- Only the name of a guest who has been checked out ever changes, and only to `Former guest`.
 - Only a reader's swipe puts someone on the roll call, and only that, a sign-out, a check-out or
   closing an evacuation takes them off. A sign-out or a check-out moves only the person it's for, and
   a check-out never takes anyone from a restricted area. This one stops at src/state.stet, where a
@@ -246,7 +252,7 @@ or the stranded list, or to the roll call or an evacuation's report. That the ro
 caller's real role, and that the list of passes and the writes give no code away, is only tested.
 
 **Checked on every change,** as the server runs
-- A badge has one holder, and only reception gives out a pass or a badge.
+- A badge has one holder, and only reception gives out a pass or a badge, or has a name forgotten.
 - Only a reader records someone as inside. Only reception, or a reader if they have a badge, records
   them as gone.
 - Only an administrator changes the plan, and nobody is in an area that doesn't exist.

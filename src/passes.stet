@@ -139,16 +139,7 @@ fn check_out(desk: Reception, request: Request, id: Str) -> Response {
 
 fn forget(desk: Reception, request: Request, id: Str) -> Response {
   database.write(request, desk.caller, (state, _) => {
-    forget_name(edit state, id)
+    state.forget_name(id)
     http.empty(204)
   })
-}
-
-// A closed evacuation keeps its own copy of the name, since it may never change (NOTES.md).
-fn forget_name(edit state: State, id: Str) {
-  if not error.found(state.pass(id)).is_checked_out {
-    fail error.conflict("That guest hasn't been checked out.", code: "not_checked_out")
-  }
-
-  state.people.put(id, Person { ..state.person(id), name: people.former_guest })
 }

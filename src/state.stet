@@ -7,7 +7,7 @@ import ./doors { Passage }
 import ./fire_log { Report }
 import ./floor_plan { FloorPlan }
 import ./muster { Muster }
-import ./people { Badge, Employee, Pass, Person }
+import ./people { Badge, Employee, former_guest, Pass, Person }
 import ./promises
 
 // A visit is open until the guest is checked out. `open_visits_of` finds a host's, including
@@ -136,6 +136,29 @@ pub fn State.take_badge(edit self, id: Str) {
   @people.put(id, Person { ..error.found(@people.get(id)), badge: none })
 }
 
+// A closed evacuation keeps its own copy of the name, since it may never change (NOTES.md).
+pub fn State.forget_name(edit self, id: Str) {
+  claim succeeds == (promises.pass_of(old self, id)?.is_checked_out == true)
+  claim if succeeds {
+    (old self).people.row(id) is some(was)
+      and @people.row(id) == Person { ..was, name: "Former guest" }
+  }
+
+  // The harm: it never touches anyone else's record, the roll call, an evacuation or the fire log.
+  claim every other: Text {
+    if other != id { @people.row(other) == (old self).people.row(other) }
+  }
+
+  claim identical(self, State { ..old self, people: @people })
+  claim if fails { identical(self, old self) }
+
+  if not error.found(@pass(id)).is_checked_out {
+    fail error.conflict("That guest hasn't been checked out.", code: "not_checked_out")
+  }
+
+  @people.put(id, Person { ..@person(id), name: former_guest })
+}
+
 // main.stet says what may call these two, so edit `inside` in no other way.
 pub fn State.record_inside(edit self, id: Str, take presence: Presence) {
   @inside.put(id, presence)
@@ -212,6 +235,22 @@ pub State is saved_state.Stored {
 
     kept_stays_ended = tx.keeps_rule("a cancellation or a check-out is final", stays_ended)
     proved require kept_stays_ended
+
+    only_forgotten = people.all_changes(before.people, (_, old_person, new_person) => {
+      was = old_person else return true
+      now = new_person else return true
+      now.name == was.name or (now.name == former_guest and was.pass()?.is_checked_out == true)
+    })
+
+    kept_only_forgotten =
+      tx.keeps_rule("a name changes only when a checked-out guest is forgotten", only_forgotten)
+    proved require kept_only_forgotten
+
+    forgotten_by_desk = people.all_changes(before.people, (_, old_person, new_person) => {
+      is_desk or old_person is none or new_person?.name == old_person?.name
+    })
+
+    tx.guard_rule("only reception has a name forgotten", forgotten_by_desk)
 
     // Anyone else could get round a pass's terms, with a new pass or an employee's badge.
     given_by_desk = people.all_changes(before.people, (_, old_person, new_person) => {

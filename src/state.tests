@@ -93,6 +93,23 @@ test "a cancellation or a check-out is final" {
     == rule
 }
 
+fn rename(edit state: State, id: Str, name: Str) {
+  state.people.put(id, Person { ..state.person(id), name })
+}
+
+test "a name changes only when a checked-out guest is forgotten" {
+  (id, name) =
+    each(("gus", former_guest), ("cal", former_guest), ("ann", former_guest), ("otto", "Otto"))
+  expect broken_rule("bo", :owner, state => rename(edit state, id, name))
+    == "a name changes only when a checked-out guest is forgotten"
+}
+
+test "only reception has a name forgotten" {
+  expect broken_rule("bo", :reception, state => rename(edit state, "otto", former_guest)) is none
+  expect broken_rule(each("ann", "key:1", ""), state => rename(edit state, "otto", former_guest))
+    == "only reception has a name forgotten"
+}
+
 test "only the host or reception offers a guest" {
   rule = "only the host or reception offers a guest"
   expect broken_rule("ann", state => state.edit_pass("gwen", it => it.offered_to = "bo")) is none
