@@ -186,13 +186,13 @@ are recorded, and NOTES.md says when that can differ from where they are.
 - A swipe records its holder on the side where they end up, with its time and the door and direction
   that it opened, or none if it was refused. It changes no pass or part of the plan.
 - It moves someone else only to where an unsaved exit of theirs led. Once that exit is counted or
-  dropped by a swipe, no guest can follow their earlier entry. That such exits are remembered rightly,
-  and that each is counted before the decision, is only tested.
-- What's decided is the badge and the direction that the reader sent, at the door that its key is
-  for, and the reply to that change is the decision. The reader is sent that reply, an error, or,
-  only at its own way out, "open" with `is_saved: false`.
-- Once a reader's door is known to be a way out, its handler sends one of those two answers, and
-  never fails. That it does so in time is only tested.
+  dropped by a swipe, no guest can follow their earlier entry. Which of those exits are remembered,
+  counted before the decision or dropped is only tested, and REVIEWS.md has a case that goes wrong.
+- The decision is on the badge and the direction that the reader sent, at the door that its key is
+  for. The reader is sent that decision, an error, or, only at its own way out, "open" with
+  `is_saved: false`.
+- Once a swipe is known to be toward the exit, the reader is told to open, and never gets an error.
+  That it's told in time is only tested.
 
 These stop at the library, which finds a key's door, passes on a change's reply and sends it. The
 `reason` for a decision is only tested, as is giving each key to the right door.
@@ -215,36 +215,39 @@ These stop at the library, which finds a key's door, passes on a change's reply 
 **Proved of an evacuation**
 - Whichever route is called, everyone recorded as inside is on the open evacuation's list, and nobody
   leaves it until it's closed. That nobody else is put on it is only tested.
-- Only the route for ticks makes someone safe, and only the person it's for, in the caller's name. The
-  first two stop at src/muster.stet, where a new method could edit the list directly.
+- Whichever route is called, a new tick is in the caller's name, and has that call's time. That only
+  ticking someone off makes them safe, that it makes nobody else safe, and that undoing it works, is
+  only tested.
 - A swipe that leaves its holder recorded inside makes them missing, and one that leaves them outside
   doesn't. That an exit which the disk missed is remembered, and counts in its turn among the ticks
   and the closing, is only tested.
 - The open evacuation's report has everyone on the list exactly once and nobody else, with the right
   status, area and counts. Its other fields, its order and that the routes send it are only tested.
-- Closing takes just those who are safe off the roll call, changes no pass or badge, and saves the
-  report that it returns. Once the open evacuation is found, it's refused just if someone is missing
-  and it isn't forced. Finding it, and reading `force`, are only tested.
+- Closing takes just those who are safe off the roll call, and changes no pass or badge. Closing the
+  open evacuation is refused just if someone is missing and it isn't forced. Finding that evacuation,
+  and reading `force`, are only tested.
+- The fire log gets the report that the closing returns. That this report has the list as it stood is
+  only tested.
 
 **Proved of forgetting a guest**
 - It works just for the pass of a guest who has been checked out. It then makes their stored name
-  `Former guest`, and changes nothing else about any person, the roll call, the plan or an evacuation.
-  That the route passes on the right id and does no more, and which error it sends, is only tested.
+  `Former guest`, and changes no other record, so a closed evacuation keeps the old name. That the
+  route passes on the right id and does no more, and which error it sends, is only tested.
 
 **Proved of every route,** including any that's added later
 - A guest's host changes only if the caller is the colleague to whom the guest was offered, and only
   the host or reception makes an offer. Only a current employee becomes a host.
 - A pass's day and its need for an escort never change, a cancellation or a check-out is never
   undone, and nobody's record is removed.
-- Only the name of a guest who has been checked out ever changes, and only to `Former guest`.
+- Nobody's name ever changes, except a checked-out guest's, and that only to `Former guest`.
 - Only a reader's swipe puts someone on the roll call, and only that, a sign-out, a check-out or
   closing an evacuation takes them off. A sign-out or a check-out moves only the person it's for, and
   a check-out never takes anyone from a restricted area. This one stops at src/state.stet, where a
   new method could edit the table directly, and then only the checks below would apply.
-- Dismissing, reinstating, changing a role and ending a password go by the library's rule, which
-  covers only accounts of a lower role than the caller's. It's set aside only for the named owner, and
-  never for their own account. That the right owner is found at the start, that they really can do
-  those things, and which invitations work, is only tested.
+- Staff can end or restore a login, change its role or end its password only for someone of a lower
+  role. Just the named owner gets past that rule, and never for their own account. That the right owner
+  is found at the start, that they really can do those things, and which invitations work, is only
+  tested. So is that the doors count someone as dismissed just when their login has been ended.
 
 **Also proved:** accepting a handover never leaves the guest without an escort that they need. And
 for a host, nobody's badge makes a difference to a pass or its refusal, to a line of the staff list
