@@ -64,3 +64,92 @@ could hurt someone.
   given a new badge before the next swipe, which left the record truer in the case tried.
 - NOTES.md says that repeating an evacuation's start gets the first answer. If that was over 1 MiB, the
   repeat gets the library's 409 `already_done`.
+
+## 2027-01-06, at e6923d4
+A second review of the same code, which looked where the first didn't. Three more bugs: two take a
+stalled disk, and one a wrong clock. None was found with a sound disk and clock.
+
+### What was tried
+On the built server, whose syncs were delayed or failed by `strace -e inject=fsync,fdatasync:…`, and
+whose disk was made full by a limit on the size of its files:
+- Thirty people walking in and out while each sync took 1, 4 or 10 seconds. All ended up in the right area.
+- Random swipes, ticks and sign-outs on a slow or hung disk, against the same calls on a sound one.
+  They agreed in three runs of up to 100 calls, but not in one of 2,400 (bug 2).
+- A hung disk with 1,500 ticks, entries or exits waiting. Exits still opened in 2 seconds, and the roll
+  call came at once. Failing syncs kept nobody in either.
+- 10,000 exits on a full disk. Each opened within a second, and the next swipe counted them all.
+- An upgrade from 10e816c, with its sessions, keys, invitation, offer and idempotency key. A name from
+  that release was forgotten, and left the files. Going back during an evacuation is refused.
+- Paging while guests are checked out, a host using reception's cursor, 130 keys in turn for one door,
+  and plans with repeated, misspelled or null fields.
+
+In scenes that aren't committed: a second before and after midnight, the bounds of each day of 2027 and
+2028 in all 598 zones, the order of passes and evacuations after the clock is set back, and a session
+and a door's key that were idle for 20 days before the disk failed.
+
+Not tried: restoring a backup, and running out of memory.
+
+Bugs 1 and 2 use the first review's plan, whose second door is called `lab` here.
+
+### Bug 1: an unsaved exit is dropped though nobody signed the person out
+**Input.** Ann has badged in at `front`.
+1. A sync takes 10 seconds. Ann badges outward at `front`: `way_out`, with `is_saved: false`.
+2. While that sync is waiting, the disk fills up. Ann has gone back in behind others, and 5 seconds
+   after her first swipe she badges outward at `lab`, into `lobby`. She gets the same answer.
+3. The sync ends, and then the disk recovers. Any badge is swiped, and that's saved.
+
+**Right answer.** The roll call has Ann in `lobby`. NOTES.md says that the next saved swipe counts an
+unsaved exit, unless there was a restart, a sign-out, a taken badge or a removed area, and there was
+none. The program does give that answer if the sync in step 1 is quick.
+
+**What it did.** The roll call is empty. An evacuation that starts then lists nobody, and closes
+without `force`. One that was already open has her missing, but `outside`.
+
+### Bug 2: in a large evacuation, a tick can outlast a swipe that was made 10 seconds after it
+**Input.** Gus and 600 others are in `lobby`, and an evacuation is open. The disk stalls for 15 seconds,
+during which:
+1. A receptionist's client ticks off the 600 and then Gus, without waiting for the answers.
+2. Ten seconds after his tick was sent, Gus badges outward at `vault`, into `lab`: `way_out`, with
+   `is_saved: false`.
+
+The disk then recovers, and every tick gets 204.
+
+**Right answer.** Gus is missing in `lab`, and closing gets 409 `still_missing`. README.md says that any
+later swipe that leaves someone inside ends their tick, and NOTES.md that an unsaved exit "ends an
+earlier tick". The program does give that answer with 450 others, or if Gus's tick comes from someone
+who has no others waiting.
+
+**What it did.** Gus is `safe` in `lab`, with a `ticked_at` 3 seconds after his `seen_at`. Closing gets
+200 without `force`, and takes him off the roll call. It's the same if five people share the ticks.
+
+NOTES.md lets a tick that's "sent at the same time as a swipe" count after it. This one hadn't been
+answered yet, but it was sent 10 seconds earlier, so it's counted as a bug.
+
+### Bug 3: a forgotten name stays in the files for over two days once the clock is set back
+This one is minor, and was seen in a scene.
+
+**Input.** Reception issues a pass with an `idempotency-key`. The server's clock is then set back by five
+days, as when a wrong date is corrected. The guest is checked out and forgotten, and the server keeps
+running on a sound disk.
+
+**Right answer.** The name has left the data files within two days, which is what README.md has
+reception tell the guest. It has if there was no key, or if the clock went back only an hour.
+
+**What it did.** The pass said `Former guest`, but a file still had the name after six days. It was gone
+after seven.
+
+### For the owner to decide
+These are besides the first review's nine. Each was seen. NOTES.md names the first five.
+1. **A slow disk can let a guest in without their host.** Ann's entry to `lab` took over 3 seconds, so
+   her reader gave up, and would have stayed shut. It was saved all the same, and her guest then got
+   `allowed`. Both are recorded in `lab`, so he isn't on the stranded list.
+2. **A slow disk holds up the way out while the store rewrites its files.** With syncs of 4 seconds,
+   exits and the roll call took 20 seconds or more.
+3. **A way out can lead a lone guest into a restricted area.** With a fire exit from the lobby through a
+   restricted loading bay, a guest with a canceled pass got into the bay. He was listed as stranded.
+4. **Setting the clock back over midnight makes an expired pass good again,** and its guest is let in.
+5. **A checked-out guest who badges deep in the building is on no list,** even during an evacuation.
+   Their badge gets `way_out` at `vault`, and no report says that anyone is in `lab`.
+6. **The session that's kept for the roll call can end early.** README.md gives it 30 days, but the
+   library keeps 20 sessions for an account. After 21 more logins, the spare one got 401.
+7. **`GET /healthz` says `ok` while the disk is full or failing,** when no entry can be saved.
