@@ -1414,6 +1414,62 @@ test "a missed exit lists whoever it had inside during the evacuation, and nobod
   })
 }
 
+// Only the next save is slow, and whatever is sent meanwhile waits behind it.
+fn stall_disk(length: Duration) {
+  set_disk_fault(:slow(length))
+  wait(1s)
+  set_disk_fault(:ok)
+}
+
+// An evacuation of 600 guests and Gus, all in the lobby. Returns their ids, with his last.
+fn Office.start_large_evacuation(self) -> List<Text> {
+  guests = List.filled_by(600, number => @welcome("guest {number}")) + [@welcome("gus")]
+  expect start_evacuation(@rita).status() == 201
+  wait(2m)  // The store rewrites its files a minute after the start.
+  guests
+}
+
+test "a tick that waits behind 600 others doesn't outlast a swipe made ten seconds after it"
+    with scenarios {
+  set_time_limit(2m)
+  ticker_count = each(1, 5)
+  with_server(() => {
+    office = open_two_door_office()
+    cy = hire(office.olive, "cy", "host").client
+    tickers = [office.rita, office.olive, office.ann.client, office.bo.client, cy]
+    guests = office.start_large_evacuation()
+    _ = tasks.all(
+      () => stall_disk(15s),
+      () => tasks.map_index(guests.size, max_tasks: guests.size, at => {
+        wait(1ms * at)
+        tick(tickers[at % ticker_count], guests[at])
+      }),
+      () => {
+        wait(11s)
+        began = Clock.now()
+        expect office.leave("gus", "store-door") == "way_out" and Clock.now() - began < 3s
+      },
+    )
+
+    office.save_exits()
+    expect statuses_of(office.rita.get(current))[0] == "gus missing in lab"
+    expect close(office.rita).text_at("error") == "still_missing"
+    expect tick(office.rita, guests[600]).status() == 204
+    expect statuses_of(office.rita.get(current)).has("gus safe in lab")
+  })
+}
+
+test "with a sound disk, 601 ticks that are sent at once are all taken" with scenarios {
+  set_time_limit(2m)
+  with_server(() => {
+    office = open_two_door_office()
+    guests = office.start_large_evacuation()
+    statuses = tasks.map(guests, max_tasks: guests.size, guest => tick(office.rita, guest).status())
+    expect statuses.all(status => status == 204)
+    expect counts_of(office.rita.get(current)) == (0, 601)
+  })
+}
+
 fn forget(by: TestClient, pass: Str) -> Reply { by.post("/passes/{pass}/forget", "") }
 
 fn Office.check_out(self, pass: Str) {
