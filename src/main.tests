@@ -1414,10 +1414,9 @@ test "a missed exit lists whoever it had inside during the evacuation, and nobod
   })
 }
 
-// Only the next save is slow, and whatever is sent meanwhile waits behind it.
 fn stall_disk(length: Duration) {
   set_disk_fault(:slow(length))
-  wait(1s)
+  wait(length)
   set_disk_fault(:ok)
 }
 
@@ -1467,6 +1466,114 @@ test "with a sound disk, 601 ticks that are sent at once are all taken" with sce
     statuses = tasks.map(guests, max_tasks: guests.size, guest => tick(office.rita, guest).status())
     expect statuses.all(status => status == 204)
     expect counts_of(office.rita.get(current)) == (0, 601)
+  })
+}
+
+// The ways in which a tick can be kept waiting. Behind a save that fails, calls are tried again in
+// any order, and while the store rewrites its files the server reads no requests.
+type HoldUp = stall | crowd | failed_save | rewrite(sync_time: Duration)
+
+fn Office.hold_up(self, how: HoldUp) {
+  match how {
+    :stall => stall_disk(15s)
+    :crowd => _ = tasks.all(
+      () => stall_disk(15s),
+      () => tasks.map_index(1400, max_tasks: 1400, number => {
+        if number % 2 == 0 { tick(@rita, @bo.id) } else { @give_badge(@bo.id, "spare {number}") }
+      }),
+    )
+    :failed_save => {
+      set_disk_fault(:slow(10s))
+      wait(1s)
+      set_disk_fault(:full)
+      wait(2s)
+      stall_disk(10s)
+    }
+    :rewrite(sync_time) => {
+      set_disk_fault(:slow(sync_time))
+      wait(30s)
+      set_disk_fault(:ok)
+    }
+  }
+}
+
+// One guest is ticked off each half second, and two in three then swipe, just over 2 seconds later.
+test "however ticks are held up, none outlasts a later swipe, and one that's refused does nothing"
+    with scenarios {
+  set_time_limit(2m)
+  how = each(HoldUp.stall, :crowd, :failed_save, :rewrite(2s), :rewrite(6s))
+  (door, direction) = each(("store-door", "outward"), ("front", "inward"), ("north", "inward"))
+  with_server(() => {
+    office = open_two_door_office()
+    guests = List.filled_by(40, number => office.welcome("guest {number}"))
+    expect office.enter("bo", "front") == "allowed"
+    expect start_evacuation(office.rita).status() == 201
+    start([])
+    wait(if how is :rewrite(_) { 55s } else { 2m })
+    (_, ticks, swipes) = simulate(
+      only: [],
+      () => tasks.all(
+        () => office.hold_up(how),
+        () => tasks.map_index(guests.size, max_tasks: guests.size, at => {
+          wait(500ms * at + 100ms)
+          tick(office.rita, guests[at]).status()
+        }),
+        () => tasks.map_index(guests.size, max_tasks: guests.size, at => {
+          wait(500ms * at + 2200ms)
+          at % 3 != 0 and office.swipe("guest {at}", door, direction).status() == 200
+        }),
+      ),
+    )
+
+    wait(1m)
+    office.save_exits()
+    lines = statuses_of(office.rita.get(current))
+    for at, has_swiped in swipes {
+      is_safe = lines.any(line => line.starts_with("guest {at} safe"))
+      if has_swiped { expect not is_safe }
+
+      // A 504 says that the save is taking over 30 seconds, and may yet be made.
+      if not has_swiped and ticks[at] != 504 { expect is_safe == (ticks[at] == 204) }
+    }
+
+    for guest in guests { expect tick(office.rita, guest).status() == 204 }
+    expect tick(office.rita, office.bo.id).status() == 204
+    expect counts_of(office.rita.get(current)) == (0, guests.size + 1)
+  })
+}
+
+fn raw_call(method: Str, path: Str, token: Str) -> Text {
+  head = "host: 127.0.0.1\r\nauthorization: Bearer {token}\r\ncontent-length: 0"
+  "{method} {path} HTTP/1.1\r\n{head}\r\n\r\n"
+}
+
+test "a tick that's pipelined behind a stalled call doesn't outlast a later swipe" with scenarios {
+  with_server(() => {
+    drill = start_drill()
+    (office, bo) = (drill.office, drill.office.bo.id)
+    token = anonymous().post("/login", "name=rita&password=rita+password", :form).text_at("token")
+    first = each(
+      raw_call("PUT", "{current}/safe/{bo}", token),
+      raw_call("POST", "/people/{bo}/sign-out", token),
+      raw_call("POST", "{current}/close", token),  // This one is refused.
+    )
+
+    _ = tasks.all(
+      () => stall_disk(15s),
+      () => office.give_badge(bo, "spare"),
+      () => {
+        wait(3s)
+        scenarios.write("desk", first + raw_call("PUT", "{current}/safe/{drill.gus}", token), 1m)
+      },
+      () => {
+        wait(6s)
+        expect office.leave("gus", "store-door") == "way_out"
+      },
+    )
+
+    wait(1m)
+    office.save_exits()
+    expect drill.lines().has("gus missing in lab")
   })
 }
 
