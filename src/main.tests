@@ -444,6 +444,17 @@ test "a full, broken or slow disk keeps nobody in" with scenarios {
   })
 }
 
+test "the way out gets a whole answer, even if its save ends just as the wait for it does"
+    with scenarios {
+  sync_time = 1990ms + 1ms * each(0..=12)
+  with_server(() => {
+    office = open_office()
+    expect office.enter("ann", "front") == "allowed"
+    set_disk_fault(:slow(sync_time))
+    expect simulate(only: [], () => office.leave("ann", "front")) == "way_out"
+  })
+}
+
 test "a host who badged out while the disk was failing is no escort afterward" with scenarios {
   with_server(() => {
     office = open_office()
