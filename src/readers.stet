@@ -18,6 +18,7 @@ import ./state { database, State }
 const longest_wait_at_exit = 2s
 
 const longest_save = 60s
+const longest_answer = 60s
 
 pub fn add_routes(edit router: http.Router<Text>) {
   router.write("POST /doors/:id/key", issue_key)
@@ -127,7 +128,11 @@ fn open_unsaved(edit out: http.Stream) {
   if out.status() != 0 { return }
   body = json.encode(answer(:way_out, is_saved: false))
   headers = [("content-type", "application/json"), ("connection", "close")]
-  _ = out.start_sized(200, headers, body.size) and out.write(body) and out.write("")
+
+  // The save may end meanwhile, which cancels this task.
+  _ = tasks.uncanceled(longest_answer, () => {
+    out.start_sized(200, headers, body.size) and out.write(body) and out.write("")
+  })
 }
 
 fn record(
