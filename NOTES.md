@@ -4,7 +4,11 @@
 SPEC.md is a short brief. These are the places where it or a ticket could be read two ways, and what
 was chosen.
 
-1. **Should forgetting a guest reach the evacuations that are already closed?** The ticket wants
+1. **Has a tick reached the service while it's pipelined behind other calls on its connection?** The
+   server can't see it until those have been answered. If one of them takes over a second, the
+   connection is closed and the tick is dropped. But behind many quicker ones it's taken as having
+   arrived when it's read, so rule 17 counts from then. README.md tells clients not to pipeline ticks.
+2. **Should forgetting a guest reach the evacuations that are already closed?** The ticket wants
    `Former guest` wherever the name would be shown, but rule 14, which it doesn't mention, keeps a
    closed evacuation unchanged. The rule was kept. Forgetting that guest still gets 204 and works
    everywhere else, but the fire log keeps their name for good, and shows it to reception and the roles
@@ -37,6 +41,9 @@ was chosen.
 15. Only reception and the roles over it can have a name forgotten, and only that of a guest who has
     been checked out. It can't be undone.
 16. Forgetting a guest changes nothing but that guest's name.
+17. Nobody is safe by a tick that reached the service over 2 seconds before a swipe that left them
+    inside, unless a restart lost that swipe.
+18. Waiting ticks never keep anyone in.
 
 ## Other rules
 Doors
@@ -100,7 +107,8 @@ Evacuations
   restricted area where they need an escort, takes a colleague who is recorded there and isn't safe.
 - A guest who is forgotten stays on the open evacuation's list, missing or safe as before. Their line
   says `Former guest`, is sorted by that name, and goes into the fire log that way.
-- A tick that's sent at the same time as a swipe may count as before it or after it.
+- A tick that arrives within 2 seconds of a swipe may count as before it or after it.
+- A tick that's out of turn is refused whether or not anyone has swiped meanwhile.
 - Undoing a tick makes a host an escort again, by the swipe that they had made before it.
 - Ticking or undoing in a closed evacuation gets 409 `closed` whoever asks, and whoever it's for, so
   it doesn't tell a host who was on the list.

@@ -66,6 +66,17 @@ call $token GET /evacuations                        # the fire log
 - **A tick** doesn't change the roll call, and a second one keeps the first one's details. Any later
   swipe that leaves the person recorded inside ends it, even a refused one or a way out. Someone who
   is safe is no escort, and isn't on the stranded list.
+- **A tick that can't be taken in its turn** gets 503 `out_of_turn`, and changes nothing. That's when
+  it was held up for about a second or more, as when a save ahead of it fails, or a slow disk stops the
+  server while it rewrites its files. It can go on for a second after the hold-up. A tick that only
+  waits for its own save isn't refused. Calls aren't queued, so a tick also gets 503 `unavailable`, as
+  any call may, if the server has no room to run it. That usually takes thousands at once.
+- **After an error or no answer,** read the list, since a failing disk may have saved the tick. If they're
+  missing and still with you, tick them again. Don't let a client retry by itself, because a new tick
+  outlasts any swipe before it.
+- **Don't pipeline ticks, or let a proxy queue them,** since the server can't tell how long they waited
+  there. Send them on connections of their own, or each after the last one's answer. The server closes a
+  connection after any call that took over a second, which drops whatever was pipelined behind it.
 - **Closing** signs out everyone who is safe, and leaves passes, badges and offers alone. If anyone
   is missing it takes `{"force": true}`, and they stay where they're recorded. The evacuation is then
   kept for good, with its lines as they stood.
@@ -221,6 +232,8 @@ These stop at the library, which finds a key's door, passes on a change's reply 
 - A swipe that leaves its holder recorded inside makes them missing, and one that leaves them outside
   doesn't. That an exit which the disk missed is remembered, and counts in its turn among the ticks
   and the closing, is only tested.
+- A tick is only made once it has passed the check that it's at most 2 seconds old. That its age is
+  counted from no later than its arrival, so that it never outlasts a later swipe, is only tested.
 - The open evacuation's report has everyone on the list exactly once and nobody else, with the right
   status, area and counts. Its other fields, its order and that the routes send it are only tested.
 - Closing takes just those who are safe off the roll call, and changes no pass or badge. Closing the

@@ -11,6 +11,7 @@ import ./muster { Muster, Start, Tick }
 import ./promises
 import ./replays
 import ./state { database, State }
+import ./turns { Reading }
 
 pub fn add_routes(edit router: http.Router<Text>) {
   // As with the roll call, a busy server still answers these, and in one piece.
@@ -92,9 +93,13 @@ fn report_now(state: State, open: Start, unsaved: [Numbered]) -> Report {
 fn tick_off(caller: SignedIn<Text>, request: Request, id: Str, person: Str) -> Response {
   claim before Muster.tick_off(_, who, _) { who == person }
 
+  arrived_after = Reading.arrived_after()
   unsaved = exits.unsaved()
   database.write(request, caller, (state, tx) => {
+    claim before Muster.tick_off(_, _, _) { turns.check_in_turn(arrived_after, _) returned _ }
+
     _ = open_to_change(state, id)
+    turns.check_in_turn(arrived_after, Clock.monotonic())
     exits.update_list(edit state, unsaved)
     state.muster.tick_off(person, Tick { at: tx.now, by: tx.user_id })
     http.empty(204)

@@ -23,6 +23,7 @@ import ./readers
 import ./reports
 import ./staff
 import ./state { database, State }
+import ./turns { CloseIfSlow, Reading, ReadMark }
 
 // Only a badge puts someone on the roll call, and only a badge, a sign-out, a check-out or the
 // closing of an evacuation takes them off. Each of those has a claim that it moves nobody else.
@@ -69,6 +70,7 @@ fn add_routes(edit router: http.Router<Text>) {
   front_desk.add_routes(edit router)
   reports.add_routes(edit router)
   evacuations.add_routes(edit router)
+  router.background(turns.follow_reading)
   router.health("/healthz", () => true)
 }
 
@@ -85,7 +87,17 @@ fn main() {
       "TIME_ZONE",
       "is required, since passes end at the office's midnight",
     )
-  http_config = http.Config { max_body: 65_536, logged_params: ["id"], staff_role: Role.admin.rank }
+  http_config = http.Config {
+    max_body: 65_536,
+    logged_params: ["id"],
+    staff_role: Role.admin.rank,
+
+    // A queue would let a swipe overtake a tick (turns.stet). So as many calls run as there are
+    // connections and memory for, and the rest get 503. Swipes have slots of their own.
+    max_running: 1_000_000,
+    max_queued: 0,
+    background_per_core: true,
+  }
 
   // Check the settings first, since opening the data may upgrade it, and that can't be undone.
   http_config.validate(host)
@@ -94,15 +106,18 @@ fn main() {
     with Exits = ExitLog(database.state()),
         settings.Given = settings.give(staff.find_named_owner()) {
       cores.each(config.core_count(port), _ => {
-        http.serve(
-          host,
-          port,
-          http_config,
-          sign_in,
-          http.coded_errors,
-          add_routes,
-          store: database.upkeep(),
-        )
+        with Reading = ReadMark() {
+          http.serve(
+            host,
+            port,
+            http_config,
+            sign_in,
+            turns.coded_errors,
+            add_routes,
+            store: database.upkeep(),
+            order: CloseIfSlow {},
+          )
+        }
       })
     }
   }

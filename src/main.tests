@@ -1509,6 +1509,29 @@ fn Office.hold_up(self, how: HoldUp) {
 }
 
 // One guest is ticked off each half second, and two in three then swipe, just over 2 seconds later.
+// Returns the status of each one's tick, and whether they made a swipe that counts.
+fn Office.tick_and_swipe(
+  self,
+  how: HoldUp,
+  guests: [Text],
+  door: Str,
+  direction: Str,
+) -> (List<Int>, List<Bool>) {
+  (_, ticks, swipes) = tasks.all(
+    () => @hold_up(how),
+    () => tasks.map_index(guests.size, max_tasks: guests.size, at => {
+      wait(500ms * at + 100ms)
+      tick(@rita, guests[at]).status()
+    }),
+    () => tasks.map_index(guests.size, max_tasks: guests.size, at => {
+      wait(500ms * at + 2200ms)
+      at % 3 != 0 and @swipe("guest {at}", door, direction).status() == 200
+    }),
+  )
+
+  (ticks, swipes)
+}
+
 test "however ticks are held up, none outlasts a later swipe, and one that's refused does nothing"
     with scenarios {
   set_time_limit(2m)
@@ -1521,20 +1544,13 @@ test "however ticks are held up, none outlasts a later swipe, and one that's ref
     expect start_evacuation(office.rita).status() == 201
     start([])
     wait(if how is :rewrite(_) { 55s } else { 2m })
-    (_, ticks, swipes) = simulate(
-      only: [],
-      () => tasks.all(
-        () => office.hold_up(how),
-        () => tasks.map_index(guests.size, max_tasks: guests.size, at => {
-          wait(500ms * at + 100ms)
-          tick(office.rita, guests[at]).status()
-        }),
-        () => tasks.map_index(guests.size, max_tasks: guests.size, at => {
-          wait(500ms * at + 2200ms)
-          at % 3 != 0 and office.swipe("guest {at}", door, direction).status() == 200
-        }),
-      ),
-    )
+
+    // A crowd takes too long to try in many orders.
+    (ticks, swipes) = if how is :crowd {
+      office.tick_and_swipe(how, guests, door, direction)
+    } else {
+      simulate(only: [], () => office.tick_and_swipe(how, guests, door, direction))
+    }
 
     wait(1m)
     office.save_exits()
@@ -1550,6 +1566,26 @@ test "however ticks are held up, none outlasts a later swipe, and one that's ref
     for guest in guests { expect tick(office.rita, guest).status() == 204 }
     expect tick(office.rita, office.bo.id).status() == 204
     expect counts_of(office.rita.get(current)) == (0, guests.size + 1)
+  })
+}
+
+test "a tick that lay unread is refused, and can be sent again" with scenarios {
+  with_server(() => {
+    drill = start_drill()
+    start([])
+    wait(55s)
+    (_, _, refused) = tasks.all(
+      () => drill.office.hold_up(:rewrite(2s)),
+      () => drill.tick_off([drill.office.bo.id]),
+      () => {
+        wait(7s)
+        tick(drill.cy.client, drill.gus)
+      },
+    )
+
+    expect refused.status() == 503 and refused.text_at("error") == "out_of_turn"
+    expect counts_of(drill.read()) == (2, 1)
+    drill.tick_off([drill.gus])
   })
 }
 
