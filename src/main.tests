@@ -1425,6 +1425,68 @@ test "a missed exit lists whoever it had inside during the evacuation, and nobod
   })
 }
 
+fn Office.sign_out(self, id: Str) {
+  expect @rita.post("/people/{id}/sign-out", "").status() == 204
+}
+
+test "a missed exit counts though an earlier one to outside was saved after it" with scenarios {
+  with_server(() => {
+    office = open_two_door_office()
+    expect office.enter("ann", "front") == "allowed"
+    set_disk_fault(:slow(10s))
+    expect office.swipe("ann", "front", "outward").json_at("is_saved") == "false"
+    wait(3s)
+    set_disk_fault(:full)
+    expect office.swipe("ann", "north", "outward").json_at("is_saved") == "false"
+    wait(10s)
+    set_disk_fault(:ok)
+    office.save_exits()
+    expect office.roll_call() == ["ann in lobby"]
+    expect statuses_of(start_evacuation(office.rita)) == ["ann missing in lobby"]
+    expect close(office.rita).text_at("error") == "still_missing"
+  })
+}
+
+test "a sign-out drops the missed exit of someone who wasn't on the roll call" with scenarios {
+  with_server(() => {
+    office = open_two_door_office()
+    _ = office.issue("gus")
+    office.leave_unsaved("ann", ["store-door"])
+    office.sign_out(office.ann.id)
+    if each("swipe", "evacuation") == "swipe" {
+      expect office.leave("gus", "store-door") == "way_out"
+      expect office.roll_call() == ["gus in lab"] and office.stranded() == ["gus in lab"]
+    } else {
+      expect counts_of(start_evacuation(office.rita)) == (0, 0)
+      expect close(office.rita).status() == 200
+    }
+  })
+}
+
+test "a sign-out doesn't drop a later missed exit, even after a restart" with scenarios {
+  with_server(() => {
+    office = open_two_door_office()
+    expect office.enter("ann", "front") == "allowed"
+    if each(true, false) { office.leave_unsaved("ann", ["store-door"]) }
+    office.sign_out(office.ann.id)
+    if each(true, false) { start([]) }
+    office.leave_unsaved("ann", ["north"])
+    office.save_exits()
+    expect office.roll_call() == ["ann in lobby"]
+  })
+}
+
+test "a check-out drops a missed exit" with scenarios {
+  with_server(() => {
+    office = open_two_door_office()
+    gus = office.issue("gus")
+    office.leave_unsaved("gus", ["north"])
+    office.check_out(gus)
+    office.save_exits()
+    expect office.roll_call().is_empty()
+  })
+}
+
 fn stall_disk(length: Duration) {
   set_disk_fault(:slow(length))
   wait(length)
