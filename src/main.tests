@@ -2639,9 +2639,7 @@ test "exits that the disk missed count from the next swipe on, in their turn, an
 
       // Reception may act first, on a roll call that's out of date.
       who = one_of(edit rng, [Who.host(:ann), :host(:bo), :guest(:gus), :guest(:gwen)])
-      listed = twins.lines(twins.office.rita.get("/roll-call"), "people", ["name"])
-      is_listed = listed.has(twins.model.people[twins.model.find(who)].name)
-      if is_listed and rng.chance(0.3) { twins.take_step(:sign_out(who)) }
+      if rng.chance(0.3) { twins.take_step(:sign_out(who)) }
       if rng.chance(0.3) {
         twins.take_step(:set_badge(who, one_of(edit rng, Badge.all)))
       }
@@ -2666,6 +2664,51 @@ test "exits that the disk missed count from the next swipe on, in their turn, an
       }
 
       if rng.chance(0.5) { twins.take_step(:start_evacuation(:reception)) }
+    }
+  })
+}
+
+// The server goes by the saved place in refusing a check-out, so the model follows its answer.
+fn Twins.try_check_out(edit self, guest: Guest) {
+  reply = @office.rita.post("/passes/{@id(:guest(guest))}/check-out", "")
+  if reply.status() != 204 { return expect_answer(reply, "still_inside") }
+  expect @model.sign_out(:guest(guest)) == "ok" and @model.check_out(guest) == "ok"
+}
+
+// An exit is answered within 2 seconds, so several steps may come before a slow save ends.
+test "whatever the disk does to each exit, people end up where the model has them" with scenarios {
+  set_time_limit(5m)
+  var rng = random.new(each(1, 2))
+  with_server(() => {
+    var twins = open_twins()
+    wait(2m)
+    for _ in 0..200 {
+      (host, guest) = (one_of(edit rng, Host.all), one_of(edit rng, Guest.all))
+      people = [Who.host(host), :guest(guest)]
+      for _ in 0..=rng.below(7) {
+        who = one_of(edit rng, people)
+        badge = if who is :host(_) { Badge.all[Int(host)] } else { Badge.all[2 + Int(guest)] }
+        match rng.below(16) {
+          0..=9 => {
+            fault = one_of(edit rng, [scenarios.DiskFault.full, :full, :slow(10s)])
+            set_disk_fault(fault, optional: true)
+            twins.leave_unsaved(badge, one_of(edit rng, [Door.front, :front, :hall, :lab]))
+            set_disk_fault(:ok)
+          }
+          10..=11 => twins.take_step(:sign_out(who))
+          12 => twins.try_check_out(guest)
+          13 => twins.take_step(:start_evacuation(:reception))
+          14 => twins.take_step(:set_safe(:reception, who, true))
+          else => twins.take_step(:close(:reception, is_forced: true))
+        }
+      }
+
+      wait(15s)
+      twins.take_step(:go_in(one_of(edit rng, Badge.all), :front))
+      twins.compare_reports()
+      if twins.model.visit(guest).is_checked_out {
+        twins.take_step(:issue(guest, Badge.all[2 + Int(guest)], host, needs_escort: true))
+      }
     }
   })
 }
