@@ -44,6 +44,8 @@ was chosen.
 17. Nobody is safe by a tick that reached the service over 2 seconds before a swipe that left them
     inside, unless a restart lost that swipe.
 18. Waiting ticks never keep anyone in.
+19. The next saved swipe puts each person where their latest unsaved exit led, unless a sign-out,
+    check-out, closing, restart or that area's removal has dropped it, or their badge has been taken.
 
 ## Other rules
 Doors
@@ -62,6 +64,8 @@ Doors
   by the old place. It's dropped if, before that, the server restarts, reception signs the person out
   or takes their badge, or the area that it led to is removed. Only after a restart can a guest still
   follow the entry that came before it, for the rest of that entry's 120 seconds.
+- A sign-out drops the person's earlier unsaved exits, whether or not they're on the roll call, and no
+  later one. If it's still waiting for the disk when they badge out, that exit is the later.
 - An entry that can't be saved gets an error, and doesn't count as a swipe. One that's saved counts
   even if the reader gave up waiting, so with a slow disk someone can be recorded beyond a door that
   stayed shut.

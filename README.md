@@ -198,7 +198,7 @@ are recorded, and NOTES.md says when that can differ from where they are.
   that it opened, or none if it was refused. It changes no pass or part of the plan.
 - It moves someone else only to where an unsaved exit of theirs led. Once that exit is counted or
   dropped by a swipe, no guest can follow their earlier entry. Which of those exits are remembered,
-  counted before the decision or dropped is only tested, and REVIEWS.md has a case that goes wrong.
+  counted before the decision or dropped is only tested.
 - The decision is on the badge and the direction that the reader sent, at the door that its key is
   for. The reader is sent that decision, an error, or, only at its own way out, "open" with
   `is_saved: false`.

@@ -7,7 +7,7 @@ import ./floor_plan { Door, outside }
 import ./promises
 import ./state { database, Presence, State }
 
-pub data Exit { person: Text, was_inside: Bool, door_id: Text, to: Text, at: Moment }
+pub data Exit { person: Text, door_id: Text, to: Text, at: Moment }
 
 // Exits are numbered as they arrive, and `State.exits_counted` says how far the store has got.
 // `last_to_area` is the number of this person's latest exit that left them inside, or 0.
@@ -16,13 +16,16 @@ pub data Numbered { number: Int, exit: Frozen<Exit>, last_to_area: Int = 0 }
 // It has each person's latest exit.
 pub locked type ExitLog { last_number: Int, latest: Map<Text, Numbered> = Map() }
 
-pub locked port Exits = ExitLog { add, after }
+pub locked port Exits = ExitLog { add, after, count }
 
 pub fn ExitLog.new(saved: State) -> ExitLog {
   ExitLog { last_number: max(saved.exits_counted, saved.exits_listed) }
 }
 
-pub fn ExitLog.add(edit self, take exit: Exit) {
+pub fn ExitLog.count(self) -> Int { @last_number }
+
+// Returns its number.
+pub fn ExitLog.add(edit self, take exit: Exit) -> Int {
   @last_number += 1
   earlier = @latest.get(exit.person)?.last_to_area else 0
   last_to_area = if exit.to == outside { earlier } else { @last_number }
@@ -31,6 +34,8 @@ pub fn ExitLog.add(edit self, take exit: Exit) {
     exit: Frozen.of(exit),
     last_to_area,
   })
+
+  @last_number
 }
 
 // Forgets the exits up to this number, and returns the rest.
@@ -39,9 +44,17 @@ pub fn ExitLog.after(edit self, saved_number: Int) -> List<Numbered> {
   @latest.values()
 }
 
-pub fn note(saved: State, door_id: Str, door: Door, code: Str, at: Moment) {
-  (person, _) = doors.holder_of(saved, code) else return
-  Exits.add(Exit { was_inside: saved.inside.has(person), person, door_id, to: door.outer, at })
+pub data Noted { person: Text, number: Int }
+
+pub fn note(saved: State, door_id: Str, door: Door, code: Str, at: Moment) -> Noted? {
+  (person, _) = try doors.holder_of(saved, code)
+  Noted { number: Exits.add(Exit { person, door_id, to: door.outer, at }), person }
+}
+
+// After a failed save, the changes that were waiting run again in any order. So a later one may
+// have allowed for this exit already, and deciding it afresh would undo that.
+pub fn is_overtaken(state: State, noted: Noted) -> Bool {
+  noted.number <= max(state.exits_listed, state.last_settled(noted.person))
 }
 
 pub fn unsaved() -> List<Numbered> { Exits.after(database.state().exits_counted) }
@@ -82,7 +95,7 @@ pub fn still_inside(state: State, exits: [Numbered]) -> List<Text> {
 // For a closing, which signs out those who are safe even if no saved swipe has them inside.
 pub fn drop_those_of_the_safe(edit state: State, exits: [Numbered]) {
   for each in exits {
-    if state.muster.is_safe(each.exit.person) { state.exits_dropped.add(each.number) }
+    if state.muster.is_safe(each.exit.person) { state.settle_exits(each.exit.person, each.number) }
   }
 }
 
@@ -118,14 +131,12 @@ pub fn catch_up(edit state: State, exits: [Numbered]) {
     if still_counts(state, each) {
       opened = Passage { door_id: exit.door_id, direction: :outward }
       doors.record_place(edit state, exit.person, exit.to, exit.at, opened)
+      state.settle_exits(exit.person, each.number)
     } else if state.inside.get(exit.person) is some(presence) {
       // They stay where they were recorded, but the swipe that put them there isn't their latest.
       state.record_inside(exit.person, Presence { ..presence, opened: none })
     }
   }
-
-  last_counted = state.exits_counted
-  state.exits_dropped.retain(number => number > last_counted)
 }
 
 // Whether any door that this person's record has opened was one of their exits.
@@ -140,8 +151,7 @@ spec fn has_only_left(state: State, id: Str, exits: [Numbered]) -> Bool {
 // Since the exit, reception may have signed them out or taken their badge, or the area may be gone.
 fn still_counts(state: State, numbered: Numbered) -> Bool {
   exit = numbered.exit
-  is_signed_out = (exit.was_inside and not state.inside.has(exit.person))
-    or state.exits_dropped.has(numbered.number)
+  is_signed_out = numbered.number <= state.last_settled(exit.person)
   has_badge = state.person(exit.person).badge is not none
   has_badge and not is_signed_out and (exit.to == outside or state.plan.areas.has(exit.to))
 }

@@ -3,7 +3,7 @@ import ./sample_office { noon, office, place }
 fn exit_to(area: Str) -> Numbered {
   Numbered {
     number: 1,
-    exit: Frozen.of(Exit { person: "ann", was_inside: true, door_id: "lab", to: area, at: noon }),
+    exit: Frozen.of(Exit { person: "ann", door_id: "lab", to: area, at: noon }),
   }
 }
 

@@ -4,6 +4,7 @@ import json { Json }
 import server/http { Request, Response }
 import server/verbs { Verbs }
 import ./access { Reception }
+import ./exits { Exits }
 import ./people { Badge }
 import ./state { database, State }
 
@@ -36,9 +37,14 @@ fn take_badge(desk: Reception, request: Request, id: Str) -> Response {
 fn sign_out(desk: Reception, request: Request, id: Str) -> Response {
   claim before State.record_outside(_, who) { who == id }
 
-  database.write(request, desk.caller, (state, _) => {
+  exits_so_far = Exits.count()
+  database.write(request, desk.caller, (state, tx) => {
+    tx.allow_when_full()
     _ = error.found(state.people.get(id))
-    state.record_outside(id)
+
+    // It drops their earlier exits, and a later one stands even if it was saved first.
+    if state.last_settled(id) <= exits_so_far { state.record_outside(id) }
+    state.settle_exits(id, exits_so_far)
     http.empty(204)
   })
 }

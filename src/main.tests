@@ -2697,8 +2697,7 @@ test "whatever the disk does to each exit, people end up where the model has the
           }
           10..=11 => twins.take_step(:sign_out(who))
           12 => twins.try_check_out(guest)
-          13 => twins.take_step(:start_evacuation(:reception))
-          14 => twins.take_step(:set_safe(:reception, who, true))
+          13..=14 => twins.take_step(:set_safe(:reception, who, true))
           else => twins.take_step(:close(:reception, is_forced: true))
         }
       }
@@ -2709,6 +2708,9 @@ test "whatever the disk does to each exit, people end up where the model has the
       if twins.model.visit(guest).is_checked_out {
         twins.take_step(:issue(guest, Badge.all[2 + Int(guest)], host, needs_escort: true))
       }
+
+      // A start lists the roll call as it's saved, so it only agrees once the exits have been.
+      if rng.chance(0.5) { twins.take_step(:start_evacuation(:reception)) }
     }
   })
 }

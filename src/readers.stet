@@ -162,8 +162,10 @@ fn record(
   }
 
   saved = database.state()
-  if is_leaving {
+  noted = if is_leaving {
     exits.note(saved, door_id, door_of(saved, door_id), sent.badge, Clock.now())
+  } else {
+    none
   }
 
   unsaved_exits = Exits.after(saved.exits_counted)
@@ -174,19 +176,33 @@ fn record(
 
   // A badge shows where someone is, so it's saved even if the reader has stopped waiting.
   tasks.uncanceled(longest_save, () => database.write(request, by, (state, tx) => {
-    // The change makes one decision, for its own time, and its reply says just that.
+    // The change makes one decision, for its own time, and its reply says just that. Only an exit
+    // that has been allowed for needs none.
     claim doors.swipe.calls.size <= 1
     claim if succeeds {
-      any doors.swipe(_, _, _, _, _, now) returned verdict {
+      (any doors.swipe(_, _, _, _, _, now) returned verdict {
         said = Answer { open: verdict.opens, reason: verdict, is_saved: true }
         now == tx.now and identical(result, http.json_of(200, said))
-      }
+      })
+        or (is_leaving
+          and exits.is_overtaken returned true
+          and identical(result, http.json_of(200, Answer {
+            open: true,
+            reason: :way_out,
+            is_saved: true,
+          })))
     }
 
     if is_leaving { tx.allow_when_full() }
+    is_overtaken = noted is some(exit) and exits.is_overtaken(state, exit)
     exits.catch_up(edit state, unsaved_exits)
     door = door_of(state, door_id)
-    verdict = doors.swipe(edit state, door_id, door, sent.direction, sent.badge, tx.now)
+    verdict = if is_overtaken {
+      :way_out
+    } else {
+      doors.swipe(edit state, door_id, door, sent.direction, sent.badge, tx.now)
+    }
+
     http.json_of(200, answer(verdict, is_saved: true))
   }))
 }

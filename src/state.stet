@@ -54,8 +54,12 @@ pub type State {
   // The same for an evacuation's list, which may be further on.
   pub exits_listed: Int = 0,
 
-  // The exits still to be counted of those whom a closing has since signed out.
-  pub exits_dropped: Set<Int> = Set(),
+  // For each person, the number up to which their exits have been counted, or dropped by a sign-out
+  // or a closing. It isn't saved, since a restart loses the exits too.
+  pub readonly exits_settled: store.Table<Text, Int, store.Unsaved> = store.Table(),
+
+  // Unused. Without it, going back to an earlier release would take a backup.
+  exits_dropped: Set<Int> = Set(),
 
   pub muster: Muster = Muster(),
 
@@ -167,6 +171,12 @@ pub fn State.record_inside(edit self, id: Str, take presence: Presence) {
 
 pub fn State.record_outside(edit self, id: Str) { @inside.remove(id) }
 
+pub fn State.last_settled(self, id: Str) -> Int { @exits_settled.get(id) else 0 }
+
+pub fn State.settle_exits(edit self, id: Str, through: Int) {
+  if through > @last_settled(id) { @exits_settled.put(id, through) }
+}
+
 pub State is saved_state.Stored {
   keeps_members = true
 
@@ -178,6 +188,7 @@ pub State is saved_state.Stored {
       inside,
       exits_counted: _,
       exits_listed: _,
+      exits_settled: _,
       exits_dropped: _,
       muster,
       fire_log,
