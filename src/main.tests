@@ -1487,6 +1487,50 @@ test "a check-out drops a missed exit" with scenarios {
   })
 }
 
+fn Office.hand_badge_to_bo(self) {
+  expect @rita.delete("/people/{@ann.id}/badge").status() == 204
+  expect @give_badge(@bo.id, "ann").status() == 204
+}
+
+test "a missed exit counts for whoever held the badge, though it has since changed hands"
+    with scenarios {
+  has_left = each(false, true)
+  with_server(() => {
+    office = open_two_door_office()
+    _ = office.issue("gus")
+    for badge in ["ann", "gus"] { expect office.enter(badge, "north") == "allowed" }
+    office.leave_unsaved("ann", ["north", "front"].first_items(if has_left { 2 } else { 1 }))
+    office.hand_badge_to_bo()
+    office.save_exits()
+    expect office.roll_call()
+      == if has_left { ["gus in lab"] } else { ["gus in lab", "ann in lobby"] }
+    expect office.stranded() == ["gus in lab"]
+  })
+}
+
+test "an exit moves only the badge's holder, though its next holder is waiting to be saved"
+    with scenarios {
+  with_server(() => {
+    office = open_two_door_office()
+    expect office.enter("ann", "north") == "allowed"
+    _ = tasks.all(
+      () => stall_disk(10s),
+      () => office.rita.delete("/people/{office.ann.id}/badge"),
+      () => {
+        wait(1s)
+        expect office.give_badge(office.bo.id, "ann").status() == 204
+      },
+      () => {
+        wait(5s)
+        expect office.leave("ann", "north") == "way_out"
+      },
+    )
+
+    office.save_exits()
+    expect office.roll_call() == ["ann in lobby"]
+  })
+}
+
 fn stall_disk(length: Duration) {
   set_disk_fault(:slow(length))
   wait(length)
