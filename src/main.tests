@@ -2731,8 +2731,9 @@ test "whatever the disk does to each exit, people end up where the model has the
       people = [Who.host(host), :guest(guest)]
       for _ in 0..=rng.below(7) {
         who = one_of(edit rng, people)
-        badge = if who is :host(_) { Badge.all[Int(host)] } else { Badge.all[2 + Int(guest)] }
-        match rng.below(16) {
+        any_badge = one_of(edit rng, Badge.all)
+        badge = twins.model.people[twins.model.find(who)].badge else any_badge
+        match rng.below(20) {
           0..=9 => {
             fault = one_of(edit rng, [scenarios.DiskFault.full, :full, :slow(10s)])
             set_disk_fault(fault, optional: true)
@@ -2742,6 +2743,8 @@ test "whatever the disk does to each exit, people end up where the model has the
           10..=11 => twins.take_step(:sign_out(who))
           12 => twins.try_check_out(guest)
           13..=14 => twins.take_step(:set_safe(:reception, who, true))
+          15 => twins.take_step(:set_badge(who, none))
+          16..=18 => twins.take_step(:set_badge(who, any_badge))
           else => twins.take_step(:close(:reception, is_forced: true))
         }
       }
@@ -2750,7 +2753,7 @@ test "whatever the disk does to each exit, people end up where the model has the
       twins.take_step(:go_in(one_of(edit rng, Badge.all), :front))
       twins.compare_reports()
       if twins.model.visit(guest).is_checked_out {
-        twins.take_step(:issue(guest, Badge.all[2 + Int(guest)], host, needs_escort: true))
+        twins.take_step(:issue(guest, one_of(edit rng, Badge.all), host, needs_escort: true))
       }
 
       // A start lists the roll call as it's saved, so it only agrees once the exits have been.
