@@ -45,7 +45,7 @@ was chosen.
     inside, unless a restart lost that swipe.
 18. Waiting ticks never keep anyone in.
 19. The next saved swipe puts each person where their latest unsaved exit led, unless a sign-out,
-    check-out, closing, restart or that area's removal has dropped it, or their badge has been taken.
+    check-out, closing, restart or that area's removal has dropped it.
 
 ## Other rules
 Doors
@@ -61,9 +61,12 @@ Doors
 - An unknown badge opens the way out, but puts nobody on the roll call.
 - An exit that can't be saved, or isn't within 2 seconds, is answered with `is_saved: false`. The
   next swipe that can be saved, at any door, counts it first. Until then the reports and handovers go
-  by the old place. It's dropped if, before that, the server restarts, reception signs the person out
-  or takes their badge, or the area that it led to is removed. Only after a restart can a guest still
+  by the old place. It's dropped if, before that, the server restarts, reception signs or checks the
+  person out, or the area that it led to is removed. Only after a restart can a guest still
   follow the entry that came before it, for the rest of that entry's 120 seconds.
+- An exit counts for whoever held the badge when it was swiped, even if the badge has since been taken,
+  replaced or given to someone else. A change of holder that's still waiting for the disk hasn't
+  happened yet, unless nobody held the badge before it.
 - A sign-out drops the person's earlier unsaved exits, whether or not they're on the roll call, and no
   later one. If it's still waiting for the disk when they badge out, that exit is the later.
 - An entry that can't be saved gets an error, and doesn't count as a swipe. One that's saved counts

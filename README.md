@@ -269,8 +269,8 @@ caller's real role, and that the list of passes and the writes give no code away
 
 **Checked on every change,** as the server runs
 - A badge has one holder, and only reception gives out a pass or a badge, or has a name forgotten.
-- Only a reader records someone as inside. Only reception, or a reader if they have a badge, records
-  them as gone.
+- Only a reader records someone as inside. Only reception or a reader records them as gone. If they
+  have no badge, a reader does so only in counting an exit of theirs.
 - Only an administrator changes the plan, and nobody is in an area that doesn't exist.
 - Only reception closes an evacuation, which takes nobody who is missing off the roll call. A closed
   one is never changed or removed.

@@ -51,10 +51,12 @@ pub fn note(saved: State, door_id: Str, door: Door, code: Str, at: Moment) -> No
   Noted { number: Exits.add(Exit { person, door_id, to: door.outer, at }), person }
 }
 
-// After a failed save, the changes that were waiting run again in any order. So a later one may
-// have allowed for this exit already, and deciding it afresh would undo that.
-pub fn is_overtaken(state: State, noted: Noted) -> Bool {
-  noted.number <= max(state.exits_listed, state.last_settled(noted.person))
+// Whether deciding this exit afresh could go wrong. A change that wasn't saved yet may have passed
+// the badge on. And after a failed save, the changes that were waiting run again in any order, so
+// a later one may have allowed for this exit already.
+pub fn is_overtaken(state: State, noted: Noted, code: Str) -> Bool {
+  state.person(noted.person).badge != code
+    or noted.number <= max(state.exits_listed, state.last_settled(noted.person))
 }
 
 pub fn unsaved() -> List<Numbered> { Exits.after(database.state().exits_counted) }
@@ -148,10 +150,10 @@ spec fn has_only_left(state: State, id: Str, exits: [Numbered]) -> Bool {
   }
 }
 
-// Since the exit, reception may have signed them out or taken their badge, or the area may be gone.
+// Since the exit, reception may have signed or checked them out, or the area may be gone.
 fn still_counts(state: State, numbered: Numbered) -> Bool {
   exit = numbered.exit
   is_signed_out = numbered.number <= state.last_settled(exit.person)
-  has_badge = state.person(exit.person).badge is not none
-  has_badge and not is_signed_out and (exit.to == outside or state.plan.areas.has(exit.to))
+    or state.pass(exit.person)?.is_checked_out == true
+  not is_signed_out and (exit.to == outside or state.plan.areas.has(exit.to))
 }

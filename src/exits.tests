@@ -1,10 +1,7 @@
 import ./sample_office { noon, office, place }
 
-fn exit_to(area: Str) -> Numbered {
-  Numbered {
-    number: 1,
-    exit: Frozen.of(Exit { person: "ann", door_id: "lab", to: area, at: noon }),
-  }
+fn exit_to(area: Str, person: Str = "ann") -> Numbered {
+  Numbered { number: 1, exit: Frozen.of(Exit { person, door_id: "lab", to: area, at: noon }) }
 }
 
 test "a missed exit counts once" {
@@ -17,12 +14,24 @@ test "a missed exit counts once" {
   expect state.is_in("ann", "lab")
 }
 
-// Counting either would break a rule in state.stet, and so stop every swipe.
-test "a missed exit is dropped if its area has gone, or its badge has been taken" {
+test "a missed exit is dropped if its area has gone, or its guest has been checked out" {
   var state = office()
-  place(edit state, "ann", "lobby")
-  is_badge_taken = each(true, false)
-  if is_badge_taken { state.take_badge("ann") }
-  catch_up(edit state, [exit_to(if is_badge_taken { outside } else { "porch" })])
-  expect state.is_in("ann", "lobby") and state.exits_counted == 1
+  place(edit state, "gus", "lobby")
+  is_checked_out = each(true, false)
+  if is_checked_out { state.edit_pass("gus", pass => pass.is_checked_out = true) }
+  catch_up(edit state, [exit_to(if is_checked_out { "hall" } else { "porch" }, "gus")])
+  expect state.is_in("gus", "lobby") and state.exits_counted == 1
+}
+
+test "an exit that a later change has allowed for isn't decided again" {
+  var state = office()
+  noted = Noted { person: "ann", number: 1 }
+  expect not is_overtaken(state, noted, "ann")
+  match each("counted", "listed", "dropped") {
+    "counted" => catch_up(edit state, [exit_to("hall")])
+    "listed" => update_list(edit state, [exit_to("hall")])
+    else => state.settle_exits("ann", 1)
+  }
+
+  expect is_overtaken(state, noted, "ann")
 }

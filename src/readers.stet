@@ -177,7 +177,7 @@ fn record(
   // A badge shows where someone is, so it's saved even if the reader has stopped waiting.
   tasks.uncanceled(longest_save, () => database.write(request, by, (state, tx) => {
     // The change makes one decision, for its own time, and its reply says just that. Only an exit
-    // that has been allowed for needs none.
+    // that's left to `catch_up` needs none.
     claim doors.swipe.calls.size <= 1
     claim if succeeds {
       (any doors.swipe(_, _, _, _, _, now) returned verdict {
@@ -194,7 +194,7 @@ fn record(
     }
 
     if is_leaving { tx.allow_when_full() }
-    is_overtaken = noted is some(exit) and exits.is_overtaken(state, exit)
+    is_overtaken = noted is some(exit) and exits.is_overtaken(state, exit, sent.badge)
     exits.catch_up(edit state, unsaved_exits)
     door = door_of(state, door_id)
     verdict = if is_overtaken {

@@ -292,7 +292,12 @@ pub State is saved_state.Stored {
     tx.guard_rule("only a door reader records someone as inside", seen_by_reader)
 
     seen_to_leave = inside.all_changes(before.inside, (id, _, presence) => {
-      presence is not none or is_desk or (is_reader and before.people.get(id)?.badge is not none)
+      // An exit is only numbered for the holder of a badge, who may since have handed it in.
+      has_exit_counted = max(before.last_settled(id), before.exits_counted)
+        < after.last_settled(id)
+        <= after.exits_counted
+      has_badge = before.people.get(id)?.badge is not none
+      presence is not none or is_desk or (is_reader and (has_badge or has_exit_counted))
     })
 
     tx.guard_rule("only a badge or reception takes someone off the roll call", seen_to_leave)

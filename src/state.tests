@@ -66,6 +66,17 @@ test "only a badge or reception takes someone off the roll call" {
   expect broken_rule(each("ann", "gus", ""), state => state.record_outside("gus")) == rule
 }
 
+test "a reader takes someone with no badge off the roll call only by counting an exit of theirs" {
+  (leaver, exits_counted) = (each("gwen", "gus"), each(1, 0))
+  rule = broken_rule("key:1", state => {
+    state.exits_counted = exits_counted
+    state.settle_exits(leaver, 1)
+    state.record_outside("gwen")
+  })
+
+  expect (rule is none) == (leaver == "gwen" and exits_counted == 1)
+}
+
 test "a guest's host changes only when a colleague accepts an offer" {
   rule = "a guest's host changes only when a colleague accepts an offer"
   expect broken_rule("bo", state => state.edit_pass("gus", pass => pass.host = "bo")) is none
