@@ -207,6 +207,28 @@ test "an administrator replaces the plan, unless the new one would trap someone"
   })
 }
 
+// Each room has its own door to outside.
+fn plan_of_rooms(count: Size) -> Text {
+  var areas = json.object(), doors = json.object()
+  for number in 0..count {
+    room = "r{number}"
+    areas = areas.object(room, json.object().put("name", room).put("is_restricted", false))
+    doors = doors.object("d{number}", json.object().put("inner", room).put("outer", "outside"))
+  }
+
+  json.object().object("areas", areas).object("doors", doors).finish()
+}
+
+test "a plan of 10,000 rooms can be read and sent back" with scenarios {
+  with_server(() => {
+    (olive, plan) = (log_in("olive"), plan_of_rooms(10_000))
+    expect plan.size == 905_581 and olive.put("/plan", plan).status() == 204
+    read = olive.get("/plan").body
+    expect read.size == 1_105_581 and olive.put("/plan", read).status() == 204
+    expect olive.get("/plan").body == read
+  })
+}
+
 // Olive is the owner, Rita is at reception, and Ann and Bo are hosts. A badge's code is its
 // holder's name.
 data Office {
