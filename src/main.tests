@@ -229,6 +229,53 @@ test "a plan of 10,000 rooms can be read and sent back" with scenarios {
   })
 }
 
+const mib = 1 << 20
+
+// A plan of just this size, and how many doors it has. With the shortest ids, and no
+// `door_ending`, it grows the most when it's read.
+fn plan_of_size(size: Size, name: Str, door_ending: Str) -> (Text, Int) {
+  room = `{"name":"` + name + `","is_restricted":true}`
+  var doors = `"_":{"inner":"a","outer":"outside"` + door_ending + "}", count = 1
+  head = `{"areas":{"a":` + room + `,"b":` + room
+  while head.size + doors.size < size - 200 {
+    doors += `,"` + count.to_radix(36, 1) + `":{"inner":"b","outer":"a"` + door_ending + "}"
+    count += 1
+  }
+
+  tail = `},"doors":{` + doors + "}}"
+  padding = "x".repeat(size - head.size - tail.size)
+  (head.replace(`"a":{"name":"`, `"a":{"name":"` + padding) + tail, count)
+}
+
+test "a plan is accepted just if it can be sent back, as each of up to 1 MiB can" with scenarios {
+  set_time_limit(2m)
+  (size, door_ending) = each(
+    (mib, ""),
+    (mib + mib / 4, ""),
+    (2 * mib, ""),
+    (2 * mib, `,"is_sideways":false`),
+    (2 * mib + 1, `,"is_sideways":false`),
+  )
+
+  (plan, door_count) = plan_of_size(size, `\b\u0001é`, door_ending)
+  size_when_read = if door_ending.is_empty() { size + 20 * door_count } else { size }
+  with_server(() => {
+    olive = log_in("olive")
+    expect olive.put("/plan", office_plan).status() == 204
+    (reader, before) = (new_reader(olive, "front"), olive.get("/plan").body)
+    reply = olive.put("/plan", plan)
+    read = olive.get("/plan").body
+    if size <= mib or size_when_read <= 2 * mib {
+      expect reply.status() == 204 and read.size == size_when_read
+    } else {
+      expect reply.status() == 413 and reply.text_at("error") == "too_large" and read == before
+      expect reader.post("/swipes", swipe_body("ann", "outward")).status() == 200
+    }
+
+    expect olive.put("/plan", read).status() == 204 and olive.get("/plan").body == read
+  })
+}
+
 // Olive is the owner, Rita is at reception, and Ann and Bo are hosts. A badge's code is its
 // holder's name.
 data Office {
