@@ -46,6 +46,7 @@ was chosen.
 18. Waiting ticks never keep anyone in.
 19. The next saved swipe puts each person where their latest unsaved exit led, unless a sign-out,
     check-out, closing, restart or that area's removal has dropped it.
+20. Whatever `GET /plan` returns is accepted back unchanged.
 
 ## Other rules
 Doors

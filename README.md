@@ -144,7 +144,7 @@ Bodies are JSON, and an error is `{"error": code, "message": text}`.
 | reception | `POST /people/:id/sign-out` | | Records that someone left without badging |
 | reception | `POST /evacuations/:id/close` | `force`, or no body | Closes it, or gets 409 `still_missing` or `closed` |
 | reception | `GET /evacuations` | | All of them, newest first, without `people` |
-| admin | `PUT /plan` | `areas`, `doors` | Replaces the whole plan, of up to 1 MiB |
+| admin | `PUT /plan` | `areas`, `doors` | Replaces the whole plan, of up to 2 MiB |
 | admin | `POST`, `DELETE /doors/:id/key` | | Issues or revokes the `key` of a door's reader |
 | admin | `POST /staff` | `login`, `name`, `role` | Adds an employee, and returns their invitation's `code` |
 | admin | `POST /staff/:id/invitation` | | Ends their password, and returns a new `code`. If they're dismissed, it changes nothing and gets 409 `dismissed` |
@@ -154,6 +154,11 @@ Bodies are JSON, and an error is `{"error": code, "message": text}`.
 
 **Doors.** `inward` is from a door's `outer` side to its `inner` one, and `outward` is toward the
 exit. A door with `"is_sideways": true`, as between two labs, is an entry in both directions.
+
+**The plan's size.** Whatever `GET /plan` returns can be sent back unchanged. It has every door's
+`is_sideways`, so it may be larger than what was sent. A plan gets 413 `too_large`, and changes nothing,
+if it's over 2 MiB (2,097,152 bytes) either as it's sent or as it would be read. Any that's sent in
+1 MiB fits.
 
 **Escorts.** A guest who needs an escort enters a restricted area only within 120 seconds after
 their host's latest swipe, which has to have opened the same door in the same direction. One swipe

@@ -34,10 +34,11 @@ fn start() -> exec.Child {
   server
 }
 
-// One line of rooms, which is the deepest plan there can be, and nearly fills a request.
+// One line of rooms, which is the deepest plan there can be, and nearly fills a request once it's
+// read and sent back.
 fn largest_plan() -> Text {
   var areas = json.object(), doors = json.object()
-  for number in 0..10_000 {
+  for number in 0..18_500 {
     outer = if number == 0 { "outside" } else { "{number - 1}" }
     areas =
       areas.object("{number}", json.object().put("name", "Meeting room").put("is_restricted", true))
@@ -98,10 +99,10 @@ fn main() {
   var desk = web.Client { site: web.site(url) }, server = start()
   owner = desk.post_json<Session>("/login", `{"name":"olive","password":"a long password"}`)
   desk.auth = web.bearer_from_secret(copy owner.token, url)
-  _ = desk.request("/plan", web.Request {
-    method: "PUT",
-    body: :bytes("application/json", largest_plan()),
-  })
+  _ = call_in_time(desk, "PUT", "/plan", largest_plan())
+  plan = call_in_time(desk, "GET", "/plan").into_text() else panic("the plan isn't text")
+  if plan.size < 2_000_000 { panic("the plan isn't near the limit") }
+  _ = call_in_time(desk, "PUT", "/plan", plan)
 
   key = desk.post_json<DoorKey>("/doors/1/key", `{}`).key
   reader = web.Client { site: web.site(url), auth: web.bearer_from_secret(copy key, url) }
