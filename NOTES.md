@@ -8,12 +8,6 @@ was chosen.
    server can't see it until those have been answered. If one of them takes over a second, the
    connection is closed and the tick is dropped. But behind many quicker ones it's taken as having
    arrived when it's read, so rule 17 counts from then. README.md tells clients not to pipeline ticks.
-2. **Should forgetting a guest reach the evacuations that are already closed?** The ticket wants
-   `Former guest` wherever the name would be shown, but rule 14, which it doesn't mention, keeps a
-   closed evacuation unchanged. The rule was kept. Forgetting that guest still gets 204 and works
-   everywhere else, but the fire log keeps their name for good, and shows it to reception and the roles
-   over it. Taking it out would need an exception to rule 14, and could still be done later, since each
-   line has its pass's id.
 
 ## Rules that must always hold
 1. A guest who needs an escort is let further into a restricted area only just behind the host who
@@ -115,6 +109,8 @@ Evacuations
   restricted area where they need an escort, takes a colleague who is recorded there and isn't safe.
 - A guest who is forgotten stays on the open evacuation's list, missing or safe as before. Their line
   says `Former guest`, is sorted by that name, and goes into the fire log that way.
+- A closed evacuation keeps the name of a guest who is forgotten afterward, and shows it to reception and
+  the roles over it. Forgetting that guest still gets 204, and works everywhere else.
 - A tick that arrives within 2 seconds of a swipe may count as before it or after it.
 - A tick that's out of turn is refused whether or not anyone has swiped meanwhile.
 - Undoing a tick makes a host an escort again, by the swipe that they had made before it.
