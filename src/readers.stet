@@ -194,7 +194,8 @@ fn record(
     }
 
     if is_leaving { tx.allow_when_full() }
-    is_overtaken = noted is some(exit) and exits.is_overtaken(state, exit, sent.badge)
+    is_overtaken =
+      is_leaving and noted is some(exit) and exits.is_overtaken(state, exit, sent.badge)
     exits.catch_up(edit state, unsaved_exits)
     door = door_of(state, door_id)
     verdict = if is_overtaken {
