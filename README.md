@@ -202,13 +202,17 @@ are recorded, and NOTES.md says when that can differ from where they are.
 - A swipe records its holder on the side where they end up, with its time and the door and direction
   that it opened, or none if it was refused. It changes no pass or part of the plan.
 - It moves someone else only to where an unsaved exit of theirs led. Once that exit is counted or
-  dropped by a swipe, no guest can follow their earlier entry. Which of those exits are remembered,
-  counted before the decision or dropped is only tested.
+  dropped by a swipe, no guest can follow their earlier entry.
+- Given each person's latest unsaved exit, it first puts them where that led, whatever has become of
+  their badge. It doesn't if the exit is marked as counted or dropped, they've been checked out, or the
+  area is gone. That the right exits are remembered, and that just a sign-out or a closing marks them
+  as dropped, is only tested.
 - The decision is on the badge and the direction that the reader sent, at the door that its key is
   for. The reader is sent that decision, an error, or, only at its own way out, "open" with
-  `is_saved: false`.
+  `is_saved: false`. The exception is an exit whose badge has changed hands while it waited, or that
+  another change has allowed for. That one opens with no new decision, and counts as an unsaved exit does.
 - Once a swipe is known to be toward the exit, the reader is told to open, and never gets an error.
-  That it's told in time is only tested.
+  That the answer arrives whole and in time is only tested.
 
 These stop at the library, which finds a key's door, passes on a change's reply and sends it. The
 `reason` for a decision is only tested, as is giving each key to the right door.
@@ -283,6 +287,7 @@ caller's real role, and that the list of passes and the writes give no code away
 **Only tested**
 - That issuing, canceling, dismissing and the other routes save what they were asked to. A plain
   model of the office is compared with the server after each of thousands of steps.
+- That whatever `GET /plan` returns can be sent back, and that waiting ticks keep nobody in.
 - When a day ends, and the rest of accounts, invitations and who may call what. A second model says
   who may change whose account, whoever is named at each start.
 - That each call of an evacuation takes under 2 seconds, with 10,000 people on its list.

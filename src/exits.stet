@@ -115,6 +115,14 @@ pub fn catch_up(edit state: State, exits: [Numbered]) {
     }
   }
 
+  // An exit that's due puts its maker where it led, whatever has become of their badge. One that
+  // isn't moves nobody. The log lists just one for each person.
+  claim if has_one_each(exits) {
+    every each in exits {
+      promises.place_of(state, each.exit.person) == place_after(old state, each)
+    }
+  }
+
   // The harm: someone who has since badged out is never left with an entry for a guest to follow.
   claim every each in exits {
     if each.number > (old state).exits_counted { has_only_left(state, each.exit.person, exits) }
@@ -126,7 +134,19 @@ pub fn catch_up(edit state: State, exits: [Numbered]) {
 
   update_list(edit state, exits)
   counted = state.exits_counted
-  for each in exits {
+  for done, each in exits {
+    invariant if has_one_each(exits) {
+      every earlier in exits[..done] {
+        promises.place_of(state, earlier.exit.person) == place_after(old state, earlier)
+      }
+    }
+
+    invariant every id: Text {
+      (any earlier in exits[..done] { earlier.exit.person == id })
+        or (state.inside.row(id) == (old state).inside.row(id)
+          and state.exits_settled.row(id) == (old state).exits_settled.row(id))
+    }
+
     if each.number <= counted { continue }
     state.exits_counted = max(state.exits_counted, each.number)
     exit = each.exit
@@ -139,6 +159,20 @@ pub fn catch_up(edit state: State, exits: [Numbered]) {
       state.record_inside(exit.person, Presence { ..presence, opened: none })
     }
   }
+}
+
+spec fn has_one_each(exits: [Numbered]) -> Bool {
+  every i in 0..exits.size {
+    every j in 0..i { exits[i].exit.person != exits[j].exit.person }
+  }
+}
+
+spec fn place_after(state: State, numbered: Numbered) -> Str {
+  is_due = numbered.number > state.exits_counted
+    and numbered.number > (state.exits_settled.row(numbered.exit.person) else 0)
+    and promises.pass_of(state, numbered.exit.person)?.is_checked_out != true
+    and (numbered.exit.to == "outside" or state.plan.areas.row(numbered.exit.to) is not none)
+  if is_due { numbered.exit.to } else { promises.place_of(state, numbered.exit.person) }
 }
 
 // Whether any door that this person's record has opened was one of their exits.
