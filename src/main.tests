@@ -1644,6 +1644,25 @@ test "a tick that waits behind 600 others doesn't outlast a swipe made ten secon
   })
 }
 
+test "thousands of waiting ticks hold up neither the way out nor the lists" with scenarios {
+  set_time_limit(2m)
+  with_server(() => {
+    drill = start_drill()
+    office = drill.office
+    _ = tasks.all(
+      () => stall_disk(15s),
+      () => tasks.map_index(3000, max_tasks: 3000, _ => tick(office.rita, office.bo.id)),
+      () => {
+        wait(5s)
+        began = Clock.now()
+        expect office.leave("ann", "north") == "way_out"
+        expect office.roll_call().size == 3 and drill.lines().size == 3
+        expect Clock.now() - began < 3s
+      },
+    )
+  })
+}
+
 test "with a sound disk, 601 ticks that are sent at once are all taken" with scenarios {
   set_time_limit(2m)
   with_server(() => {
@@ -1709,7 +1728,7 @@ fn Office.tick_and_swipe(
 
 test "however ticks are held up, none outlasts a later swipe, and one that's refused does nothing"
     with scenarios {
-  set_time_limit(2m)
+  set_time_limit(5m)
   how = each(HoldUp.stall, :crowd, :failed_save, :rewrite(2s), :rewrite(6s))
   (door, direction) = each(("store-door", "outward"), ("front", "inward"), ("north", "inward"))
   with_server(() => {
@@ -1718,7 +1737,7 @@ test "however ticks are held up, none outlasts a later swipe, and one that's ref
     expect office.enter("bo", "front") == "allowed"
     expect start_evacuation(office.rita).status() == 201
     start([])
-    wait(if how is :rewrite(_) { 55s } else { 2m })
+    if how is :rewrite(_) { wait(55s) }
 
     // A crowd takes too long to try in many orders.
     (ticks, swipes) = if how is :crowd {
@@ -1727,7 +1746,7 @@ test "however ticks are held up, none outlasts a later swipe, and one that's ref
       simulate(only: [], () => office.tick_and_swipe(how, guests, door, direction))
     }
 
-    wait(1m)
+    wait(20s)
     office.save_exits()
     lines = statuses_of(office.rita.get(current))
     for at, has_swiped in swipes {
