@@ -8,6 +8,10 @@ was chosen.
    server can't see it until those have been answered. If one of them takes over a second, the
    connection is closed and the tick is dropped. But behind many quicker ones it's taken as having
    arrived when it's read, so rule 17 counts from then. README.md tells clients not to pipeline ticks.
+2. **Should a sign-out be refused when the server was stalled, as a tick is?** While a slow disk stops it
+   from reading any request (see Doors), a sign-out and an exit that both arrive count in either order.
+   So that sign-out can drop a later exit, or miss an earlier one. The ticket allows an error only for
+   ticks, so it's still taken. Using `turns.check_in_turn` in the sign-out would close this.
 
 ## Rules that must always hold
 1. A guest who needs an escort is let further into a restricted area only just behind the host who
@@ -63,13 +67,14 @@ Doors
   replaced or given to someone else. A change of holder that's still waiting for the disk hasn't
   happened yet, unless nobody held the badge before it.
 - A sign-out drops the person's earlier unsaved exits, whether or not they're on the roll call, and no
-  later one. If it's still waiting for the disk when they badge out, that exit is the later.
+  later one. That's by the order in which the server reads them, even if the sign-out's save is slow.
 - An entry that can't be saved gets an error, and doesn't count as a swipe. One that's saved counts
   even if the reader gave up waiting, so with a slow disk someone can be recorded beyond a door that
   stayed shut.
 - The store rewrites its files a minute after each start, and then about every eight hours. If the
   disk is slow or hung just then, nothing is answered until that's done, not even an exit or the roll
   call. Readers have to time out and open toward the exit, and no second process answers for them.
+  The same happens if a write fails while an earlier save is still stalled, until that save ends.
 - A plan is refused if an area has no door toward the exit, if such doors form a circle, or if it
   drops an area that someone is in. The last plan to be saved wins.
 - A door has one key, which ends when it's replaced or the door is removed, and not when the
