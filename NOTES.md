@@ -1,18 +1,5 @@
 # Notes
 
-## Open questions
-SPEC.md is a short brief. These are the places where it or a ticket could be read two ways, and what
-was chosen.
-
-1. **Has a tick reached the service while it's pipelined behind other calls on its connection?** The
-   server can't see it until those have been answered. If one of them takes over a second, the
-   connection is closed and the tick is dropped. But behind many quicker ones it's taken as having
-   arrived when it's read, so rule 17 counts from then. README.md tells clients not to pipeline ticks.
-2. **Should a sign-out be refused when the server was stalled, as a tick is?** While a slow disk stops it
-   from reading any request (see Doors), a sign-out and an exit that both arrive count in either order.
-   So that sign-out can drop a later exit, or miss an earlier one. The ticket allows an error only for
-   ticks, so it's still taken. Using `turns.check_in_turn` in the sign-out would close this.
-
 ## Rules that must always hold
 1. A guest who needs an escort is let further into a restricted area only just behind the host who
    is responsible for them right now. That host is recorded there, isn't safe in an open evacuation,
@@ -40,7 +27,7 @@ was chosen.
     been checked out. It can't be undone.
 16. Forgetting a guest changes nothing but that guest's name.
 17. Nobody is safe by a tick that reached the service over 2 seconds before a swipe that left them
-    inside, unless a restart lost that swipe.
+    inside, unless a restart lost that swipe. A pipelined tick has reached it once it's read.
 18. Waiting ticks never keep anyone in.
 19. The next saved swipe puts each person where their latest unsaved exit led, unless a sign-out,
     check-out, closing, restart or that area's removal has dropped it.

@@ -188,6 +188,11 @@ existing account never promotes or reinstates it.
 - **Keep a session open for the roll call,** since nobody can log in while the disk is failing.
   A session ends after 30 days, so log in again before then.
 
+## Limits
+- A tick that's pipelined behind other calls counts as arriving when the server reads it.
+- If a sign-out and an exit both arrive while the server is stalled, they count in either order. So
+  the sign-out can drop a later exit, or miss an earlier one.
+
 ## What's proved, and what isn't
 The proofs take the libraries at their word, including the store and sign-in. A proof about an
 answer covers the calls that return, and not one that panics or runs out of time. They go by where people
