@@ -1702,6 +1702,14 @@ fn Office.hold_up(self, how: HoldUp) {
   }
 }
 
+// Returns none if the call was never sent. A slow rewrite freezes the simulated clients too, and
+// one that's connecting just then can run out of its 10 seconds to do so.
+fn status_if_sent(call: fn() -> Reply) -> Int? {
+  began = Clock.now()
+  reply = call()
+  if reply.end is :refused and Clock.now() - began >= 10s { none } else { reply.status() }
+}
+
 // One guest is ticked off each half second, and two in three then swipe, just over 2 seconds later.
 // Returns the status of each one's tick, and whether they made a swipe that counts.
 fn Office.tick_and_swipe(
@@ -1710,16 +1718,16 @@ fn Office.tick_and_swipe(
   guests: [Text],
   door: Str,
   direction: Str,
-) -> (List<Int>, List<Bool>) {
+) -> (List<Int?>, List<Bool>) {
   (_, ticks, swipes) = tasks.all(
     () => @hold_up(how),
     () => tasks.map_index(guests.size, max_tasks: guests.size, at => {
       wait(500ms * at + 100ms)
-      tick(@rita, guests[at]).status()
+      status_if_sent(() => tick(@rita, guests[at]))
     }),
     () => tasks.map_index(guests.size, max_tasks: guests.size, at => {
       wait(500ms * at + 2200ms)
-      at % 3 != 0 and @swipe("guest {at}", door, direction).status() == 200
+      at % 3 != 0 and status_if_sent(() => @swipe("guest {at}", door, direction)) == 200
     }),
   )
 
