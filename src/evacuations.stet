@@ -5,7 +5,7 @@ import json { Json }
 import server/http { Created, Reply, Request, Response, SignedIn }
 import server/verbs { Verbs }
 import ./access { Reception }
-import ./exits { Numbered }
+import ./exits { UnsavedExit }
 import ./fire_log { Line, Report, Summary }
 import ./muster { Muster, Start, Tick }
 import ./promises
@@ -76,13 +76,13 @@ fn show(caller: SignedIn<Text>, request: Request, id: Str) -> ReportView {
   database.read(request, state => view(report_for(state, caller.role, id, unsaved)))
 }
 
-fn report_for(state: State, rank: Int, id: Str, unsaved: [Numbered]) -> Report {
+fn report_for(state: State, rank: Int, id: Str, unsaved: [UnsavedExit]) -> Report {
   open = find_open(state, id) else return access.closed_evacuation(state, rank, id)
   report_now(state, open, unsaved)
 }
 
 // A read saves nothing, but has to show as missing whoever a closing would find so.
-fn report_now(state: State, open: Start, unsaved: [Numbered]) -> Report {
+fn report_now(state: State, open: Start, unsaved: [UnsavedExit]) -> Report {
   var updated = copy state
 
   // allow(lost-edit): the next change to be saved makes the same one.

@@ -1,7 +1,20 @@
-// The way out opens even if the exit can't be saved. So each exit is kept in memory until it has
-// been, and each swipe first saves any that were missed. Otherwise a host who had left would go on
-// counting as an escort. An evacuation can't wait for that swipe, so its list allows for them at
-// once.
+// The way out opens even if the exit can't be saved. So each exit is first noted in a log in
+// memory, and is *unsaved* until a change that counts it has been saved. Each swipe begins by
+// counting the unsaved ones, or else a host who had left would go on being an escort.
+//
+// Exits are numbered as they arrive. A change may wait for the disk, fail, or run again after later
+// ones, so the State has three numbers that keep an exit from taking effect twice or out of turn.
+// Each covers the exits up to and including that number.
+// - `exits_counted` is how far the roll call has got. Only a swipe moves it, by `catch_up`, and
+//   once that's saved the log forgets those exits.
+// - `exits_listed` is how far an evacuation's list has got. The list can't wait for a swipe, so
+//   each use of it moves this one, by `update_list`. It's never behind `exits_counted`.
+// - `exits_settled` has a number for each person. An exit is *settled* once it has been counted, or
+//   has been dropped by a sign-out or a closing, and it then moves nobody.
+//
+// The log keeps just each person's latest exit, which is all that the roll call needs. The list
+// also needs to know if an earlier one left them inside, since that ends a tick. That's
+// `last_to_area`.
 import ./doors { Passage }
 import ./floor_plan { Door, outside }
 import ./promises
@@ -9,61 +22,60 @@ import ./state { database, Presence, State }
 
 pub data Exit { person: Text, door_id: Text, to: Text, at: Moment }
 
-// Exits are numbered as they arrive, and `State.exits_counted` says how far the store has got.
 // `last_to_area` is the number of this person's latest exit that left them inside, or 0.
-pub data Numbered { number: Int, exit: Frozen<Exit>, last_to_area: Int = 0 }
+pub data UnsavedExit { number: Int, exit: Frozen<Exit>, last_to_area: Int = 0 }
 
-// It has each person's latest exit.
-pub locked type ExitLog { last_number: Int, latest: Map<Text, Numbered> = Map() }
+// `latest` is by person.
+pub locked type ExitLog { last_number: Int, latest: Map<Text, UnsavedExit> = Map() }
 
-pub locked port Exits = ExitLog { add, after, count }
+pub locked port Exits = ExitLog { add, all, count, forget_through }
 
+// A restart loses the unsaved exits, but the next one has to be numbered above any that was used.
 pub fn ExitLog.new(saved: State) -> ExitLog {
   ExitLog { last_number: max(saved.exits_counted, saved.exits_listed) }
 }
 
 pub fn ExitLog.count(self) -> Int { @last_number }
 
-// Returns its number.
-pub fn ExitLog.add(edit self, take exit: Exit) -> Int {
+pub fn ExitLog.all(self) -> List<UnsavedExit> { @latest.values() }
+
+pub fn ExitLog.add(edit self, take exit: Exit) -> UnsavedExit {
   @last_number += 1
   earlier = @latest.get(exit.person)?.last_to_area else 0
   last_to_area = if exit.to == outside { earlier } else { @last_number }
-  @latest.put(copy exit.person, Numbered {
-    number: @last_number,
-    exit: Frozen.of(exit),
-    last_to_area,
-  })
-
-  @last_number
+  added = UnsavedExit { number: @last_number, exit: Frozen.of(exit), last_to_area }
+  @latest.put(added.exit.person, added)
+  added
 }
 
-// Forgets the exits up to this number, and returns the rest.
-pub fn ExitLog.after(edit self, saved_number: Int) -> List<Numbered> {
-  @latest.retain((_, each) => each.number > saved_number)
-  @latest.values()
+pub fn ExitLog.forget_through(edit self, number: Int) {
+  @latest.retain((_, each) => each.number > number)
 }
 
-pub data Noted { person: Text, number: Int }
-
-pub fn note(saved: State, door_id: Str, door: Door, code: Str, at: Moment) -> Noted? {
+// The exit is that of whoever holds the badge as it's saved. It's none if nobody does.
+pub fn note(saved: State, door_id: Str, door: Door, code: Str, at: Moment) -> UnsavedExit? {
   (person, _) = try doors.holder_of(saved, code)
-  Noted { number: Exits.add(Exit { person, door_id, to: door.outer, at }), person }
+  Exits.add(Exit { person, door_id, to: door.outer, at })
+}
+
+// Call this as a request arrives, so that its change allows for just the exits before it.
+pub fn unsaved() -> List<UnsavedExit> {
+  Exits.forget_through(database.state().exits_counted)
+  Exits.all()
 }
 
 // Whether deciding this exit afresh could go wrong. A change that wasn't saved yet may have passed
 // the badge on. And after a failed save, the changes that were waiting run again in any order, so
 // a later one may have allowed for this exit already.
-pub fn is_overtaken(state: State, noted: Noted, code: Str) -> Bool {
-  state.person(noted.person).badge != code
-    or noted.number <= max(state.exits_listed, state.last_settled(noted.person))
+pub fn is_overtaken(state: State, noted: UnsavedExit, code: Str) -> Bool {
+  state.person(noted.exit.person).badge != code
+    or noted.number <= state.exits_listed
+    or is_settled(state, noted)
 }
-
-pub fn unsaved() -> List<Numbered> { Exits.after(database.state().exits_counted) }
 
 // Makes missing whoever these exits left inside, and moves nobody. Each exit does so just once, and
 // a tick is only made after this call, so an exit ends the ticks before it and no later one.
-pub fn update_list(edit state: State, exits: [Numbered]) {
+pub fn update_list(edit state: State, exits: [UnsavedExit]) {
   claim identical(state.inside, (old state).inside) and state.muster.open == (old state).muster.open
   claim every id: Text {
     if state.muster.open is not none and any each in exits {
@@ -86,7 +98,7 @@ pub fn update_list(edit state: State, exits: [Numbered]) {
 }
 
 // Those whom these exits will record inside.
-pub fn still_inside(state: State, exits: [Numbered]) -> List<Text> {
+pub fn still_inside(state: State, exits: [UnsavedExit]) -> List<Text> {
   exits
     .filter(each => {
       each.number > state.exits_counted and each.exit.to != outside and still_counts(state, each)
@@ -95,14 +107,14 @@ pub fn still_inside(state: State, exits: [Numbered]) -> List<Text> {
 }
 
 // For a closing, which signs out those who are safe even if no saved swipe has them inside.
-pub fn drop_those_of_the_safe(edit state: State, exits: [Numbered]) {
+pub fn drop_those_of_the_safe(edit state: State, exits: [UnsavedExit]) {
   for each in exits {
     if state.muster.is_safe(each.exit.person) { state.settle_exits(each.exit.person, each.number) }
   }
 }
 
-// Another change may have counted some of these since they were listed.
-pub fn catch_up(edit state: State, exits: [Numbered]) {
+// Counts these exits, apart from any that another change has counted since `unsaved` returned them.
+pub fn catch_up(edit state: State, exits: [UnsavedExit]) {
   // It only moves those whose exit is still to be counted, and only to where that led.
   claim identical(state.people, (old state).people) and identical(state.plan, (old state).plan)
   claim every id: Text {
@@ -161,22 +173,23 @@ pub fn catch_up(edit state: State, exits: [Numbered]) {
   }
 }
 
-spec fn has_one_each(exits: [Numbered]) -> Bool {
+spec fn has_one_each(exits: [UnsavedExit]) -> Bool {
   every i in 0..exits.size {
     every j in 0..i { exits[i].exit.person != exits[j].exit.person }
   }
 }
 
-spec fn place_after(state: State, numbered: Numbered) -> Str {
-  is_due = numbered.number > state.exits_counted
-    and numbered.number > (state.exits_settled.row(numbered.exit.person) else 0)
-    and promises.pass_of(state, numbered.exit.person)?.is_checked_out != true
-    and (numbered.exit.to == "outside" or state.plan.areas.row(numbered.exit.to) is not none)
-  if is_due { numbered.exit.to } else { promises.place_of(state, numbered.exit.person) }
+spec fn place_after(state: State, unsaved_exit: UnsavedExit) -> Str {
+  (number, person, to) = (unsaved_exit.number, unsaved_exit.exit.person, unsaved_exit.exit.to)
+  is_due = number > state.exits_counted
+    and number > (state.exits_settled.row(person) else 0)
+    and promises.pass_of(state, person)?.is_checked_out != true
+    and (to == "outside" or state.plan.areas.row(to) is not none)
+  if is_due { to } else { promises.place_of(state, person) }
 }
 
 // Whether any door that this person's record has opened was one of their exits.
-spec fn has_only_left(state: State, id: Str, exits: [Numbered]) -> Bool {
+spec fn has_only_left(state: State, id: Str, exits: [UnsavedExit]) -> Bool {
   if state.inside.row(id) is some(presence) and presence.opened is not none {
     any each in exits {
       each.exit.person == id and promises.has_opened(presence, each.exit.door_id, :outward)
@@ -184,10 +197,13 @@ spec fn has_only_left(state: State, id: Str, exits: [Numbered]) -> Bool {
   }
 }
 
-// Since the exit, reception may have signed or checked them out, or the area may be gone.
-fn still_counts(state: State, numbered: Numbered) -> Bool {
-  exit = numbered.exit
-  is_signed_out = numbered.number <= state.last_settled(exit.person)
-    or state.pass(exit.person)?.is_checked_out == true
-  not is_signed_out and (exit.to == outside or state.plan.areas.has(exit.to))
+fn still_counts(state: State, unsaved_exit: UnsavedExit) -> Bool {
+  exit = unsaved_exit.exit
+  is_checked_out = state.pass(exit.person)?.is_checked_out == true
+  is_area_gone = exit.to != outside and not state.plan.areas.has(exit.to)
+  not (is_settled(state, unsaved_exit) or is_checked_out or is_area_gone)
+}
+
+fn is_settled(state: State, unsaved_exit: UnsavedExit) -> Bool {
+  unsaved_exit.number <= state.last_settled(unsaved_exit.exit.person)
 }

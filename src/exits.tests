@@ -1,10 +1,10 @@
 import ./sample_office { noon, office, place }
 
-fn exit_to(area: Str, person: Str = "ann") -> Numbered {
-  Numbered { number: 1, exit: Frozen.of(Exit { person, door_id: "lab", to: area, at: noon }) }
+fn exit_to(area: Str, person: Str = "ann") -> UnsavedExit {
+  UnsavedExit { number: 1, exit: Frozen.of(Exit { person, door_id: "lab", to: area, at: noon }) }
 }
 
-test "a missed exit counts once" {
+test "an unsaved exit counts once" {
   var state = office()
   place(edit state, "ann", "lab")
   catch_up(edit state, [exit_to("hall")])
@@ -14,7 +14,7 @@ test "a missed exit counts once" {
   expect state.is_in("ann", "lab")
 }
 
-test "a missed exit is dropped if its area has gone, or its guest has been checked out" {
+test "an unsaved exit is dropped if its area has gone, or its guest has been checked out" {
   var state = office()
   place(edit state, "gus", "lobby")
   is_checked_out = each(true, false)
@@ -25,7 +25,7 @@ test "a missed exit is dropped if its area has gone, or its guest has been check
 
 test "an exit that a later change has allowed for isn't decided again" {
   var state = office()
-  noted = Noted { person: "ann", number: 1 }
+  noted = exit_to("hall")
   expect not is_overtaken(state, noted, "ann")
   match each("counted", "listed", "dropped") {
     "counted" => catch_up(edit state, [exit_to("hall")])

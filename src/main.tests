@@ -538,7 +538,7 @@ test "a host who badged out while the disk was failing is no escort afterward" w
   })
 }
 
-test "a host's missed exit ends their swipe, even if their badge is then taken" with scenarios {
+test "a host's unsaved exit ends their swipe, even if their badge is then taken" with scenarios {
   with_server(() => {
     office = open_office()
     _ = office.issue("gus")
@@ -552,7 +552,7 @@ test "a host's missed exit ends their swipe, even if their badge is then taken" 
   })
 }
 
-test "when swipes race to save a missed exit, it doesn't undo a later entry" with scenarios {
+test "when swipes race to save an unsaved exit, it doesn't undo a later entry" with scenarios {
   with_server(() => {
     office = open_office()
     expect office.enter("ann", "front") == "allowed"
@@ -1379,10 +1379,10 @@ fn Office.leave_unsaved(self, badge: Str, doors: [Str]) {
   wait(1m)
 }
 
-// Any swipe saves the exits that were missed.
+// Any swipe saves the unsaved exits.
 fn Office.save_exits(self) { expect @enter("stranger", "front") == "unknown_badge" }
 
-test "a missed exit to an area ends an earlier tick at once, whatever follows it" with scenarios {
+test "an unsaved exit to an area ends an earlier tick at once, whatever follows it" with scenarios {
   with_server(() => {
     drill = start_drill()
     (office, ann) = (drill.office, drill.office.ann.id)
@@ -1407,7 +1407,7 @@ test "a missed exit to an area ends an earlier tick at once, whatever follows it
   })
 }
 
-test "a missed exit doesn't end a later tick, even a second one" with scenarios {
+test "an unsaved exit doesn't end a later tick, even a second one" with scenarios {
   with_server(() => {
     drill = start_drill()
     (office, ann) = (drill.office, drill.office.ann.id)
@@ -1445,7 +1445,7 @@ test "an exit that's waiting for a slow disk doesn't end a later tick" with scen
   })
 }
 
-test "after a restart has lost a missed exit, the next one still ends a tick" with scenarios {
+test "after a restart has lost an unsaved exit, the next one still ends a tick" with scenarios {
   with_server(() => {
     drill = start_drill()
     office = drill.office
@@ -1458,7 +1458,7 @@ test "after a restart has lost a missed exit, the next one still ends a tick" wi
   })
 }
 
-test "a closing leaves on the roll call just those whose missed exit came after their tick"
+test "a closing leaves on the roll call just those whose unsaved exit came after their tick"
     with scenarios {
   with_server(() => {
     drill = start_drill()
@@ -1479,7 +1479,7 @@ test "a closing leaves on the roll call just those whose missed exit came after 
   })
 }
 
-test "a missed exit lists whoever it had inside during the evacuation, and nobody else"
+test "an unsaved exit lists whoever it had inside during the evacuation, and nobody else"
     with scenarios {
   (is_before, has_left) = (each(true, false), each(true, false))
   with_server(() => {
@@ -1498,7 +1498,7 @@ fn Office.sign_out(self, id: Str) {
   expect @rita.post("/people/{id}/sign-out", "").status() == 204
 }
 
-test "a missed exit counts though an earlier one to outside was saved after it" with scenarios {
+test "an unsaved exit counts though an earlier one to outside was saved after it" with scenarios {
   with_server(() => {
     office = open_two_door_office()
     expect office.enter("ann", "front") == "allowed"
@@ -1516,7 +1516,7 @@ test "a missed exit counts though an earlier one to outside was saved after it" 
   })
 }
 
-test "a sign-out drops the missed exit of someone who wasn't on the roll call" with scenarios {
+test "a sign-out drops the unsaved exit of someone who wasn't on the roll call" with scenarios {
   with_server(() => {
     office = open_two_door_office()
     _ = office.issue("gus")
@@ -1532,7 +1532,7 @@ test "a sign-out drops the missed exit of someone who wasn't on the roll call" w
   })
 }
 
-test "a sign-out doesn't drop a later missed exit, even after a restart" with scenarios {
+test "a sign-out doesn't drop a later unsaved exit, even after a restart" with scenarios {
   with_server(() => {
     office = open_two_door_office()
     expect office.enter("ann", "front") == "allowed"
@@ -1545,7 +1545,7 @@ test "a sign-out doesn't drop a later missed exit, even after a restart" with sc
   })
 }
 
-test "a check-out drops a missed exit" with scenarios {
+test "a check-out drops an unsaved exit" with scenarios {
   with_server(() => {
     office = open_two_door_office()
     gus = office.issue("gus")
@@ -1561,7 +1561,7 @@ fn Office.hand_badge_to_bo(self) {
   expect @give_badge(@bo.id, "ann").status() == 204
 }
 
-test "a missed exit counts for whoever held the badge, though it has since changed hands"
+test "an unsaved exit counts for whoever held the badge, though it has since changed hands"
     with scenarios {
   has_left = each(false, true)
   with_server(() => {
@@ -2758,8 +2758,7 @@ fn Twins.leave_unsaved(edit self, badge: Badge, door: Door) {
   expect @office.leave(badge.name, door.name) == @model.swipe(badge, door, false, Clock.now())
 }
 
-test "exits that the disk missed count from the next swipe on, in their turn, and just once"
-    with scenarios {
+test "unsaved exits count from the next swipe on, in their turn, and just once" with scenarios {
   set_time_limit(5m)
   var rng = random.new(1)
   with_server(() => {

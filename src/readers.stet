@@ -153,7 +153,7 @@ fn record(
   // Nothing is decided until the exits that came before it have been counted.
   claim before doors.swipe(_, _, _, _, _, _) {
     any exits.catch_up(_, counted) returned _ {
-      any Exits.after returned listed { identical(counted, listed[..]) }
+      any Exits.all returned listed { identical(counted, listed[..]) }
     }
   }
 
@@ -168,7 +168,7 @@ fn record(
     none
   }
 
-  unsaved_exits = Exits.after(saved.exits_counted)
+  unsaved_exits = exits.unsaved()
 
   // A repeated idempotency key would get the first answer again, though the host may have left or
   // the pass ended since, and nothing would be recorded.

@@ -48,14 +48,10 @@ pub type State {
   // This has the same keys, so nobody can be in two places. Anyone without a row is outside.
   pub readonly inside: store.Table<Text, Presence, store.InMemory, PresenceIndexes> = store.Table(),
 
-  // The number of the latest exit that `inside` allows for (exits.stet).
+  // How far the roll call, an evacuation's list and each person have got through the unsaved exits.
+  // The top of exits.stet explains all three. The last isn't saved, and nor are those exits.
   pub exits_counted: Int = 0,
-
-  // The same for an evacuation's list, which may be further on.
   pub exits_listed: Int = 0,
-
-  // For each person, the number up to which their exits have been counted, or dropped by a sign-out
-  // or a closing. It isn't saved, since a restart loses the exits too.
   pub readonly exits_settled: store.Table<Text, Int, store.Unsaved> = store.Table(),
 
   // Unused. Without it, going back to an earlier release would take a backup.
