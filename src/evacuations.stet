@@ -1,11 +1,12 @@
-// The routes that run an evacuation.
+// The routes that run an evacuation. They reach the State through `exits.read_list` and
+// `exits.change_list`, so that the list allows for unsaved exits.
 import error
 import format { Flat }
 import json { Json }
 import server/http { Created, Reply, Request, Response, SignedIn }
 import server/verbs { Verbs }
 import ./access { Reception }
-import ./exits { UnsavedExit }
+import ./exits
 import ./fire_log { Line, Report, Summary }
 import ./muster { Muster, Start, Tick }
 import ./promises
@@ -32,14 +33,8 @@ fn view(take report: Report) -> ReportView {
 }
 
 fn start(caller: SignedIn<Text>, request: Request) -> Response {
-  unsaved = exits.unsaved()
-  response = database.write(request, caller, (state, tx) => {
-    if state.muster.open is not none {
-      fail error.conflict("An evacuation is open already.", code: "already_open")
-    }
-
+  response = exits.change_list(request, caller, check_none_is_open, (state, tx, unsaved) => {
     // An exit from before the start only lists someone whom it still has inside.
-    exits.update_list(edit state, unsaved)
     inside = state.inside.all().keys() + exits.still_inside(state, unsaved)
     started = Start { id: tx.new_id(), at: tx.now, by: tx.user_id }
     state.muster.start(started, inside)
@@ -55,12 +50,9 @@ data SummaryList is Json { evacuations: List<Summary> }
 
 // Newest first.
 fn list(_: Reception, request: Request) -> SummaryList {
-  unsaved = exits.unsaved()
-  database.read(request, state => {
+  exits.read_list(request, state => {
     var evacuations = List<Summary>()
-    if state.muster.open is some(open) {
-      evacuations.push(report_now(state, open, unsaved).summary)
-    }
+    if state.muster.open is some(open) { evacuations.push(fire_log.report(state, open).summary) }
 
     // A walk's values would copy each one's lines.
     for id in state.fire_log.all().reversed().keys() {
@@ -72,48 +64,43 @@ fn list(_: Reception, request: Request) -> SummaryList {
 }
 
 fn show(caller: SignedIn<Text>, request: Request, id: Str) -> ReportView {
-  unsaved = exits.unsaved()
-  database.read(request, state => view(report_for(state, caller.role, id, unsaved)))
+  exits.read_list(request, state => view(report_for(state, caller.role, id)))
 }
 
-fn report_for(state: State, rank: Int, id: Str, unsaved: [UnsavedExit]) -> Report {
+fn report_for(state: State, rank: Int, id: Str) -> Report {
   open = find_open(state, id) else return access.closed_evacuation(state, rank, id)
-  report_now(state, open, unsaved)
-}
-
-// A read saves nothing, but has to show as missing whoever a closing would find so.
-fn report_now(state: State, open: Start, unsaved: [UnsavedExit]) -> Report {
-  var updated = copy state
-
-  // allow(lost-edit): the next change to be saved makes the same one.
-  exits.update_list(edit updated, unsaved)
-  fire_log.report(updated, open)
+  fire_log.report(state, open)
 }
 
 fn tick_off(caller: SignedIn<Text>, request: Request, id: Str, person: Str) -> Response {
   claim before Muster.tick_off(_, who, _) { who == person }
+  claim before turns.check_in_turn(since, _) { Reading.arrived_after returned since }
 
   arrived_after = Reading.arrived_after()
-  unsaved = exits.unsaved()
-  database.write(request, caller, (state, tx) => {
-    claim before Muster.tick_off(_, _, _) { turns.check_in_turn(arrived_after, _) returned _ }
-
-    _ = open_to_change(state, id)
-    turns.check_in_turn(arrived_after, Clock.monotonic())
-    exits.update_list(edit state, unsaved)
-    state.muster.tick_off(person, Tick { at: tx.now, by: tx.user_id })
-    http.empty(204)
-  })
+  exits.change_list(
+    request,
+    caller,
+    state => {
+      check_is_open(state, id)
+      turns.check_in_turn(arrived_after, Clock.monotonic())
+    },
+    (state, tx, _) => {
+      state.muster.tick_off(person, Tick { at: tx.now, by: tx.user_id })
+      http.empty(204)
+    },
+  )
 }
 
 fn undo_tick(caller: SignedIn<Text>, request: Request, id: Str, person: Str) -> Response {
-  unsaved = exits.unsaved()
-  database.write(request, caller, (state, _) => {
-    _ = open_to_change(state, id)
-    exits.update_list(edit state, unsaved)
-    state.muster.undo_tick(person)
-    http.empty(204)
-  })
+  exits.change_list(
+    request,
+    caller,
+    state => check_is_open(state, id),
+    (state, _, _) => {
+      state.muster.undo_tick(person)
+      http.empty(204)
+    },
+  )
 }
 
 data Closing is Json { force: Bool = false }
@@ -126,13 +113,16 @@ fn close(
   closing: http.Later<Closing>,
 ) -> Response {
   is_forced = not body.bytes.is_empty() and closing.read().force
-  unsaved = exits.unsaved()
-  database.write(request, desk.caller, (state, tx) => {
-    open = open_to_change(state, id)
-    exits.update_list(edit state, unsaved)
-    exits.drop_those_of_the_safe(edit state, unsaved)
-    http.json_of(200, view(finish(edit state, open, is_forced, tx.user_id, tx.now)))
-  })
+  exits.change_list(
+    request,
+    desk.caller,
+    state => check_is_open(state, id),
+    (state, tx, unsaved) => {
+      open = state.muster.open else panic("the check found it")
+      exits.drop_those_of_the_safe(edit state, unsaved)
+      http.json_of(200, view(finish(edit state, open, is_forced, tx.user_id, tx.now)))
+    },
+  )
 }
 
 fn finish(edit state: State, open: Start, is_forced: Bool, by: Str, now: Moment) -> Report {
@@ -182,10 +172,16 @@ fn find_open(state: State, id: Str) -> Start? {
   if id == "current" or id == open.id { open } else { none }
 }
 
-fn open_to_change(state: State, id: Str) -> Start {
+fn check_none_is_open(state: State) {
+  if state.muster.open is not none {
+    fail error.conflict("An evacuation is open already.", code: "already_open")
+  }
+}
+
+fn check_is_open(state: State, id: Str) {
   if state.fire_log.has(id) {
     fail error.conflict("That evacuation is closed.", code: "closed")
   }
 
-  error.found(find_open(state, id))
+  _ = error.found(find_open(state, id))
 }

@@ -8,13 +8,16 @@
 // - `exits_counted` is how far the roll call has got. Only a swipe moves it, by `catch_up`, and
 //   once that's saved the log forgets those exits.
 // - `exits_listed` is how far an evacuation's list has got. The list can't wait for a swipe, so
-//   each use of it moves this one, by `update_list`. It's never behind `exits_counted`.
+//   `read_list` and `change_list` move this one too. It's never behind `exits_counted`.
 // - `exits_settled` has a number for each person. An exit is *settled* once it has been counted, or
 //   has been dropped by a sign-out or a closing, and it then moves nobody.
 //
 // The log keeps just each person's latest exit, which is all that the roll call needs. The list
 // also needs to know if an earlier one left them inside, since that ends a tick. That's
 // `last_to_area`.
+import error
+import server/http { Request, Response, SignedIn }
+import server/saved_state { Tx }
 import ./doors { Passage }
 import ./floor_plan { Door, outside }
 import ./promises
@@ -73,9 +76,38 @@ pub fn is_overtaken(state: State, noted: UnsavedExit, code: Str) -> Bool {
     or is_settled(state, noted)
 }
 
+// Reads the State, with an evacuation's list that allows for the unsaved exits. So it shows as
+// missing whoever a closing would find so.
+pub fn read_list<T: Copy + Owned>(request: Request, look: fn(State) -> T fails error.Error) -> T {
+  exits = unsaved()
+  database.read(request, state => {
+    var updated = copy state
+
+    // allow(lost-edit): the next change to be saved makes the same one.
+    update_list(edit updated, exits)
+    look(updated)
+  })
+}
+
+// Makes a change to an evacuation, once its list allows for the unsaved exits, which `change` is
+// also given. `check` comes first in that same change, so that a refusal costs no such work.
+pub fn change_list(
+  request: Request,
+  caller: SignedIn<Text>,
+  check: fn(State) fails error.Error,
+  change: fn(edit State, edit Tx, [UnsavedExit]) -> Response fails error.Error,
+) -> Response {
+  exits = unsaved()
+  database.write(request, caller, (state, tx) => {
+    check(state)
+    update_list(edit state, exits)
+    change(edit state, edit tx, exits)
+  })
+}
+
 // Makes missing whoever these exits left inside, and moves nobody. Each exit does so just once, and
 // a tick is only made after this call, so an exit ends the ticks before it and no later one.
-pub fn update_list(edit state: State, exits: [UnsavedExit]) {
+fn update_list(edit state: State, exits: [UnsavedExit]) {
   claim identical(state.inside, (old state).inside) and state.muster.open == (old state).muster.open
   claim every id: Text {
     if state.muster.open is not none and any each in exits {
@@ -104,6 +136,18 @@ pub fn still_inside(state: State, exits: [UnsavedExit]) -> List<Text> {
       each.number > state.exits_counted and each.exit.to != outside and still_counts(state, each)
     })
     .map(each => each.exit.person)
+}
+
+// The exits that had been made by some moment.
+pub type Cutoff { last_number: Int }
+
+pub fn made_so_far() -> Cutoff { Cutoff { last_number: Exits.count() } }
+
+// A sign-out drops the person's earlier exits. A later one stands, even if it was saved first.
+pub fn sign_out(edit state: State, id: Str, earlier: Cutoff) {
+  has_later_exit = state.last_settled(id) > earlier.last_number
+  if not has_later_exit { state.record_outside(id) }
+  state.settle_exits(id, earlier.last_number)
 }
 
 // For a closing, which signs out those who are safe even if no saved swipe has them inside.

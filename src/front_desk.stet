@@ -4,7 +4,7 @@ import json { Json }
 import server/http { Request, Response }
 import server/verbs { Verbs }
 import ./access { Reception }
-import ./exits { Exits }
+import ./exits
 import ./people { Badge }
 import ./state { database, State }
 
@@ -37,14 +37,11 @@ fn take_badge(desk: Reception, request: Request, id: Str) -> Response {
 fn sign_out(desk: Reception, request: Request, id: Str) -> Response {
   claim before State.record_outside(_, who) { who == id }
 
-  exits_so_far = Exits.count()
+  earlier_exits = exits.made_so_far()
   database.write(request, desk.caller, (state, tx) => {
     tx.allow_when_full()
     _ = error.found(state.people.get(id))
-
-    // It drops their earlier exits, and a later one stands even if it was saved first.
-    if state.last_settled(id) <= exits_so_far { state.record_outside(id) }
-    state.settle_exits(id, exits_so_far)
+    exits.sign_out(edit state, id, earlier_exits)
     http.empty(204)
   })
 }

@@ -46,6 +46,11 @@ claim never uses Exits.add except [readers.swipe]
 claim never uses Muster.tick_off except [evacuations.tick_off]
 claim never uses Muster.close except [evacuations.finish]
 
+// A tick's age is checked in the change that makes it, however long that has waited.
+claim before Muster.tick_off(_, _, _) inside saved_state.Database<State>.write {
+  turns.check_in_turn returned _
+}
+
 // An account is only changed with a permission that access.permission_over gave for that account,
 // or with the library's own, which covers just the lower roles.
 claim never uses members.allowed_by_app except [access.permission_over]
