@@ -79,10 +79,10 @@ test "only an administrator manages staff, and only those of a lower role" with 
     rita = hire(ada.client, "rita", "reception")
     expect invite(rita.client, "ann", "host").status() == 403
     expect invite(ada.client, "oz", "owner").status() == 403
-    expect ada.client.post("/staff/{abe.id}/dismiss", "").status() == 403
-    expect ada.client.post("/staff/{abe.id}/invitation", "").status() == 403
-    expect ada.client.post("/staff/nobody/dismiss", "").status() == 404
-    expect olive.put("/staff/{abe.id}/role", `{"role":"host"}`).status() == 204
+    expect dismiss(ada.client, abe.id).status() == 403
+    expect invite_again(ada.client, abe.id).status() == 403
+    expect dismiss(ada.client, "nobody").status() == 404
+    expect set_role(olive, abe.id, "host").status() == 204
     expect invite(abe.client, "ann", "host").status() == 403
   })
 }
@@ -92,11 +92,11 @@ test "a dismissal ends someone's sessions and the invitations that they made" wi
     olive = log_in("olive")
     ada = hire(olive, "ada", "admin")
     spare = invite(ada.client, "spare", "admin")
-    expect olive.post("/staff/{ada.id}/dismiss", "").status() == 204
+    expect dismiss(olive, ada.id).status() == 204
     expect ada.client.get("/staff").status() == 401
     expect olive.get("/staff").json_at("staff.1.is_dismissed") == "true"
     expect join("spare", spare).status() == 403
-    expect olive.post("/staff/{ada.id}/reinstate", "").status() == 204
+    expect reinstate(olive, ada.id).status() == 204
     expect log_in("ada").get("/staff").json_at("staff.1.is_dismissed") == "false"
   })
 }
@@ -105,7 +105,7 @@ test "an administrator's invitation doesn't open an account that now outranks th
   with_server(() => {
     olive = log_in("olive")
     invitation = invite(hire(olive, "ada", "admin").client, "oz", "host")
-    expect olive.put("/staff/{invitation.text_at("id")}/role", `{"role":"owner"}`).status() == 204
+    expect set_role(olive, invitation.text_at("id"), "owner").status() == 204
     expect join("oz", invitation).status() == 403
   })
 }
@@ -115,9 +115,9 @@ test "an administrator's new invitation doesn't open an account that's now their
   with_server(() => {
     olive = log_in("olive")
     (ada, rita) = (hire(olive, "ada", "admin"), hire(olive, "rita", "reception"))
-    invitation = ada.client.post("/staff/{rita.id}/invitation", "")
-    expect olive.put("/staff/{rita.id}/role", `{"role":"admin"}`).status() == 204
-    expect ada.client.post("/staff/{rita.id}/invitation", "").status() == 403
+    invitation = invite_again(ada.client, rita.id)
+    expect set_role(olive, rita.id, "admin").status() == 204
+    expect invite_again(ada.client, rita.id).status() == 403
     expect join("rita", invitation).status() == 403
   })
 }
@@ -132,21 +132,17 @@ test "whatever has become of either person, an invitation works just if it could
     ada = hire(olive, "ada", "admin")
     var invitation = invite(ada.client, "ann", "host")
     ann = invitation.text_at("id")
-    if not is_first { invitation = ada.client.post("/staff/{ann}/invitation", "") }
+    if not is_first { invitation = invite_again(ada.client, ann) }
     expect set_role(olive, ann, role).status() == 204
     changed = if makers_role == "dismissed" {
-      olive.post("/staff/{ada.id}/dismiss", "")
+      dismiss(olive, ada.id)
     } else {
       set_role(olive, ada.id, makers_role)
     }
 
     expect changed.status() == 204
     joined = join("ann", invitation)
-    again = if is_first {
-      invite(ada.client, "bo", role)
-    } else {
-      ada.client.post("/staff/{ann}/invitation", "")
-    }
+    again = if is_first { invite(ada.client, "bo", role) } else { invite_again(ada.client, ann) }
 
     expect joined.status() == if again.status() == 201 { 204 } else { 403 }
   })
@@ -160,7 +156,7 @@ test "a password can be changed, or replaced by a new invitation" with scenarios
       ann.client.put("/password", `{"old_password":"ann password","password":"forgettable"}`)
     session = as_user("ann").with_login(changed)
     expect ann.client.get("/staff").status() == 401 and session.get("/staff").status() == 200
-    invitation = olive.post("/staff/{ann.id}/invitation", "")
+    invitation = invite_again(olive, ann.id)
     expect session.get("/staff").status() == 401
     expect join("ann", invitation).status() == 204
     expect log_in("ann").get("/staff").status() == 200
@@ -180,7 +176,7 @@ const office_plan = `
     "doors": {
       "front": {"inner": "lobby", "outer": "outside"},
       "back": {"inner": "lobby", "outer": "outside"},
-    "hall": {"inner": "hall", "outer": "lobby"},
+      "hall": {"inner": "hall", "outer": "lobby"},
       "lab": {"inner": "lab", "outer": "hall"},
       "fire": {"inner": "lab", "outer": "outside"},
       "vault": {"inner": "vault", "outer": "hall"},
@@ -352,7 +348,7 @@ test "a pass lasts until the office's midnight, unless it's canceled" with scena
   with_server(() => {
     office = open_office()
     (gus, gwen) = (office.issue("gus"), office.issue("gwen"))
-    expect office.rita.post("/passes/{gwen}/cancel", "").status() == 204
+    expect cancel(office.rita, gwen).status() == 204
     expect office.rita.get("/passes/{gwen}").text_at("status") == "canceled"
     wait(13h + 55m)
     expect office.rita.get("/passes/{gus}").text_at("status") == "valid"
@@ -365,7 +361,7 @@ test "only reception issues a pass, and only for a current employee's guest" wit
   with_server(() => {
     office = open_office()
     expect office.ann.client.post("/passes", new_pass("gus", office.ann.id)).status() == 403
-    expect office.olive.post("/staff/{office.bo.id}/dismiss", "").status() == 204
+    expect dismiss(office.olive, office.bo.id).status() == 204
     for host in [office.bo.id, office.issue("gwen"), "nobody", "x".repeat(60_000)] {
       expect office.rita.post("/passes", new_pass("gus", host)).text_at("error") == "not_a_host"
     }
@@ -452,7 +448,7 @@ test "a badge has one holder, even if two desks hand it out at once" with scenar
 
     expect statuses.sorted() == [201, 409]
     expect office.give_badge(office.bo.id, "ann").text_at("error") == "badge_in_use"
-    expect office.rita.delete("/people/{office.ann.id}/badge").status() == 204
+    expect take_badge(office.rita, office.ann.id).status() == 204
     expect office.give_badge(office.bo.id, "ann").status() == 204
   })
 }
@@ -547,7 +543,7 @@ test "a host's unsaved exit ends their swipe, even if their badge is then taken"
     for door in ["hall", "front"] { expect office.leave("ann", door) == "way_out" }
     set_disk_fault(:ok)
     wait(1m)
-    expect office.rita.delete("/people/{office.ann.id}/badge").status() == 204
+    expect take_badge(office.rita, office.ann.id).status() == 204
     expect office.enter("gus", "hall") == "no_escort"
   })
 }
@@ -567,14 +563,24 @@ test "when swipes race to save an unsaved exit, it doesn't undo a later entry" w
   })
 }
 
-// Returns a line such as "gus in lab" for each person in a report.
-fn lines_of(report: Reply) -> List<Text> {
-  List.filled_by(report.int_at("people.size"), at => {
-    "{report.text_at("people.{at}.name")} in {report.text_at("people.{at}.area")}"
-  })
+// Returns a line for each item of a list in the reply. In the pattern, a word such as `$host.name`
+// stands for that field. It has to be there unless the word ends in `?`, and then it may be "-".
+fn lines_of(reply: Reply, list: Str, pattern: Str) -> List<Text> {
+  body = json.parse(reply.body)
+  body.at(list).items().map(item => pattern.words().map(word => fill_in(word, item)).join(" "))
 }
 
-fn Office.roll_call(self) -> List<Text> { lines_of(@rita.get("/roll-call")) }
+fn fill_in(word: Str, item: json.Node) -> Text {
+  path = word.strip_prefix("$") else return word
+  var value = item
+  for name in path.trim_suffix("?").split('.') { value = value.at(name) }
+  if value.as_bool() is some(flag) { return "{flag}" }
+  if word.ends_with("?") { value.opt_text() else "-" } else { value.text() }
+}
+
+fn places_of(report: Reply) -> List<Text> { lines_of(report, "people", "$name in $area") }
+
+fn Office.roll_call(self) -> List<Text> { places_of(@rita.get("/roll-call")) }
 
 test "a lost badge, an expired pass or a dismissal leaves someone on the roll call once"
     with scenarios {
@@ -585,7 +591,7 @@ test "a lost badge, an expired pass or a dismissal leaves someone on the roll ca
     expect office.give_badge(gus, "spare").status() == 204
     expect office.enter("gus", "front") == "unknown_badge"
     expect office.leave("spare", "hall") == "way_out"
-    expect office.olive.post("/staff/{office.ann.id}/dismiss", "").status() == 204
+    expect dismiss(office.olive, office.ann.id).status() == 204
     wait(day)
     expect office.roll_call() == ["ann in hall", "gus in lobby"]
     expect office.bo.client.get("/roll-call").int_at("count") == 2
@@ -598,8 +604,8 @@ test "a host whom reception signs out is off the roll call, and is no escort" wi
     office = open_office()
     _ = office.issue("gus")
     expect office.enter("ann", "hall") == "allowed"
-    expect office.bo.client.post("/people/{office.ann.id}/sign-out", "").status() == 403
-    expect office.rita.post("/people/{office.ann.id}/sign-out", "").status() == 204
+    expect sign_out(office.bo.client, office.ann.id).status() == 403
+    office.sign_out(office.ann.id)
     expect office.enter("gus", "hall") == "no_escort"
     expect office.roll_call() == ["gus in lobby"]
   })
@@ -637,7 +643,7 @@ test "whatever fails, no answer keeps anyone in, and one that says it's saved is
   })
 }
 
-fn Office.stranded(self) -> List<Text> { lines_of(@rita.get("/stranded")) }
+fn Office.stranded(self) -> List<Text> { places_of(@rita.get("/stranded")) }
 
 test "a guest is stranded while their host is elsewhere or dismissed" with scenarios {
   with_server(() => {
@@ -655,7 +661,7 @@ test "a guest is stranded while their host is elsewhere or dismissed" with scena
 
     expect office.leave("ann", "lab") == "way_out"
     expect office.stranded().is_empty()
-    expect office.olive.post("/staff/{office.ann.id}/dismiss", "").status() == 204
+    expect dismiss(office.olive, office.ann.id).status() == 204
     expect office.stranded() == ["gus in hall"]
   })
 }
@@ -665,7 +671,7 @@ test "a guest whose pass has ended is stranded until they leave" with scenarios 
     office = open_office()
     (gus, _) = (office.issue("gus"), office.issue("gwen"))
     for badge in ["gus", "gwen"] { expect office.enter(badge, "front") == "allowed" }
-    expect office.rita.post("/passes/{gus}/cancel", "").status() == 204
+    expect cancel(office.rita, gus).status() == 204
     expect office.stranded() == ["gus in lobby"]
     expect office.leave("gus", "front") == "way_out"
     wait(day)
@@ -713,7 +719,7 @@ test "an offer can be declined but not passed on, and reception can make one" wi
     expect office.bo.client.delete("/passes/{gus}/handover").status() == 204
     expect accept(office.bo.client, gus).status() == 404
 
-    expect office.olive.post("/staff/{office.ann.id}/dismiss", "").status() == 204
+    expect dismiss(office.olive, office.ann.id).status() == 204
     expect offer(office.rita, gus, cy.id).status() == 204
     expect accept(cy.client, gus).status() == 204
     expect office.rita.get("/passes/{gus}").text_at("host") == cy.id
@@ -858,10 +864,10 @@ test "checking a guest out frees their badge, unless they're in a restricted are
     office = open_office()
     gus = office.issue("gus")
     for badge in ["ann", "gus"] { expect office.enter(badge, "hall") == "allowed" }
-    expect office.rita.post("/passes/{gus}/check-out", "").text_at("error") == "still_inside"
+    expect check_out(office.rita, gus).text_at("error") == "still_inside"
     expect office.rita.get("/passes/{gus}").text_at("status") == "valid"
     expect office.leave("gus", "hall") == "way_out"
-    expect office.rita.post("/passes/{gus}/check-out", "").status() == 204
+    office.check_out(gus)
     expect office.rita.get("/passes/{gus}").text_at("status") == "checked_out"
     expect office.enter("gus", "front") == "unknown_badge"
     expect office.give_badge(gus, "gus").text_at("error") == "checked_out"
@@ -870,7 +876,7 @@ test "checking a guest out frees their badge, unless they're in a restricted are
     // Checking the first guest out again doesn't touch the badge's next holder.
     _ = office.issue("gus")
     expect office.enter("gus", "front") == "allowed"
-    expect office.rita.post("/passes/{gus}/check-out", "").status() == 204
+    office.check_out(gus)
     expect office.roll_call() == ["ann in hall", "gus in lobby"]
   })
 }
@@ -879,7 +885,7 @@ test "reception lists every open visit, and a host their own and those on offer"
   with_server(() => {
     office = open_office()
     (gus, gwen, gil) = (office.issue("gus"), office.issue("gwen"), office.issue("gil"))
-    expect office.rita.post("/passes/{gus}/check-out", "").status() == 204
+    office.check_out(gus)
     expect offer(office.ann.client, gil, office.bo.id).status() == 204
     expect office.ann.client.get("/passes").int_at("passes.size") == 2
     offered = office.bo.client.get("/passes")
@@ -900,7 +906,7 @@ test "when a check-out races with an entry, nobody is in the hall and off the ro
     (status, reason) = simulate(
       only: [],
       () => tasks.all(
-        () => office.rita.post("/passes/{gus}/check-out", "").status(),
+        () => check_out(office.rita, gus).status(),
         () => office.enter("gus", "hall"),
       ),
     )
@@ -963,7 +969,7 @@ test "each swipe is decided and recorded afresh, even if it repeats an idempoten
     reader = new_reader(office.olive, "back").with_header("idempotency-key", "always-the-same")
     expect reader.post("/swipes", swipe_body("gus", "inward")).text_at("reason") == "allowed"
     expect office.leave("gus", "front") == "way_out"
-    expect office.rita.post("/passes/{gus}/cancel", "").status() == 204
+    expect cancel(office.rita, gus).status() == 204
     expect reader.post("/swipes", swipe_body("gus", "inward")).text_at("reason") == "pass_canceled"
     for _ in 0..2 {
       expect office.enter("ann", "front") == "allowed"
@@ -995,12 +1001,8 @@ fn start_drill() -> Drill {
   drill
 }
 
-// Returns a line such as "gus missing in lab" for each person in an evacuation.
 fn statuses_of(evacuation: Reply) -> List<Text> {
-  List.filled_by(evacuation.int_at("people.size"), at => {
-    name = evacuation.text_at("people.{at}.name")
-    "{name} {evacuation.text_at("people.{at}.status")} in {evacuation.text_at("people.{at}.area")}"
-  })
+  lines_of(evacuation, "people", "$name $status in $area")
 }
 
 fn counts_of(evacuation: Reply) -> (Int, Int) {
@@ -1046,7 +1048,7 @@ test "whoever badges out or is signed out stays missing, and whoever comes in is
     drill = start_drill()
     office = drill.office
     for door in ["north", "front"] { expect office.leave("ann", door) == "way_out" }
-    expect office.rita.post("/people/{office.bo.id}/sign-out", "").status() == 204
+    office.sign_out(office.bo.id)
     expect office.enter("cy", "front") == "allowed"
     listed = drill.read()
     expect statuses_of(listed) == [
@@ -1158,7 +1160,7 @@ test "a guest who is checked out stays on the list, apart from their badge's nex
     office = drill.office
     for badge in ["ann", "gus"] { expect office.leave(badge, "north") == "way_out" }
     expect start_evacuation(drill.cy.client).status() == 201
-    expect office.rita.post("/passes/{drill.gus}/check-out", "").status() == 204
+    office.check_out(drill.gus)
     expect office.give_badge(office.issue("hal"), "gus").status() == 204
     expect office.enter("gus", "front") == "allowed"
     expect drill.lines() == [
@@ -1391,9 +1393,7 @@ test "an unsaved exit to an area ends an earlier tick at once, whatever follows 
     office.leave_unsaved("bo", ["front"])
     sequel = each("nothing", "leaves", "is signed out")
     if sequel == "leaves" { office.leave_unsaved("ann", ["front"]) }
-    if sequel == "is signed out" {
-      expect office.rita.post("/people/{ann}/sign-out", "").status() == 204
-    }
+    if sequel == "is signed out" { office.sign_out(ann) }
 
     expect counts_of(drill.read()) == (1, 2)
     expect office.rita.get("/evacuations").int_at("evacuations.0.missing") == 1
@@ -1494,9 +1494,7 @@ test "an unsaved exit lists whoever it had inside during the evacuation, and nob
   })
 }
 
-fn Office.sign_out(self, id: Str) {
-  expect @rita.post("/people/{id}/sign-out", "").status() == 204
-}
+fn Office.sign_out(self, id: Str) { expect sign_out(@rita, id).status() == 204 }
 
 test "an unsaved exit counts though an earlier one to outside was saved after it" with scenarios {
   with_server(() => {
@@ -1557,7 +1555,7 @@ test "a check-out drops an unsaved exit" with scenarios {
 }
 
 fn Office.hand_badge_to_bo(self) {
-  expect @rita.delete("/people/{@ann.id}/badge").status() == 204
+  expect take_badge(@rita, @ann.id).status() == 204
   expect @give_badge(@bo.id, "ann").status() == 204
 }
 
@@ -1584,7 +1582,7 @@ test "an exit moves only the badge's holder, though its next holder is waiting t
     expect office.enter("ann", "north") == "allowed"
     _ = tasks.all(
       () => stall_disk(10s),
-      () => office.rita.delete("/people/{office.ann.id}/badge"),
+      () => take_badge(office.rita, office.ann.id),
       () => {
         wait(1s)
         expect office.give_badge(office.bo.id, "ann").status() == 204
@@ -1826,11 +1824,17 @@ test "a tick that's pipelined behind a stalled call doesn't outlast a later swip
   })
 }
 
+fn cancel(by: TestClient, pass: Str) -> Reply { by.post("/passes/{pass}/cancel", "") }
+
+fn check_out(by: TestClient, pass: Str) -> Reply { by.post("/passes/{pass}/check-out", "") }
+
+fn sign_out(by: TestClient, id: Str) -> Reply { by.post("/people/{id}/sign-out", "") }
+
+fn take_badge(by: TestClient, id: Str) -> Reply { by.delete("/people/{id}/badge") }
+
 fn forget(by: TestClient, pass: Str) -> Reply { by.post("/passes/{pass}/forget", "") }
 
-fn Office.check_out(self, pass: Str) {
-  expect @rita.post("/passes/{pass}/check-out", "").status() == 204
-}
+fn Office.check_out(self, pass: Str) { expect check_out(@rita, pass).status() == 204 }
 
 fn Office.check_out_and_forget(self, pass: Str) {
   @check_out(pass)
@@ -1881,7 +1885,7 @@ test "a guest can't be forgotten until they're checked out, even if their pass h
     expect refused.status() == 409 and refused.text_at("error") == "not_checked_out"
     expect office.roll_call() == ["gus in lobby"]
     if each("canceled", "expired") == "canceled" {
-      expect office.rita.post("/passes/{gus}/cancel", "").status() == 204
+      expect cancel(office.rita, gus).status() == 204
     } else {
       wait(day)
     }
@@ -1922,7 +1926,7 @@ test "forgetting a guest leaves another pass with their name and badge alone" wi
     expect forget(office.rita, first).status() == 204
     expect office.enter("gus", "front") == "allowed"
     roll_call = office.rita.get("/roll-call")
-    expect lines_of(roll_call) == ["gus in lobby"]
+    expect places_of(roll_call) == ["gus in lobby"]
     expect roll_call.text_at("people.0.id") == second.text_at("id")
     expect roll_call.text_at("people.0.host.id") == office.bo.id
     expect office.rita.get("/passes").json_at("passes") == "[{second.body}]"
@@ -2008,7 +2012,7 @@ test "when forgetting races with a check-out and an entry, nobody inside loses t
     (checked_out, forgotten, reason) = simulate(
       only: [],
       () => tasks.all(
-        () => office.rita.post("/passes/{gus}/check-out", "").status(),
+        () => check_out(office.rita, gus).status(),
         () => forget(office.olive, gus).status(),
         () => office.enter("gus", "hall"),
       ),
@@ -2087,12 +2091,11 @@ fn id_of(client: TestClient, login: Str) -> Text {
   panic("nobody has that login")
 }
 
-fn roles(client: TestClient) -> List<Text> {
-  staff = client.get("/staff")
-  List.filled_by(staff.int_at("staff.size"), at => staff.text_at("staff.{at}.role"))
-}
+fn roles(client: TestClient) -> List<Text> { lines_of(client.get("/staff"), "staff", "$role") }
 
 fn dismiss(admin: TestClient, id: Str) -> Reply { admin.post("/staff/{id}/dismiss", "") }
+
+fn reinstate(admin: TestClient, id: Str) -> Reply { admin.post("/staff/{id}/reinstate", "") }
 
 fn invite_again(admin: TestClient, id: Str) -> Reply { admin.post("/staff/{id}/invitation", "") }
 
@@ -2109,7 +2112,7 @@ test "a dismissed employee has to be reinstated before they're invited again" wi
     expect refused.status() == 409 and refused.text_at("error") == "dismissed"
     expect refused.text_at("message") == "They've been dismissed. Reinstate them first."
 
-    expect olive.post("/staff/{bo}/reinstate", "").status() == 204
+    expect reinstate(olive, bo).status() == 204
     expect log_in("bo").get("/staff").status() == 200
     expect invite_again(olive, bo).status() == 201
   })
@@ -2258,7 +2261,7 @@ fn StaffTwins.act(
   could_log_in = @model.account(target).can_log_in()
   (reply, expected) = match action {
     :dismiss => (dismiss(client, id), @model.dismiss(caller, target))
-    :reinstate => (client.post("/staff/{id}/reinstate", ""), @model.reinstate(caller, target))
+    :reinstate => (reinstate(client, id), @model.reinstate(caller, target))
     :set_role => (set_role(client, id, role.name), @model.set_role(caller, target, role))
     :invite_again => (invite_again(client, id), @model.invite_again(caller, target))
     :join =>
@@ -2332,7 +2335,7 @@ fn set_up_colleagues(name: Str) -> Customer {
   admin = hire(olive, "{name}-admin", "admin").client
   desk = hire(olive, "{name}-desk", "reception").client
   (host, colleague) = (hire(admin, "{name}-host", "host"), hire(admin, "{name}-other", "host"))
-  expect admin.put("/staff/{colleague.id}/role", `{"role":"host"}`).status() == 204
+  expect set_role(admin, colleague.id, "host").status() == 204
   reader = new_reader(admin, if name == access_test.names[0] { "front" } else { "back" })
   expect desk.put("/people/{host.id}/badge", json.object().put("badge", "{name}-host").finish())
       .status()
@@ -2347,7 +2350,7 @@ fn set_up_colleagues(name: Str) -> Customer {
   expect accept(colleague.client, guest).status() == 204
   expect offer(colleague.client, guest, host.id).status() == 204
   former = desk.post("/passes", new_pass("{name}-former", host.id)).text_at("id")
-  expect desk.post("/passes/{former}/check-out", "").status() == 204
+  expect check_out(desk, former).status() == 204
   expect forget(desk, former).status() == 204
   expect close(desk, force).status() == 200
   expect start_evacuation(host.client).status() == 201
@@ -2513,10 +2516,8 @@ fn Twins.take_step(edit self, step: Step) {
       @agree(reply, @model.issue(guest, badge, host, needs_escort))
       if reply.status() == 201 { @ids.push(reply.text_at("id")) }
     }
-    :cancel(guest) =>
-      @agree(rita.post("/passes/{@id(:guest(guest))}/cancel", ""), @model.cancel(guest))
-    :check_out(guest) =>
-      @agree(rita.post("/passes/{@id(:guest(guest))}/check-out", ""), @model.check_out(guest))
+    :cancel(guest) => @agree(cancel(rita, @id(:guest(guest))), @model.cancel(guest))
+    :check_out(guest) => @agree(check_out(rita, @id(:guest(guest))), @model.check_out(guest))
     :forget(caller, who) => {
       @agree(forget(@client(caller), @id(who)), @model.forget(caller, who))
       for guest in Guest.all {
@@ -2524,12 +2525,12 @@ fn Twins.take_step(edit self, step: Step) {
         expect @office.name_on(@ids[at]) == @model.people[at].name
       }
     }
-    :sign_out(who) => @agree(rita.post("/people/{@id(who)}/sign-out", ""), @model.sign_out(who))
+    :sign_out(who) => @agree(sign_out(rita, @id(who)), @model.sign_out(who))
     :set_badge(who, badge) => {
       reply = if badge is some(given) {
         @office.give_badge(@id(who), given.name)
       } else {
-        rita.delete("/people/{@id(who)}/badge")
+        take_badge(rita, @id(who))
       }
 
       @agree(reply, @model.set_badge(who, badge))
@@ -2545,11 +2546,9 @@ fn Twins.take_step(edit self, step: Step) {
     :accept(host, guest) =>
       @agree(accept(@client(:host(host)), @id(:guest(guest))), @model.accept(host, guest))
     :set_dismissed(host, is_dismissed) => {
-      action = if is_dismissed { "dismiss" } else { "reinstate" }
-      @agree(
-        olive.post("/staff/{@id(:host(host))}/{action}", ""),
-        @model.set_dismissed(host, is_dismissed),
-      )
+      id = @id(:host(host))
+      reply = if is_dismissed { dismiss(olive, id) } else { reinstate(olive, id) }
+      @agree(reply, @model.set_dismissed(host, is_dismissed))
       if not is_dismissed {
         edit colleague = if host is :ann { @office.ann } else { @office.bo }
         colleague.client = log_in(host.name)
@@ -2587,25 +2586,13 @@ fn Twins.take_step(edit self, step: Step) {
   }
 }
 
-// Returns a line for each item of a list, with these fields' values, or "-" for one that's missing.
-fn Twins.lines(self, reply: Reply, list: Str, fields: [Str]) -> List<Text> {
-  body = json.parse(reply.body)
-  var lines = List<Text>()
-  for item in body.at(list).items() {
-    lines.push(
-      fields
-        .map(field => {
-          var value = item
-          for name in field.split('.') { value = value.at(name) }
-          if value.as_bool() is some(flag) { return "{flag}" }
-          text = value.opt_text() else return "-"
-          if @ids.find(text) is some(at) { @model.people[at].name } else { text }
-        })
-        .join(" ")
-    )
-  }
+// The model has no ids, so this puts each person's name in place of theirs.
+fn Twins.with_names(self, lines: [Text]) -> List<Text> {
+  lines.map(line => line.words().map(word => @name_for(word)).join(" "))
+}
 
-  lines
+fn Twins.name_for(self, word: Str) -> Text {
+  if @ids.find(word) is some(at) { @model.people[at].name } else { word }
 }
 
 fn Twins.compare_evacuation(self) {
@@ -2615,16 +2602,16 @@ fn Twins.compare_evacuation(self) {
     return
   }
 
-  fields = ["name", "area", "host.name", "status", "ticked_by.name"]
-  expect @lines(open, "people", fields) == expected and counts_of(open) == @model.counts()
+  expect lines_of(open, "people", "$name $area $host.name? $status $ticked_by.name?") == expected
+  expect counts_of(open) == @model.counts()
 }
 
 fn Twins.compare_reports(self) {
   @compare_evacuation()
   (roll_call, stranded) = (@office.rita.get("/roll-call"), @office.rita.get("/stranded"))
-  for (name, host) in [("name", "host.name"), ("id", "host.id")] {
-    expect @lines(roll_call, "people", [name, "area", host]) == @model.roll_call()
-    expect @lines(stranded, "people", [name, "area", host, "lacks_escort", "pass"])
+  for line in ["$name $area $host.name?", "$id $area $host.id?"] {
+    expect @with_names(lines_of(roll_call, "people", line)) == @model.roll_call()
+    expect @with_names(lines_of(stranded, "people", "{line} $lacks_escort $pass"))
       == @model.stranded()
   }
 
@@ -2635,8 +2622,8 @@ fn Twins.compare_reports(self) {
     if caller is :host(host) and @model.dismissed.has(host) {
       expect listed.status() == 401
     } else {
-      fields = ["name", "badge", "host", "offered_to", "needs_escort", "status"]
-      expect @lines(listed, "passes", fields) == @model.open_visits(caller)
+      line = "$name $badge? $host $offered_to? $needs_escort $status"
+      expect @with_names(lines_of(listed, "passes", line)) == @model.open_visits(caller)
     }
   }
 }
@@ -2809,7 +2796,7 @@ test "unsaved exits count from the next swipe on, in their turn, and just once" 
 
 // The server goes by the saved place in refusing a check-out, so the model follows its answer.
 fn Twins.try_check_out(edit self, guest: Guest) {
-  reply = @office.rita.post("/passes/{@id(:guest(guest))}/check-out", "")
+  reply = check_out(@office.rita, @id(:guest(guest)))
   if reply.status() != 204 { return expect_answer(reply, "still_inside") }
   expect @model.sign_out(:guest(guest)) == "ok" and @model.check_out(guest) == "ok"
 }
