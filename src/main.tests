@@ -11,6 +11,16 @@ import server/two_worlds
 import ./access { Role }
 import ./office_model { Badge, Caller, Door, Guest, Host, Model, Plan, Who }
 import ./staff_model { Login }
+import ./scenes/helpers/calls {
+  Colleague, accept, cancel, check_out, close, current, dismiss, force, forget, hire, id_of, invite,
+  invite_again, join, log_in, new_pass, new_reader, offer, reader_with, reinstate, set_role,
+  sign_out, start_evacuation, swipe_body, take_badge, tick, undo_tick,
+}
+import ./scenes/helpers/drill { set_up_drill, start_drill }
+import ./scenes/helpers/office {
+  Office, office_plan, open_office, open_two_door_office, stall_disk,
+}
+import ./scenes/helpers/replies { counts_of, expect_answer, lines_of, places_of, statuses_of }
 
 fn with_server(scene: fn()) {
   // A scene starts at 10:00 on 1 March 2027 in this zone.
@@ -19,11 +29,6 @@ fn with_server(scene: fn()) {
     settings: ["TIME_ZONE=Europe/Berlin", "ADMIN_NAME=olive", "ADMIN_PASSWORD=olive password"],
     scene,
   )
-}
-
-fn log_in(name: Str) -> TestClient {
-  as_user(name)
-    .with_login(anonymous().post("/login", "name={name}&password={name}+password", :form))
 }
 
 test "the owner is added once, and can log in and out" with scenarios {
@@ -36,28 +41,6 @@ test "the owner is added once, and can log in and out" with scenarios {
     expect olive.post("/logout", "").status() == 204
     expect olive.get("/staff").status() == 401
   })
-}
-
-data Colleague { id: Text, client: TestClient }
-
-fn invite(admin: TestClient, name: Str, role: Str) -> Reply {
-  body = json.object().put("login", name).put("name", name).put("role", role).finish()
-  admin.post("/staff", body)
-}
-
-fn join(name: Str, invitation: Reply) -> Reply {
-  body = json.object().put("code", invitation.text_at("code")).put("password", "{name} password")
-  anonymous().post("/join", body.finish())
-}
-
-fn set_role(admin: TestClient, id: Str, role: Str) -> Reply {
-  admin.put("/staff/{id}/role", json.object().put("role", role).finish())
-}
-
-fn hire(admin: TestClient, name: Str, role: Str) -> Colleague {
-  invitation = invite(admin, name, role)
-  expect join(name, invitation).status() == 204
-  Colleague { id: invitation.text_at("id"), client: log_in(name) }
 }
 
 test "an invitation works once, and a login belongs to one employee" with scenarios {
@@ -163,28 +146,6 @@ test "a password can be changed, or replaced by a new invitation" with scenarios
   })
 }
 
-// outside - lobby - hall - lab, with a back door to the lobby and a fire exit from the lab. The
-// vault is off the hall, and has a sideways door to the lab.
-const office_plan = `
-  {
-    "areas": {
-      "lobby": {"name": "Lobby", "is_restricted": false},
-      "hall": {"name": "Hall", "is_restricted": true},
-      "lab": {"name": "Lab", "is_restricted": true},
-      "vault": {"name": "Vault", "is_restricted": true}
-    },
-    "doors": {
-      "front": {"inner": "lobby", "outer": "outside"},
-      "back": {"inner": "lobby", "outer": "outside"},
-      "hall": {"inner": "hall", "outer": "lobby"},
-      "lab": {"inner": "lab", "outer": "hall"},
-      "fire": {"inner": "lab", "outer": "outside"},
-      "vault": {"inner": "vault", "outer": "hall"},
-      "side": {"inner": "vault", "outer": "lab", "is_sideways": true}
-    }
-  }
-  `
-
 test "an administrator replaces the plan, unless the new one would trap someone" with scenarios {
   with_server(() => {
     olive = log_in("olive")
@@ -270,78 +231,6 @@ test "a plan is accepted just if it can be sent back, as each of up to 1 MiB can
 
     expect olive.put("/plan", read).status() == 204 and olive.get("/plan").body == read
   })
-}
-
-// Olive is the owner, Rita is at reception, and Ann and Bo are hosts. A badge's code is its
-// holder's name.
-data Office {
-  olive: TestClient,
-  rita: TestClient,
-  ann: Colleague,
-  bo: Colleague,
-  readers: Map<Text, TestClient>,
-}
-
-fn open_office() -> Office {
-  open_office_with(office_plan, ["front", "hall", "lab", "fire", "vault", "side"])
-}
-
-fn open_office_with(plan: Str, doors: [Str]) -> Office {
-  olive = log_in("olive")
-  expect olive.put("/plan", plan).status() == 204
-  rita = hire(olive, "rita", "reception").client
-  (ann, bo) = (hire(olive, "ann", "host"), hire(olive, "bo", "host"))
-  office = Office {
-    olive,
-    rita,
-    ann,
-    bo,
-    readers: Map.of(doors, door => (Text(door), new_reader(olive, door))),
-  }
-
-  expect office.give_badge(office.ann.id, "ann").status() == 204
-  expect office.give_badge(office.bo.id, "bo").status() == 204
-  office
-}
-
-fn new_reader(admin: TestClient, door: Str) -> TestClient {
-  reader_with(door, admin.post("/doors/{door}/key", ""))
-}
-
-fn reader_with(door: Str, issued: Reply) -> TestClient {
-  as_user("{door} reader").with_header("authorization", "Bearer {issued.text_at("key")}")
-}
-
-fn swipe_body(badge: Str, direction: Str) -> Text {
-  json.object().put("badge", badge).put("direction", direction).finish()
-}
-
-fn Office.swipe(self, badge: Str, door: Str, direction: Str) -> Reply {
-  reader = @readers.get(door) else panic("the plan has no such door")
-  reader.post("/swipes", swipe_body(badge, direction))
-}
-
-// These two return the reason for the door's answer.
-fn Office.enter(self, badge: Str, door: Str) -> Text {
-  @swipe(badge, door, "inward").text_at("reason")
-}
-
-fn Office.leave(self, badge: Str, door: Str) -> Text {
-  @swipe(badge, door, "outward").text_at("reason")
-}
-
-fn Office.give_badge(self, id: Str, badge: Str) -> Reply {
-  @rita.put("/people/{id}/badge", json.object().put("badge", badge).finish())
-}
-
-fn new_pass(name: Str, host: Str, needs_escort: Bool = true) -> Text {
-  body = json.object().put("name", name).put("badge", name).put("host", host)
-  body.put("needs_escort", needs_escort).finish()
-}
-
-// Returns the id of a pass for a guest of Ann's.
-fn Office.issue(self, name: Str, needs_escort: Bool = true) -> Text {
-  @rita.post("/passes", new_pass(name, @ann.id, needs_escort)).text_at("id")
 }
 
 test "a pass lasts until the office's midnight, unless it's canceled" with scenarios {
@@ -563,25 +452,6 @@ test "when swipes race to save an unsaved exit, it doesn't undo a later entry" w
   })
 }
 
-// Returns a line for each item of a list in the reply. In the pattern, a word such as `$host.name`
-// stands for that field. It has to be there unless the word ends in `?`, and then it may be "-".
-fn lines_of(reply: Reply, list: Str, pattern: Str) -> List<Text> {
-  body = json.parse(reply.body)
-  body.at(list).items().map(item => pattern.words().map(word => fill_in(word, item)).join(" "))
-}
-
-fn fill_in(word: Str, item: json.Node) -> Text {
-  path = word.strip_prefix("$") else return word
-  var value = item
-  for name in path.trim_suffix("?").split('.') { value = value.at(name) }
-  if value.as_bool() is some(flag) { return "{flag}" }
-  if word.ends_with("?") { value.opt_text() else "-" } else { value.text() }
-}
-
-fn places_of(report: Reply) -> List<Text> { lines_of(report, "people", "$name in $area") }
-
-fn Office.roll_call(self) -> List<Text> { places_of(@rita.get("/roll-call")) }
-
 test "a lost badge, an expired pass or a dismissal leaves someone on the roll call once"
     with scenarios {
   with_server(() => {
@@ -643,8 +513,6 @@ test "whatever fails, no answer keeps anyone in, and one that says it's saved is
   })
 }
 
-fn Office.stranded(self) -> List<Text> { places_of(@rita.get("/stranded")) }
-
 test "a guest is stranded while their host is elsewhere or dismissed" with scenarios {
   with_server(() => {
     office = open_office()
@@ -679,12 +547,6 @@ test "a guest whose pass has ended is stranded until they leave" with scenarios 
     expect office.rita.get("/stranded").text_at("people.0.pass") == "expired"
   })
 }
-
-fn offer(by: TestClient, pass: Str, to: Str) -> Reply {
-  by.put("/passes/{pass}/handover", json.object().put("to", to).finish())
-}
-
-fn accept(by: TestClient, pass: Str) -> Reply { by.post("/passes/{pass}/handover/accept", "") }
 
 test "the old host is the escort until a colleague who is with the guest accepts" with scenarios {
   with_server(() => {
@@ -743,27 +605,6 @@ test "when an acceptance races with a new offer, just one of them works" with sc
     host = if accepted == 204 { office.bo.id } else { office.ann.id }
     expect office.rita.get("/passes/{gus}").text_at("host") == host
   })
-}
-
-// outside - lobby - lab - store, with two doors from the lobby to the lab.
-const two_door_plan = `
-  {
-    "areas": {
-      "lobby": {"name": "Lobby", "is_restricted": false},
-      "lab": {"name": "Lab", "is_restricted": true},
-      "store": {"name": "Store", "is_restricted": true}
-    },
-    "doors": {
-      "front": {"inner": "lobby", "outer": "outside"},
-      "north": {"inner": "lab", "outer": "lobby"},
-      "south": {"inner": "lab", "outer": "lobby"},
-      "store-door": {"inner": "store", "outer": "lab"}
-    }
-  }
-  `
-
-fn open_two_door_office() -> Office {
-  open_office_with(two_door_plan, ["front", "north", "south", "store-door"])
 }
 
 fn next_second() -> Moment { Moment.from_seconds(Clock.now().seconds() + 1) }
@@ -979,40 +820,6 @@ test "each swipe is decided and recorded afresh, even if it repeats an idempoten
   })
 }
 
-const current = "/evacuations/current"
-
-fn start_evacuation(by: TestClient) -> Reply { by.post("/evacuations", "") }
-
-// Bo is in the lobby, and Ann is in the lab with her guest Gus. Cy and Rita are outside.
-data Drill { office: Office, cy: Colleague, gus: Text }
-
-fn set_up_drill() -> Drill {
-  office = open_two_door_office()
-  (cy, gus) = (hire(office.olive, "cy", "host"), office.issue("gus"))
-  expect office.give_badge(cy.id, "cy").status() == 204
-  expect office.enter("bo", "front") == "allowed"
-  for badge in ["ann", "gus"] { expect office.enter(badge, "north") == "allowed" }
-  Drill { office, cy, gus }
-}
-
-fn start_drill() -> Drill {
-  drill = set_up_drill()
-  expect start_evacuation(drill.cy.client).status() == 201
-  drill
-}
-
-fn statuses_of(evacuation: Reply) -> List<Text> {
-  lines_of(evacuation, "people", "$name $status in $area")
-}
-
-fn counts_of(evacuation: Reply) -> (Int, Int) {
-  (evacuation.int_at("missing"), evacuation.int_at("safe"))
-}
-
-fn Drill.read(self) -> Reply { @cy.client.get(current) }
-
-fn Drill.lines(self) -> List<Text> { statuses_of(@read()) }
-
 test "any employee starts an evacuation, which lists the roll call as missing" with scenarios {
   with_server(() => {
     drill = set_up_drill()
@@ -1084,17 +891,6 @@ test "of two who start an evacuation at once one succeeds, and it lists whoever 
     expect counts_of(drill.read()) == (4, 0)
   })
 }
-
-fn tick(by: TestClient, person: Str) -> Reply { by.put("{current}/safe/{person}", "") }
-
-fn undo_tick(by: TestClient, person: Str) -> Reply { by.delete("{current}/safe/{person}") }
-
-// Cy does the ticking.
-fn Drill.tick_off(self, people: [Text]) {
-  for person in people { expect tick(@cy.client, person).status() == 204 }
-}
-
-fn Drill.all_three(self) -> List<Text> { [@office.ann.id, @office.bo.id, @gus] }
 
 test "the first tick stands, changes nothing on the roll call, and outlasts a restart"
     with scenarios {
@@ -1234,10 +1030,6 @@ test "a safe colleague can't accept a guest who needs an escort there" with scen
   })
 }
 
-const force = `{"force": true}`
-
-fn close(by: TestClient, body: Str = "") -> Reply { by.post("{current}/close", body) }
-
 test "a forced closing leaves the missing where they are, and is kept for the fire log"
     with scenarios {
   with_server(() => {
@@ -1370,20 +1162,6 @@ test "a change to an evacuation that can't be saved changes nothing, and the way
   })
 }
 
-// They badge outward at each of these doors while the disk is failing.
-fn Office.leave_unsaved(self, badge: Str, doors: [Str]) {
-  set_disk_fault(:error)
-  for door in doors {
-    expect @swipe(badge, door, "outward").json_at("is_saved") == "false"
-  }
-
-  set_disk_fault(:ok)
-  wait(1m)
-}
-
-// Any swipe saves the unsaved exits.
-fn Office.save_exits(self) { expect @enter("stranger", "front") == "unknown_badge" }
-
 test "an unsaved exit to an area ends an earlier tick at once, whatever follows it" with scenarios {
   with_server(() => {
     drill = start_drill()
@@ -1494,8 +1272,6 @@ test "an unsaved exit lists whoever it had inside during the evacuation, and nob
   })
 }
 
-fn Office.sign_out(self, id: Str) { expect sign_out(@rita, id).status() == 204 }
-
 test "an unsaved exit counts though an earlier one to outside was saved after it" with scenarios {
   with_server(() => {
     office = open_two_door_office()
@@ -1596,12 +1372,6 @@ test "an exit moves only the badge's holder, though its next holder is waiting t
     office.save_exits()
     expect office.roll_call() == ["ann in lobby"]
   })
-}
-
-fn stall_disk(length: Duration) {
-  set_disk_fault(:slow(length))
-  wait(length)
-  set_disk_fault(:ok)
 }
 
 // An evacuation of 600 guests and Gus, all in the lobby. Returns their ids, with his last.
@@ -1824,30 +1594,9 @@ test "a tick that's pipelined behind a stalled call doesn't outlast a later swip
   })
 }
 
-fn cancel(by: TestClient, pass: Str) -> Reply { by.post("/passes/{pass}/cancel", "") }
-
-fn check_out(by: TestClient, pass: Str) -> Reply { by.post("/passes/{pass}/check-out", "") }
-
-fn sign_out(by: TestClient, id: Str) -> Reply { by.post("/people/{id}/sign-out", "") }
-
-fn take_badge(by: TestClient, id: Str) -> Reply { by.delete("/people/{id}/badge") }
-
-fn forget(by: TestClient, pass: Str) -> Reply { by.post("/passes/{pass}/forget", "") }
-
-fn Office.check_out(self, pass: Str) { expect check_out(@rita, pass).status() == 204 }
-
 fn Office.check_out_and_forget(self, pass: Str) {
   @check_out(pass)
   expect forget(@rita, pass).status() == 204
-}
-
-fn Office.name_on(self, pass: Str) -> Text { @rita.get("/passes/{pass}").text_at("name") }
-
-// Returns the id of a pass for a guest of Ann's, who has badged into the lobby.
-fn Office.welcome(self, name: Str) -> Text {
-  pass = @issue(name)
-  expect @enter(name, "front") == "allowed"
-  pass
 }
 
 // Returns the reply's body, with "Former guest" in place of Gus's name.
@@ -2081,23 +1830,7 @@ test "a forgotten name leaves the files within a day, or two after a key, and wa
   })
 }
 
-// Returns the id of the employee who has this login.
-fn id_of(client: TestClient, login: Str) -> Text {
-  staff = client.get("/staff")
-  for at in 0..staff.int_at("staff.size") {
-    if staff.text_at("staff.{at}.login") == login { return staff.text_at("staff.{at}.id") }
-  }
-
-  panic("nobody has that login")
-}
-
 fn roles(client: TestClient) -> List<Text> { lines_of(client.get("/staff"), "staff", "$role") }
-
-fn dismiss(admin: TestClient, id: Str) -> Reply { admin.post("/staff/{id}/dismiss", "") }
-
-fn reinstate(admin: TestClient, id: Str) -> Reply { admin.post("/staff/{id}/reinstate", "") }
-
-fn invite_again(admin: TestClient, id: Str) -> Reply { admin.post("/staff/{id}/invitation", "") }
 
 fn restart_naming(name: Str) {
   start(["ADMIN_NAME={name}", "ADMIN_PASSWORD={name} password"])
@@ -2468,19 +2201,6 @@ fn Twins.client(self, caller: Caller) -> TestClient {
 fn Twins.agree(edit self, reply: Reply, expected: Str) {
   @answers.add(expected)
   expect_answer(reply, expected)
-}
-
-// `expected` is "ok", a door's reason, or an error's code or status.
-fn expect_answer(reply: Reply, expected: Str) {
-  match reply.status() {
-    200 => {
-      opens = expected is "allowed" | "way_out"
-      expect reply.body == "\{\"open\":{opens},\"reason\":\"{expected}\",\"is_saved\":true}"
-    }
-    201 | 204 => expect expected == "ok"
-    else => expect expected
-      == if expected.to_int() is none { reply.text_at("error") } else { "{reply.status()}" }
-  }
 }
 
 fn Twins.swipe(edit self, badge: Badge, way: Way) {
