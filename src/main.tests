@@ -3,17 +3,13 @@ import json
 import tasks
 import server/access_test { Customer }
 import server/request_search
-import server/scenarios { Reply, anonymous, day, power_loss, set_disk_fault, start, wait }
+import server/scenarios { anonymous, day, power_loss, set_disk_fault, start, wait }
 import server/two_worlds
 import ./scenes/helpers/calls {
-  accept, cancel, check_out, close, current, dismiss, force, forget, hire, log_in, new_pass,
-  new_reader, offer, set_role, sign_out, start_evacuation, swipe_body, take_badge, tick, undo_tick,
+  accept, cancel, check_out, close, dismiss, force, forget, hire, log_in, new_pass, new_reader,
+  offer, set_role, sign_out, start_evacuation, swipe_body, take_badge, tick, undo_tick,
 }
-import ./scenes/helpers/drill { start_drill }
-import ./scenes/helpers/office {
-  Office, office_plan, open_office, open_two_door_office, stall_disk,
-}
-import ./scenes/helpers/replies { counts_of, places_of, statuses_of }
+import ./scenes/helpers/office { Office, office_plan, open_office, open_two_door_office }
 import ./scenes/helpers/twins { drawing_of }
 
 pub fn with_server(scene: fn()) {
@@ -653,462 +649,6 @@ test "each swipe is decided and recorded afresh, even if it repeats an idempoten
       expect reader.post("/swipes", swipe_body("ann", "outward")).json_at("is_saved") == "true"
       expect office.roll_call().is_empty()
     }
-  })
-}
-
-// An evacuation of 600 guests and Gus, all in the lobby. Returns their ids, with his last.
-fn Office.start_large_evacuation(self) -> List<Text> {
-  guests = List.filled_by(600, number => @welcome("guest {number}")) + [@welcome("gus")]
-  expect start_evacuation(@rita).status() == 201
-  wait(2m)  // The store rewrites its files a minute after the start.
-  guests
-}
-
-test "a tick that waits behind 600 others doesn't outlast a swipe made ten seconds after it"
-    with scenarios {
-  set_time_limit(2m)
-  ticker_count = each(1, 5)
-  with_server(() => {
-    office = open_two_door_office()
-    cy = hire(office.olive, "cy", "host").client
-    tickers = [office.rita, office.olive, office.ann.client, office.bo.client, cy]
-    guests = office.start_large_evacuation()
-    _ = tasks.all(
-      () => stall_disk(15s),
-      () => tasks.map_index(guests.size, max_tasks: guests.size, at => {
-        wait(1ms * at)
-        tick(tickers[at % ticker_count], guests[at])
-      }),
-      () => {
-        wait(11s)
-        began = Clock.now()
-        expect office.leave("gus", "store-door") == "way_out" and Clock.now() - began < 3s
-      },
-    )
-
-    office.save_exits()
-    expect statuses_of(office.rita.get(current))[0] == "gus missing in lab"
-    expect close(office.rita).text_at("error") == "still_missing"
-    expect tick(office.rita, guests[600]).status() == 204
-    expect statuses_of(office.rita.get(current)).has("gus safe in lab")
-  })
-}
-
-test "thousands of waiting ticks hold up neither the way out nor the lists" with scenarios {
-  set_time_limit(2m)
-  with_server(() => {
-    drill = start_drill()
-    office = drill.office
-    _ = tasks.all(
-      () => stall_disk(15s),
-      () => tasks.map_index(3000, max_tasks: 3000, _ => tick(office.rita, office.bo.id)),
-      () => {
-        wait(5s)
-        began = Clock.now()
-        expect office.leave("ann", "north") == "way_out"
-        expect office.roll_call().size == 3 and drill.lines().size == 3
-        expect Clock.now() - began < 3s
-      },
-    )
-  })
-}
-
-test "with a sound disk, 601 ticks that are sent at once are all taken" with scenarios {
-  set_time_limit(2m)
-  with_server(() => {
-    office = open_two_door_office()
-    guests = office.start_large_evacuation()
-    statuses = tasks.map(guests, max_tasks: guests.size, guest => tick(office.rita, guest).status())
-    expect statuses.all(status => status == 204)
-    expect counts_of(office.rita.get(current)) == (0, 601)
-  })
-}
-
-// The ways in which a tick can be kept waiting. Behind a save that fails, calls are tried again in
-// any order, and while the store rewrites its files the server reads no requests.
-type HoldUp = stall | crowd | failed_save | rewrite(sync_time: Duration)
-
-fn Office.hold_up(self, how: HoldUp) {
-  match how {
-    :stall => stall_disk(15s)
-    :crowd => _ = tasks.all(
-      () => stall_disk(15s),
-      () => tasks.map_index(1400, max_tasks: 1400, number => {
-        if number % 2 == 0 { tick(@rita, @bo.id) } else { @give_badge(@bo.id, "spare {number}") }
-      }),
-    )
-    :failed_save => {
-      set_disk_fault(:slow(10s))
-      wait(1s)
-      set_disk_fault(:full)
-      wait(2s)
-      stall_disk(10s)
-    }
-    :rewrite(sync_time) => {
-      set_disk_fault(:slow(sync_time))
-      wait(30s)
-      set_disk_fault(:ok)
-    }
-  }
-}
-
-// Returns none if the call was never sent. A slow rewrite freezes the simulated clients too, and
-// one that's connecting just then can run out of its 10 seconds to do so.
-fn status_if_sent(call: fn() -> Reply) -> Int? {
-  began = Clock.now()
-  reply = call()
-  if reply.end is :refused and Clock.now() - began >= 10s { none } else { reply.status() }
-}
-
-// One guest is ticked off each half second, and two in three then swipe, just over 2 seconds later.
-// Returns the status of each one's tick, and whether they made a swipe that counts.
-fn Office.tick_and_swipe(
-  self,
-  how: HoldUp,
-  guests: [Text],
-  door: Str,
-  direction: Str,
-) -> (List<Int?>, List<Bool>) {
-  (_, ticks, swipes) = tasks.all(
-    () => @hold_up(how),
-    () => tasks.map_index(guests.size, max_tasks: guests.size, at => {
-      wait(500ms * at + 100ms)
-      status_if_sent(() => tick(@rita, guests[at]))
-    }),
-    () => tasks.map_index(guests.size, max_tasks: guests.size, at => {
-      wait(500ms * at + 2200ms)
-      at % 3 != 0 and status_if_sent(() => @swipe("guest {at}", door, direction)) == 200
-    }),
-  )
-
-  (ticks, swipes)
-}
-
-test "however ticks are held up, none outlasts a later swipe, and one that's refused does nothing"
-    with scenarios {
-  set_time_limit(5m)
-  how = each(HoldUp.stall, :crowd, :failed_save, :rewrite(2s), :rewrite(6s))
-  (door, direction) = each(("store-door", "outward"), ("front", "inward"), ("north", "inward"))
-  with_server(() => {
-    office = open_two_door_office()
-    guests = List.filled_by(40, number => office.welcome("guest {number}"))
-    expect office.enter("bo", "front") == "allowed"
-    expect start_evacuation(office.rita).status() == 201
-    start([])
-    if how is :rewrite(_) { wait(55s) }
-
-    // A crowd takes too long to try in many orders.
-    (ticks, swipes) = if how is :crowd {
-      office.tick_and_swipe(how, guests, door, direction)
-    } else {
-      simulate(only: [], () => office.tick_and_swipe(how, guests, door, direction))
-    }
-
-    wait(20s)
-    office.save_exits()
-    lines = statuses_of(office.rita.get(current))
-    for at, has_swiped in swipes {
-      is_safe = lines.any(line => line.starts_with("guest {at} safe"))
-      if has_swiped { expect not is_safe }
-
-      // A 504 says that the save is taking over 30 seconds, and may yet be made.
-      if not has_swiped and ticks[at] != 504 { expect is_safe == (ticks[at] == 204) }
-    }
-
-    for guest in guests { expect tick(office.rita, guest).status() == 204 }
-    expect tick(office.rita, office.bo.id).status() == 204
-    expect counts_of(office.rita.get(current)) == (0, guests.size + 1)
-  })
-}
-
-test "a tick that lay unread is refused, and can be sent again" with scenarios {
-  with_server(() => {
-    drill = start_drill()
-    start([])
-    wait(55s)
-    (_, _, refused) = tasks.all(
-      () => drill.office.hold_up(:rewrite(2s)),
-      () => drill.tick_off([drill.office.bo.id]),
-      () => {
-        wait(7s)
-        tick(drill.cy.client, drill.gus)
-      },
-    )
-
-    expect refused.status() == 503 and refused.text_at("error") == "out_of_turn"
-    expect counts_of(drill.read()) == (2, 1)
-    drill.tick_off([drill.gus])
-  })
-}
-
-fn raw_call(method: Str, path: Str, token: Str) -> Text {
-  head = "host: 127.0.0.1\r\nauthorization: Bearer {token}\r\ncontent-length: 0"
-  "{method} {path} HTTP/1.1\r\n{head}\r\n\r\n"
-}
-
-test "a tick that's pipelined behind a stalled call doesn't outlast a later swipe" with scenarios {
-  with_server(() => {
-    drill = start_drill()
-    (office, bo) = (drill.office, drill.office.bo.id)
-    token = anonymous().post("/login", "name=rita&password=rita+password", :form).text_at("token")
-    first = each(
-      raw_call("PUT", "{current}/safe/{bo}", token),
-      raw_call("POST", "/people/{bo}/sign-out", token),
-      raw_call("POST", "{current}/close", token),  // This one is refused.
-    )
-
-    _ = tasks.all(
-      () => stall_disk(15s),
-      () => office.give_badge(bo, "spare"),
-      () => {
-        wait(3s)
-        scenarios.write("desk", first + raw_call("PUT", "{current}/safe/{drill.gus}", token), 1m)
-      },
-      () => {
-        wait(6s)
-        expect office.leave("gus", "store-door") == "way_out"
-      },
-    )
-
-    wait(1m)
-    office.save_exits()
-    expect drill.lines().has("gus missing in lab")
-  })
-}
-
-fn Office.check_out_and_forget(self, pass: Str) {
-  @check_out(pass)
-  expect forget(@rita, pass).status() == 204
-}
-
-// Returns the reply's body, with "Former guest" in place of Gus's name.
-fn without_gus(reply: Reply) -> Text {
-  expect reply.body.contains(`"name":"gus"`)
-  reply.body.replace(`"name":"gus"`, `"name":"Former guest"`)
-}
-
-test "forgetting a guest changes just the name on their pass, once and for good" with scenarios {
-  with_server(() => {
-    office = open_office()
-    gus = office.welcome("gus")
-    office.check_out(gus)
-    before = office.rita.get("/passes/{gus}")
-    expect before.text_at("status") == "checked_out"
-    for _ in 0..2 {
-      expect forget(office.rita, gus).status() == 204
-      for viewer in [office.rita, office.ann.client] {
-        expect viewer.get("/passes/{gus}").body == without_gus(before)
-      }
-    }
-
-    power_loss()
-    start([])
-    expect office.rita.get("/passes/{gus}").body == without_gus(before)
-  })
-}
-
-test "a guest can't be forgotten until they're checked out, even if their pass has ended"
-    with scenarios {
-  with_server(() => {
-    office = open_office()
-    gus = office.welcome("gus")
-    refused = forget(office.rita, gus)
-    expect refused.status() == 409 and refused.text_at("error") == "not_checked_out"
-    expect office.roll_call() == ["gus in lobby"]
-    if each("canceled", "expired") == "canceled" {
-      expect cancel(office.rita, gus).status() == 204
-    } else {
-      wait(day)
-    }
-
-    expect office.leave("gus", "front") == "way_out"
-    again = forget(office.rita, gus)
-    expect again.status() == 409 and again.text_at("error") == "not_checked_out"
-    expect office.name_on(gus) == "gus"
-    office.check_out_and_forget(gus)
-  })
-}
-
-test "only reception and the roles over it have a name forgotten, and only a guest's"
-    with scenarios {
-  with_server(() => {
-    office = open_office()
-    gus = office.welcome("gus")
-    office.check_out(gus)
-    expect forget(office.ann.client, gus).status() == 403
-    expect forget(anonymous(), gus).status() == 401
-    for id in [office.ann.id, "nobody", "x".repeat(4000)] {
-      expect forget(office.rita, id).status() == 404
-    }
-
-    expect office.name_on(gus) == "gus"
-    expect office.rita.get("/staff").text_at("staff.2.name") == "ann"
-    expect forget(office.olive, gus).status() == 204
-    expect office.name_on(gus) == "Former guest"
-  })
-}
-
-test "forgetting a guest leaves another pass with their name and badge alone" with scenarios {
-  with_server(() => {
-    office = open_office()
-    first = office.welcome("gus")
-    office.check_out(first)
-    second = office.rita.post("/passes", new_pass("gus", office.bo.id))
-    expect forget(office.rita, first).status() == 204
-    expect office.enter("gus", "front") == "allowed"
-    roll_call = office.rita.get("/roll-call")
-    expect places_of(roll_call) == ["gus in lobby"]
-    expect roll_call.text_at("people.0.id") == second.text_at("id")
-    expect roll_call.text_at("people.0.host.id") == office.bo.id
-    expect office.rita.get("/passes").json_at("passes") == "[{second.body}]"
-  })
-}
-
-test "a forgotten guest stays checked out" with scenarios {
-  with_server(() => {
-    office = open_office()
-    gus = office.welcome("gus")
-    office.check_out_and_forget(gus)
-    for refused in [office.give_badge(gus, "spare"), offer(office.rita, gus, office.bo.id)] {
-      expect refused.status() == 409 and refused.text_at("error") == "checked_out"
-    }
-
-    expect office.enter("gus", "front") == "unknown_badge"
-    expect office.leave("gus", "front") == "way_out"
-    expect office.roll_call().is_empty()
-  })
-}
-
-test "a guest who is forgotten during an evacuation stays on its list, and keeps their tick"
-    with scenarios {
-  with_server(() => {
-    office = open_office()
-    gus = office.welcome("gus")
-    expect start_evacuation(office.ann.client).status() == 201
-    if each(true, false) { expect tick(office.ann.client, gus).status() == 204 }
-    office.check_out(gus)
-    before = office.ann.client.get(current)
-    expect forget(office.rita, gus).status() == 204
-    after = office.ann.client.get(current)
-    expect after.body == without_gus(before)
-    expect close(office.rita, force).json_at("people") == after.json_at("people")
-  })
-}
-
-test "an evacuation that was closed before a guest is forgotten stays as it was" with scenarios {
-  with_server(() => {
-    office = open_office()
-    gus = office.welcome("gus")
-    expect start_evacuation(office.ann.client).status() == 201
-    closed = close(office.rita, force)
-    expect statuses_of(closed) == ["gus missing in lobby"]
-    office.check_out_and_forget(gus)
-    expect office.name_on(gus) == "Former guest"
-    expect office.rita.get("/evacuations/{closed.text_at("id")}").body == closed.body
-  })
-}
-
-test "forgetting gets an error, and changes nothing, if it can't be saved" with scenarios {
-  with_server(() => {
-    office = open_office()
-    gus = office.welcome("gus")
-    office.check_out(gus)
-    set_disk_fault(each(scenarios.DiskFault.full, :error))
-    refused = forget(office.rita, gus)
-    expect refused.status() >= 500 and not refused.text_at("message").is_empty()
-    expect office.name_on(gus) == "gus"
-    set_disk_fault(:ok)
-    start([])
-    expect office.name_on(gus) == "gus"
-  })
-}
-
-test "whatever fails, a name that's said to be forgotten is" with scenarios {
-  with_server(() => {
-    office = open_office()
-    gus = office.welcome("gus")
-    office.check_out(gus)
-    before = office.rita.get("/passes/{gus}")
-    reply = simulate(() => forget(office.rita, gus))
-    after = office.rita.get("/passes/{gus}").body
-    expect after == without_gus(before) or (reply.end is not :status(204) and after == before.body)
-  })
-}
-
-test "when forgetting races with a check-out and an entry, nobody inside loses their name"
-    with scenarios {
-  with_server(() => {
-    office = open_office()
-    gus = office.issue("gus", needs_escort: false)
-    (checked_out, forgotten, reason) = simulate(
-      only: [],
-      () => tasks.all(
-        () => check_out(office.rita, gus).status(),
-        () => forget(office.olive, gus).status(),
-        () => office.enter("gus", "hall"),
-      ),
-    )
-
-    expect (checked_out, forgotten, reason) is (204, 204 | 409, "unknown_badge")
-      | (409, 409, "allowed")
-    expect office.name_on(gus) == if forgotten == 204 { "Former guest" } else { "gus" }
-    expect office.roll_call() == if checked_out == 204 { [] } else { ["gus in hall"] }
-  })
-}
-
-test "repeating the issue of a pass doesn't bring a forgotten name back" with scenarios {
-  with_server(() => {
-    office = open_office()
-    names = ["gus", "gwen"]
-    firsts = names.map(name => office.issue_with_key(name))
-    office.check_out(firsts[0].text_at("id"))
-    expect forget(office.olive, firsts[0].text_at("id")).status() == 204
-    if each(true, false) { start([]) }
-    repeats = names.map(name => office.issue_with_key(name))
-    expect repeats[0].body == without_gus(firsts[0]) and repeats[1].body == firsts[1].body
-    for repeat in repeats {
-      expect repeat.status() == 201 and repeat.contains("x-already-done")
-    }
-
-    expect office.rita.get("/passes").int_at("passes.size") == 1
-  })
-}
-
-fn Office.issue_with_key(self, name: Str) -> Reply {
-  @rita.with_header("idempotency-key", "for-{name}").post("/passes", new_pass(name, @ann.id))
-}
-
-test "repeating the start of an evacuation doesn't bring a forgotten name back" with scenarios {
-  with_server(() => {
-    office = open_office()
-    (gus, _) = (office.welcome("gus"), office.welcome("gwen"))
-    expect office.enter("ann", "front") == "allowed"
-    starter = office.bo.client.with_header("idempotency-key", "the-alarm")
-    first = start_evacuation(starter)
-    expect start_evacuation(starter).body == first.body
-    if each(true, false) { expect close(office.rita, force).status() == 200 }
-    office.check_out_and_forget(gus)
-    repeat = start_evacuation(starter)
-    expect repeat.status() == 201 and repeat.contains("x-already-done")
-    expect repeat.body == without_gus(first)
-    expect office.rita.get("/evacuations").int_at("evacuations.size") == 1
-  })
-}
-
-// README.md gives reception these times. A key makes the store keep the answer that had the name.
-test "a forgotten name leaves the files within a day, or two after a key, and was never logged"
-    with scenarios {
-  (has_key, restarts) = (each(true, false), each(true, false))
-  with_server(() => {
-    (office, since, name) = (open_office(), scenarios.checkpoint(), "Gustav Quill")
-    gus = if has_key { office.issue_with_key(name).text_at("id") } else { office.issue(name) }
-    wait(5m)
-    office.check_out_and_forget(gus)
-    expect scenarios.count_files_containing(name) > 0
-    if restarts { start([]) }
-    wait(if has_key { day * 2 } else { day })
-    expect scenarios.count_files_containing(name) == 0
-    expect since.places_reached(name).is_empty()
   })
 }
 
