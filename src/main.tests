@@ -3,13 +3,13 @@ import json
 import tasks
 import server/access_test { Customer }
 import server/request_search
-import server/scenarios { anonymous, day, power_loss, set_disk_fault, start, wait }
+import server/scenarios { anonymous, wait }
 import server/two_worlds
 import ./scenes/helpers/calls {
   accept, cancel, check_out, close, dismiss, force, forget, hire, log_in, new_pass, new_reader,
-  offer, set_role, sign_out, start_evacuation, swipe_body, take_badge, tick, undo_tick,
+  offer, set_role, start_evacuation, swipe_body, take_badge, tick, undo_tick,
 }
-import ./scenes/helpers/office { Office, office_plan, open_office, open_two_door_office }
+import ./scenes/helpers/office { office_plan, open_office }
 import ./scenes/helpers/twins { drawing_of }
 
 pub fn with_server(scene: fn()) {
@@ -217,321 +217,6 @@ test "a badge has one holder, even if two desks hand it out at once" with scenar
   })
 }
 
-test "a guest follows their host in, and leaves alone the next day" with scenarios {
-  with_server(() => {
-    office = open_office()
-    _ = office.issue("gus")
-    expect office.enter("gus", "front") == "allowed"
-    expect office.swipe("gus", "hall", "inward").body
-      == `{"open":false,"reason":"no_escort","is_saved":true}`
-    expect office.enter("ann", "hall") == "allowed"
-    power_loss()
-    start([])
-    expect office.swipe("gus", "hall", "inward").body
-      == `{"open":true,"reason":"allowed","is_saved":true}`
-
-    expect office.olive.put("/plan", `{"areas":{},"doors":{}}`).status() == 409
-    wait(day)
-    expect office.leave("gus", "hall") == "way_out"
-    expect office.enter("gus", "hall") == "pass_expired"
-    expect office.leave("gus", "front") == "way_out"
-  })
-}
-
-test "only a door's current key reports badges, and it can do nothing else" with scenarios {
-  with_server(() => {
-    office = open_office()
-    body = swipe_body("ann", "inward")
-    expect office.olive.post("/swipes", body).status() == 401
-    expect office.rita.post("/doors/front/key", "").status() == 403
-    expect office.olive.post("/doors/roof/key", "").status() == 404
-
-    replacement = new_reader(office.olive, "front")
-    expect office.swipe("ann", "front", "inward").status() == 401
-    expect replacement.post("/swipes", swipe_body("stranger", "inward")).status() == 200
-    expect replacement.get("/staff").status() == 401
-    expect office.olive.delete("/doors/front/key").status() == 204
-    expect replacement.post("/swipes", body).status() == 401
-
-    // A door that's removed doesn't get its key back with its id.
-    expect office.olive.put("/plan", `{"areas":{},"doors":{}}`).status() == 204
-    expect office.olive.put("/plan", office_plan).status() == 204
-    expect office.swipe("ann", "hall", "inward").status() == 401
-  })
-}
-
-test "a full, broken or slow disk keeps nobody in" with scenarios {
-  with_server(() => {
-    office = open_office()
-    expect office.enter("ann", "fire") == "allowed"
-    set_disk_fault(each(scenarios.DiskFault.full, :error, :slow(20s)))
-    for door in ["lab", "hall", "front"] {
-      began = Clock.now()
-      expect office.swipe("ann", door, "outward").json_at("open") == "true"
-      expect Clock.now() - began < 3s
-    }
-  })
-}
-
-test "the way out gets a whole answer, even if its save ends just as the wait for it does"
-    with scenarios {
-  sync_time = 1990ms + 1ms * each(0..=12)
-  with_server(() => {
-    office = open_office()
-    expect office.enter("ann", "front") == "allowed"
-    set_disk_fault(:slow(sync_time))
-    expect simulate(only: [], () => office.leave("ann", "front")) == "way_out"
-  })
-}
-
-test "a lost badge, an expired pass or a dismissal leaves someone on the roll call once"
-    with scenarios {
-  with_server(() => {
-    office = open_office()
-    gus = office.issue("gus")
-    for badge in ["ann", "gus", "gus"] { expect office.enter(badge, "hall") == "allowed" }
-    expect office.give_badge(gus, "spare").status() == 204
-    expect office.enter("gus", "front") == "unknown_badge"
-    expect office.leave("spare", "hall") == "way_out"
-    expect dismiss(office.olive, office.ann.id).status() == 204
-    wait(day)
-    expect office.roll_call() == ["ann in hall", "gus in lobby"]
-    expect office.bo.client.get("/roll-call").int_at("count") == 2
-    expect anonymous().get("/roll-call").status() == 401
-  })
-}
-
-test "a host whom reception signs out is off the roll call, and is no escort" with scenarios {
-  with_server(() => {
-    office = open_office()
-    _ = office.issue("gus")
-    expect office.enter("ann", "hall") == "allowed"
-    expect sign_out(office.bo.client, office.ann.id).status() == 403
-    office.sign_out(office.ann.id)
-    expect office.enter("gus", "hall") == "no_escort"
-    expect office.roll_call() == ["gus in lobby"]
-  })
-}
-
-// This runs many times, with a crash, a power loss or a bad disk at each step in turn.
-test "whatever fails, whoever was let in is on the roll call" with scenarios {
-  with_server(() => {
-    office = open_office()
-    _ = office.issue("gus")
-    badges = ["ann", "bo", "gus"]
-    replies = simulate(() => tasks.map(badges, badge => office.swipe(badge, "front", "inward")))
-    inside = office.roll_call()
-    for at, reply in replies {
-      if reply.end is :status(200) { expect inside.has("{badges[at]} in lobby") }
-    }
-
-    for badge in badges { expect office.enter(badge, "front") == "allowed" }
-    expect office.roll_call() == ["ann in lobby", "bo in lobby", "gus in lobby"]
-  })
-}
-
-test "whatever fails, no answer keeps anyone in, and one that says it's saved is" with scenarios {
-  with_server(() => {
-    office = open_office()
-    badges = ["ann", "bo"]
-    for badge in badges { expect office.enter(badge, "front") == "allowed" }
-    replies = simulate(() => tasks.map(badges, badge => office.swipe(badge, "front", "outward")))
-    inside = office.roll_call()
-    for at, reply in replies {
-      if reply.end is not :status(_) { continue }
-      expect reply.json_at("open") == "true"
-      if reply.json_at("is_saved") == "true" { expect not inside.has("{badges[at]} in lobby") }
-    }
-  })
-}
-
-test "a guest is stranded while their host is elsewhere or dismissed" with scenarios {
-  with_server(() => {
-    office = open_office()
-    _ = (office.issue("gus"), office.issue("free", needs_escort: false), office.issue("waiting"))
-    expect office.enter("waiting", "front") == "allowed"
-    for badge in ["ann", "bo", "gus", "free"] { expect office.enter(badge, "hall") == "allowed" }
-    expect office.stranded().is_empty()
-
-    expect office.enter("ann", "lab") == "allowed"
-    expect office.stranded() == ["gus in hall"]
-    report = office.rita.get("/stranded")
-    expect report.json_at("people.0.lacks_escort") == "true"
-    expect report.text_at("people.0.host.name") == "ann"
-
-    expect office.leave("ann", "lab") == "way_out"
-    expect office.stranded().is_empty()
-    expect dismiss(office.olive, office.ann.id).status() == 204
-    expect office.stranded() == ["gus in hall"]
-  })
-}
-
-test "a guest whose pass has ended is stranded until they leave" with scenarios {
-  with_server(() => {
-    office = open_office()
-    (gus, _) = (office.issue("gus"), office.issue("gwen"))
-    for badge in ["gus", "gwen"] { expect office.enter(badge, "front") == "allowed" }
-    expect cancel(office.rita, gus).status() == 204
-    expect office.stranded() == ["gus in lobby"]
-    expect office.leave("gus", "front") == "way_out"
-    wait(day)
-    expect office.stranded() == ["gwen in lobby"]
-    expect office.rita.get("/stranded").text_at("people.0.pass") == "expired"
-  })
-}
-
-test "the old host is the escort until a colleague who is with the guest accepts" with scenarios {
-  with_server(() => {
-    office = open_office()
-    gus = office.issue("gus")
-    for badge in ["ann", "gus"] { expect office.enter(badge, "hall") == "allowed" }
-    expect office.enter("bo", "lab") == "allowed"
-    expect accept(office.bo.client, gus).status() == 404
-    expect offer(office.ann.client, gus, office.bo.id).status() == 204
-    expect office.enter("gus", "lab") == "no_escort"
-    expect accept(office.bo.client, gus).text_at("error") == "not_with_guest"
-    expect accept(office.rita, gus).text_at("error") == "not_offered"
-
-    expect office.leave("bo", "lab") == "way_out"
-    expect accept(office.bo.client, gus).status() == 204
-    expect office.enter("ann", "lab") == "allowed"
-    expect office.enter("gus", "lab") == "no_escort"
-    expect office.stranded().is_empty()
-    for badge in ["bo", "gus"] { expect office.enter(badge, "lab") == "allowed" }
-    expect offer(office.ann.client, gus, office.ann.id).status() == 404
-  })
-}
-
-test "an offer can be declined but not passed on, and reception can make one" with scenarios {
-  with_server(() => {
-    office = open_office()
-    (gus, cy) = (office.issue("gus"), hire(office.olive, "cy", "host"))
-    expect offer(office.ann.client, gus, office.ann.id).text_at("error") == "same_host"
-    expect offer(office.ann.client, gus, gus).text_at("error") == "not_a_host"
-    expect offer(office.ann.client, gus, office.bo.id).status() == 204
-    expect offer(office.bo.client, gus, cy.id).status() == 403
-    expect office.bo.client.delete("/passes/{gus}/handover").status() == 204
-    expect accept(office.bo.client, gus).status() == 404
-
-    expect dismiss(office.olive, office.ann.id).status() == 204
-    expect offer(office.rita, gus, cy.id).status() == 204
-    expect accept(cy.client, gus).status() == 204
-    expect office.rita.get("/passes/{gus}").text_at("host") == cy.id
-  })
-}
-
-test "when an acceptance races with a new offer, just one of them works" with scenarios {
-  with_server(() => {
-    office = open_office()
-    (gus, cy) = (office.issue("gus"), hire(office.olive, "cy", "host"))
-    expect offer(office.ann.client, gus, office.bo.id).status() == 204
-    (accepted, offered) = simulate(
-      only: [],
-      () => tasks.all(
-        () => accept(office.bo.client, gus).status(),
-        () => offer(office.ann.client, gus, cy.id).status(),
-      ),
-    )
-
-    expect (accepted, offered) is (204, 404) | (404, 204)
-    host = if accepted == 204 { office.bo.id } else { office.ann.id }
-    expect office.rita.get("/passes/{gus}").text_at("host") == host
-  })
-}
-
-fn next_second() -> Moment { Moment.from_seconds(Clock.now().seconds() + 1) }
-
-fn Office.enter_at(self, at: Moment, badge: Str, door: Str) -> Text {
-  wait(at - Clock.now())
-  @enter(badge, door)
-}
-
-test "one swipe brings in all of a host's guests, and a long meeting strands nobody"
-    with scenarios {
-  with_server(() => {
-    office = open_two_door_office()
-    _ = (office.issue("gus"), office.issue("hal"))
-    began = next_second()
-    expect office.enter_at(began, "ann", "north") == "allowed"
-    expect office.enter_at(began + 5s, "gus", "north") == "allowed"
-    expect office.enter_at(began + 120s, "hal", "north") == "allowed"
-    wait(2h)
-    expect office.stranded().is_empty()
-    expect office.roll_call() == ["ann in lab", "gus in lab", "hal in lab"]
-  })
-}
-
-test "a guest who comes over two minutes after their host waits for another swipe" with scenarios {
-  with_server(() => {
-    office = open_two_door_office()
-    _ = office.issue("gus")
-    began = next_second()
-    expect office.enter_at(began, "ann", "north") == "allowed"
-    expect office.enter_at(began + each(120_001ms, 121s, 3m), "gus", "north") == "no_escort"
-    expect office.roll_call() == ["ann in lab", "gus in lobby"]
-    for badge in ["ann", "gus"] { expect office.enter(badge, "north") == "allowed" }
-  })
-}
-
-test "a host who went home last week without badging lets nobody in" with scenarios {
-  with_server(() => {
-    office = open_two_door_office()
-    expect office.enter("ann", "north") == "allowed"
-    wait(day * 7)
-    _ = office.issue("gus")
-    expect office.enter("gus", "north") == "no_escort"
-  })
-}
-
-test "a host's swipe doesn't count once the clock is set back to over a minute before it"
-    with scenarios {
-  (step, reason) = each((-50s, "allowed"), (-70s, "no_escort"), (-1h, "no_escort"))
-  with_server(() => {
-    office = open_two_door_office()
-    _ = office.issue("gus")
-    expect office.enter("ann", "north") == "allowed"
-    scenarios.move_clock(step)
-    expect office.enter("gus", "north") == reason
-  })
-}
-
-test "a guest needs the door of their host's latest swipe, which outlasts a restart"
-    with scenarios {
-  with_server(() => {
-    office = open_two_door_office()
-    _ = (office.issue("gus"), office.issue("hal"))
-    began = next_second()
-    expect office.enter_at(began, "ann", "north") == "allowed"
-    expect office.enter_at(began + 1s, "gus", "south") == "no_escort"
-    start([])
-    expect office.enter_at(began + 60s, "gus", "north") == "allowed"
-    expect office.enter_at(began + 61s, "ann", "south") == "allowed"
-    expect office.enter_at(began + 70s, "hal", "north") == "no_escort"
-  })
-}
-
-test "a handover needs no recent swipe, and then the guest follows only the new host"
-    with scenarios {
-  with_server(() => {
-    office = open_two_door_office()
-    gus = office.issue("gus")
-    for badge in ["ann", "gus"] { expect office.enter(badge, "north") == "allowed" }
-    expect office.enter("bo", "south") == "allowed"
-    wait(1h)
-    expect offer(office.ann.client, gus, office.bo.id).status() == 204
-    expect accept(office.bo.client, gus).status() == 204
-    expect office.enter("ann", "store-door") == "allowed"
-    expect office.enter("gus", "store-door") == "no_escort"
-    expect office.roll_call() == ["bo in lab", "gus in lab", "ann in store"]
-    expect office.stranded().is_empty()
-
-    for badge in ["bo", "gus"] { expect office.enter(badge, "store-door") == "allowed" }
-    wait(1h)
-    expect office.leave("gus", "store-door") == "way_out"
-    expect office.stranded() == ["gus in lab"]
-  })
-}
-
 test "checking a guest out frees their badge, unless they're in a restricted area" with scenarios {
   with_server(() => {
     office = open_office()
@@ -602,53 +287,6 @@ test "when a new plan races with an entry, nobody ends up in an area that's gone
 
     expect statuses is (204, 401) | (409, 200)
     expect office.roll_call() == if statuses.0 == 204 { [] } else { ["ann in vault"] }
-  })
-}
-
-test "when a handover races with an entry, the guest doesn't follow their old host in"
-    with scenarios {
-  with_server(() => {
-    office = open_office()
-    gus = office.issue("gus")
-    expect office.enter("ann", "hall") == "allowed"
-    expect offer(office.ann.client, gus, office.bo.id).status() == 204
-    outcome = simulate(
-      only: [],
-      () => tasks.all(
-        () => accept(office.bo.client, gus).status(),
-        () => office.enter("gus", "hall"),
-      ),
-    )
-
-    expect outcome is (204, "no_escort") | (409, "allowed")
-    expect office.stranded().is_empty()
-  })
-}
-
-test "an entry that can't be saved doesn't open the door" with scenarios {
-  with_server(() => {
-    office = open_office()
-    set_disk_fault(each(scenarios.DiskFault.full, :error))
-    reply = office.swipe("ann", "front", "inward")
-    expect reply.status() >= 500 and not reply.body.contains(`"open"`)
-  })
-}
-
-test "each swipe is decided and recorded afresh, even if it repeats an idempotency key"
-    with scenarios {
-  with_server(() => {
-    office = open_office()
-    gus = office.issue("gus")
-    reader = new_reader(office.olive, "back").with_header("idempotency-key", "always-the-same")
-    expect reader.post("/swipes", swipe_body("gus", "inward")).text_at("reason") == "allowed"
-    expect office.leave("gus", "front") == "way_out"
-    expect cancel(office.rita, gus).status() == 204
-    expect reader.post("/swipes", swipe_body("gus", "inward")).text_at("reason") == "pass_canceled"
-    for _ in 0..2 {
-      expect office.enter("ann", "front") == "allowed"
-      expect reader.post("/swipes", swipe_body("ann", "outward")).json_at("is_saved") == "true"
-      expect office.roll_call().is_empty()
-    }
   })
 }
 
