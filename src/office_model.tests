@@ -1,6 +1,6 @@
 // A plain model of the office, written from NOTES.md and README.md. It shares no code with the
-// server, and main.tests compares the two. Each action returns what the server should answer: a
-// door's reason, an error's code, or "ok".
+// server, and scenes/helpers/twins.tests compares the two. Each action returns what the server
+// should answer: a door's reason, an error's code, or "ok".
 
 pub type Host = ann | bo
 

@@ -1,6 +1,6 @@
 // A plain model of who may change whose account, written from NOTES.md and README.md. It shares no
-// code with the server, and main.tests compares the two. Each action returns what the server should
-// answer: a status, an error's code, or "ok".
+// code with the server, and scenes/accounts.tests compares the two. Each action returns what the
+// server should answer: a status, an error's code, or "ok".
 
 pub type Login = olive | nora | rita | ann
 
