@@ -41,6 +41,15 @@ test "a password can be changed, or replaced by a new invitation" {
   })
 }
 
+test "an account keeps its latest 20 sessions" {
+  (later_logins, status) = each((19, 200), (20, 401))
+  with_server(() => {
+    first = hire(log_in("olive"), "ann", "host").client
+    for _ in 0..later_logins { expect log_in("ann").get("/roll-call").status() == 200 }
+    expect first.get("/roll-call").status() == status
+  })
+}
+
 test "only an administrator manages staff, and only those of a lower role" {
   with_server(() => {
     olive = log_in("olive")

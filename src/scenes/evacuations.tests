@@ -3,8 +3,11 @@ import json
 import tasks
 import server/scenarios { day, power_loss, set_disk_fault, start, wait }
 import /src/main { with_server }
-import ./helpers/calls { accept, close, force, id_of, offer, start_evacuation, tick, undo_tick }
+import ./helpers/calls {
+  accept, close, current, force, id_of, offer, start_evacuation, tick, undo_tick,
+}
 import ./helpers/drill { set_up_drill, start_drill }
+import ./helpers/office { open_two_door_office }
 import ./helpers/replies { counts_of, statuses_of }
 
 with scenarios
@@ -124,6 +127,20 @@ test "the first tick stands, changes nothing on the roll call, and outlasts a re
     expect office.rita.get("/roll-call").body == roll_call
     start([])
     expect drill.read().body == ticked.body
+  })
+}
+
+test "among the safe, outside is sorted as any other area is" {
+  with_server(() => {
+    office = open_two_door_office()
+    gus = office.welcome("gus")
+    expect office.enter("ann", "store-door") == "allowed"
+    expect office.enter("bo", "front") == "allowed"
+    expect start_evacuation(office.rita).status() == 201
+    expect office.leave("bo", "front") == "way_out"
+    for id in [office.ann.id, office.bo.id, gus] { expect tick(office.rita, id).status() == 204 }
+    expect statuses_of(office.rita.get(current))
+      == ["gus safe in lobby", "bo safe in outside", "ann safe in store"]
   })
 }
 

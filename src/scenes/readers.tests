@@ -2,8 +2,8 @@
 import tasks
 import server/scenarios { set_disk_fault }
 import /src/main { with_server }
-import ./helpers/calls { cancel, new_reader, swipe_body }
-import ./helpers/office { office_plan, open_office }
+import ./helpers/calls { cancel, dismiss, hire, new_reader, swipe_body }
+import ./helpers/office { office_plan, open_office, open_two_door_office }
 
 with scenarios
 
@@ -26,6 +26,19 @@ test "only a door's current key reports badges, and it can do nothing else" {
     expect office.olive.put("/plan", `{"areas":{},"doors":{}}`).status() == 204
     expect office.olive.put("/plan", office_plan).status() == 204
     expect office.swipe("ann", "hall", "inward").status() == 401
+  })
+}
+
+test "a door's key outlasts the administrator who issued it, until it's replaced" {
+  with_server(() => {
+    office = open_two_door_office()
+    ada = hire(office.olive, "ada", "admin")
+    reader = new_reader(ada.client, "front")
+    expect dismiss(office.olive, ada.id).status() == 204
+    expect reader.post("/swipes", swipe_body("ann", "inward")).text_at("reason") == "allowed"
+    _ = new_reader(office.olive, "front")
+    expect reader.post("/swipes", swipe_body("ann", "outward")).status() == 401
+    expect office.roll_call() == ["ann in lobby"]
   })
 }
 

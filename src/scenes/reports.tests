@@ -1,8 +1,8 @@
 // The roll call and the stranded list.
-import server/scenarios { anonymous, day, wait }
+import server/scenarios { anonymous, day, set_disk_fault, wait }
 import /src/main { with_server }
-import ./helpers/calls { cancel, dismiss }
-import ./helpers/office { open_office }
+import ./helpers/calls { cancel, dismiss, start_evacuation }
+import ./helpers/office { open_office, open_two_door_office }
 
 with scenarios
 
@@ -54,5 +54,26 @@ test "a guest whose pass has ended is stranded until they leave" {
     wait(day)
     expect office.stranded() == ["gwen in lobby"]
     expect office.rita.get("/stranded").text_at("people.0.pass") == "expired"
+  })
+}
+
+test "the roll call sorts names by their bytes" {
+  with_server(() => {
+    office = open_two_door_office()
+    for name in ["Émile", "de Vries", "Zoe"] { _ = office.welcome(name) }
+    expect office.roll_call() == ["Zoe in lobby", "de Vries in lobby", "Émile in lobby"]
+  })
+}
+
+test "a full disk stops entries and evacuations, but not the roll call or the health check" {
+  with_server(() => {
+    office = open_two_door_office()
+    _ = office.issue("gus")
+    expect office.enter("ann", "front") == "allowed"
+    set_disk_fault(:full)
+    expect office.swipe("gus", "front", "inward").status() >= 500
+    expect start_evacuation(office.rita).status() >= 500
+    expect anonymous().get("/healthz").status() == 200
+    expect office.roll_call() == ["ann in lobby"]
   })
 }

@@ -1,7 +1,7 @@
 // Exits that are made while the disk can't save them, and how they count afterward.
 import random
 import tasks
-import server/scenarios { set_disk_fault, start, wait }
+import server/scenarios { kill, set_disk_fault, start, wait }
 import /src/main { with_server }
 import /src/office_model { Badge, Door, Guest, Host, Who }
 import ./helpers/calls { check_out, close, current, force, start_evacuation, take_badge, tick }
@@ -73,6 +73,44 @@ test "an unsaved exit counts though an earlier one to outside was saved after it
   })
 }
 
+// As with `save_exits`, but by a way out.
+fn Office.catch_up(self) {
+  expect @swipe("stranger", "front", "outward").body
+    == `{"open":true,"reason":"way_out","is_saved":true}`
+}
+
+test "removing the area that an unsaved exit led to drops it" {
+  with_server(() => {
+    office = open_two_door_office()
+    expect office.enter("ann", "front") == "allowed"
+    office.leave_unsaved("ann", ["store-door"], :full)
+    lobby_alone = `
+      {
+        "areas": {"lobby": {"name": "Lobby", "is_restricted": false}},
+        "doors": {"front": {"inner": "lobby", "outer": "outside"}}
+      }
+      `
+    expect office.olive.put("/plan", lobby_alone).status() == 204
+    office.catch_up()
+    expect office.roll_call() == ["ann in lobby"]
+  })
+}
+
+test "a restart loses an unsaved exit, and hides a stranded guest until their host is signed out" {
+  with_server(() => {
+    office = open_two_door_office()
+    _ = office.issue("gus")
+    for badge in ["ann", "gus"] { expect office.enter(badge, "north") == "allowed" }
+    office.leave_unsaved("ann", ["north"], :full)
+    kill()
+    start([])
+    office.catch_up()
+    expect office.roll_call() == ["ann in lab", "gus in lab"] and office.stranded().is_empty()
+    office.sign_out(office.ann.id)
+    expect office.roll_call() == ["gus in lab"] and office.stranded() == ["gus in lab"]
+  })
+}
+
 test "a sign-out drops the unsaved exit of someone who wasn't on the roll call" {
   with_server(() => {
     office = open_two_door_office()
@@ -130,6 +168,18 @@ test "an unsaved exit counts for whoever held the badge, though it has since cha
     expect office.roll_call()
       == if has_left { ["gus in lab"] } else { ["gus in lab", "ann in lobby"] }
     expect office.stranded() == ["gus in lab"]
+  })
+}
+
+test "an exit on a full disk, by a badge that nobody held, doesn't count for its next holder" {
+  with_server(() => {
+    office = open_two_door_office()
+    set_disk_fault(:full, optional: true)  // There's nothing to save.
+    expect office.leave("spare", "north") == "way_out"
+    set_disk_fault(:ok)
+    expect office.give_badge(office.bo.id, "spare").status() == 204
+    office.catch_up()
+    expect office.roll_call().is_empty()
   })
 }
 

@@ -1,6 +1,6 @@
 // An office with its staff, doors and readers, in which most scenes take place.
 import json
-import server/scenarios { Reply, TestClient, set_disk_fault, wait }
+import server/scenarios { DiskFault, Reply, TestClient, set_disk_fault, wait }
 import ./calls { Colleague, check_out, hire, log_in, new_pass, new_reader, sign_out, swipe_body }
 import ./replies { places_of }
 
@@ -120,8 +120,8 @@ pub fn Office.roll_call(self) -> List<Text> { places_of(@rita.get("/roll-call"))
 pub fn Office.stranded(self) -> List<Text> { places_of(@rita.get("/stranded")) }
 
 // They badge outward at each of these doors while the disk is failing.
-pub fn Office.leave_unsaved(self, badge: Str, doors: [Str]) {
-  set_disk_fault(:error)
+pub fn Office.leave_unsaved(self, badge: Str, doors: [Str], fault: DiskFault = :error) {
+  set_disk_fault(fault)
   for door in doors {
     expect @swipe(badge, door, "outward").json_at("is_saved") == "false"
   }
