@@ -11,6 +11,7 @@ import server/saved_state
 import ./access { Role }
 import ./accounts
 import ./building
+import ./door_keys
 import ./doors
 import ./evacuations
 import ./exits { ExitLog, Exits }
@@ -69,6 +70,7 @@ fn add_routes(edit router: http.Router<Text>) {
   accounts.add_routes(edit router)
   staff.add_routes(edit router)
   building.add_routes(edit router)
+  door_keys.add_routes(edit router)
   readers.add_routes(edit router)
   passes.add_routes(edit router)
   handovers.add_routes(edit router)

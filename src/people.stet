@@ -38,7 +38,7 @@ pub fn Pass.status(self, now: Moment) -> PassStatus {
 }
 
 pub fn Person.pass(self) -> Pass? {
-  // The rules in state.stet call this too, so a slip here would leave them true and empty.
+  // The rules in state_rules.stet call this too, so a slip here would leave them true and empty.
   claim if @kind is :guest(pass) { result == pass } else { result is none }
 
   match @kind {

@@ -1,4 +1,6 @@
-// The stored data, and the rules that every change to it has to pass.
+// The stored data. state_rules.stet has the rules that every change to it has to pass.
+part state_rules
+
 import error
 import server/saved_state { Tx }
 import server/store
@@ -177,172 +179,35 @@ pub State is saved_state.Stored {
   keeps_members = true
 
   fn rules(before: State, after: State, edit tx: Tx) {
-    // A new table won't compile until it's listed here.
+    // A new table won't compile until it's listed here, as a reminder to give it rules.
     State {
-      plan,
-      people,
-      inside,
+      plan: _,
+      people: _,
+      inside: _,
       exits_counted: _,
       exits_listed: _,
       exits_settled: _,
       exits_dropped: _,
-      muster,
-      fire_log,
+      muster: _,
+      fire_log: _,
     } = after
 
-    nobody_removed = people.all_changes(before.people, (_, _, person) => person is not none)
-    kept_nobody_removed = tx.keeps_rule("nobody's record is removed", nobody_removed)
-    proved require kept_nobody_removed
+    // A change that breaks several rules is refused for the first.
+    keep_record_rules(before, after, edit tx)
+    keep_host_rules(before, after, edit tx)
+    keep_pass_rules(before, after, edit tx)
+    keep_name_rules(before, after, edit tx)
+    keep_place_rules(before, after, edit tx)
+    keep_plan_rules(before, after, edit tx)
+    keep_evacuation_rules(before, after, edit tx)
 
-    host_is_employed = people.all_new_values(
-      before.people,
-      person => person.pass()?.host,
-      host => if host is some(id) { after.is_employed(id) } else { true },
-    )
-
-    kept_host_is_employed =
-      tx.keeps_rule("only a current employee becomes a host", host_is_employed)
-    proved require kept_host_is_employed
-
-    is_desk = tx.role >= Role.reception.rank
-    was_offered = people.all_changes(before.people, (_, old_person, new_person) => {
-      colleague = new_person?.pass()?.offered_to else return true
-      was = old_person?.pass() else return is_desk
-      was.offered_to == colleague or was.host == tx.user_id or is_desk
-    })
-
-    kept_was_offered = tx.keeps_rule("only the host or reception offers a guest", was_offered)
-    proved require kept_was_offered
-
-    was_accepted = people.all_changes(before.people, (_, old_person, new_person) => {
-      old_pass = old_person?.pass() else return true
-      new_pass = new_person?.pass() else return false
-      new_pass.host == old_pass.host
-        or (old_pass.offered_to == new_pass.host and tx.user_id == new_pass.host)
-    })
-
-    kept_was_accepted =
-      tx.keeps_rule("a guest's host changes only when a colleague accepts an offer", was_accepted)
-    proved require kept_was_accepted
-
-    same_terms = people.all_changes(before.people, (_, old_person, new_person) => {
-      was = old_person?.pass() else return true
-      now = new_person?.pass() else return false
-      now.needs_escort == was.needs_escort and now.starts == was.starts and now.ends == was.ends
-    })
-
-    kept_same_terms = tx.keeps_rule("a pass keeps its day and its need for an escort", same_terms)
-    proved require kept_same_terms
-
-    stays_ended = people.all_changes(before.people, (_, old_person, new_person) => {
-      was = old_person?.pass() else return true
-      now = new_person?.pass() else return false
-      (now.is_canceled or not was.is_canceled) and (now.is_checked_out or not was.is_checked_out)
-    })
-
-    kept_stays_ended = tx.keeps_rule("a cancellation or a check-out is final", stays_ended)
-    proved require kept_stays_ended
-
-    only_forgotten = people.all_changes(before.people, (_, old_person, new_person) => {
-      was = old_person else return true
-      now = new_person else return true
-      now.name == was.name or (now.name == former_guest and was.pass()?.is_checked_out == true)
-    })
-
-    kept_only_forgotten =
-      tx.keeps_rule("a name changes only when a checked-out guest is forgotten", only_forgotten)
-    proved require kept_only_forgotten
-
-    forgotten_by_desk = people.all_changes(before.people, (_, old_person, new_person) => {
-      is_desk or old_person is none or new_person?.name == old_person?.name
-    })
-
-    tx.guard_rule("only reception has a name forgotten", forgotten_by_desk)
-
-    // Anyone else could get round a pass's terms, with a new pass or an employee's badge.
-    given_by_desk = people.all_changes(before.people, (_, old_person, new_person) => {
-      is_new_pass = new_person?.pass() is not none and old_person?.pass() is none
-      is_new_badge = new_person?.badge is some(badge) and old_person?.badge != badge
-      is_desk or not (is_new_pass or is_new_badge)
-    })
-
-    tx.guard_rule("only reception gives out a pass or a badge", given_by_desk)
-
-    is_same_plan = plan.areas.all_changes(before.plan.areas, (_, _, _) => false)
-      and plan.doors.all_changes(before.plan.doors, (_, _, _) => false)
-    tx.guard_rule(
-      "only an administrator changes the plan",
-      tx.role >= Role.admin.rank or is_same_plan,
-    )
-
-    all_known = inside.all_changes(before.inside, (id, _, presence) => {
-      if presence is some(now) { people.has(id) and plan.areas.has(now.area) } else { true }
-    })
-
-    tx.guard_rule("whoever is inside is a known person in a known area", all_known)
-
-    // server/api_keys begins the id of a door's key this way, and no account's.
-    is_reader = tx.user_id.starts_with("key:")
-    seen_by_reader =
-      inside.all_changes(before.inside, (_, _, presence) => presence is none or is_reader)
-    tx.guard_rule("only a door reader records someone as inside", seen_by_reader)
-
-    seen_to_leave = inside.all_changes(before.inside, (id, _, presence) => {
-      // An exit is only numbered for the holder of a badge, who may since have handed it in.
-      has_exit_counted = max(before.last_settled(id), before.exits_counted)
-        < after.last_settled(id)
-        <= after.exits_counted
-      has_badge = before.people.get(id)?.badge is not none
-      presence is not none or is_desk or (is_reader and (has_badge or has_exit_counted))
-    })
-
-    tx.guard_rule("only a badge or reception takes someone off the roll call", seen_to_leave)
-
-    removed_areas_are_empty = plan.areas.all_changes(before.plan.areas, (id, _, area) => {
-      area is not none or inside.count_by(it => it.area, id) == 0
-    })
-
-    tx.guard_rule(
-      "an area isn't removed while someone is in it",
-      removed_areas_are_empty,
-      message: "Someone is still in an area that this would remove.",
-    )
-
-    is_closing = before.muster.open is not none and muster.open != before.muster.open
-    tx.guard_rule("only reception closes an evacuation", is_desk or not is_closing)
-
-    missing_stay =
-      not is_closing or inside.all_changes(before.inside, (id, _, _) => before.muster.is_safe(id))
-    tx.guard_rule("closing takes nobody who is missing off the roll call", missing_stay)
-
-    tx.guard_rule(
-      "a closed evacuation is kept for good",
-      fire_log.all_old_rows(before.fire_log, _ => false),
-    )
-
-    // These are only proved, since testing them would read the whole plan or list at each change.
+    // These are only proved, since checking them would read the whole plan or list at each change.
+    // They have to be here: only a function with such lines passes its helpers' on to the routes.
     if not tx.skips_proof {
-      proved require if promises.traps_nobody(before.plan) { promises.traps_nobody(plan) }
-      proved require if promises.lists_everyone_inside(before) {
-        promises.lists_everyone_inside(after)
-      }
-
-      proved require every id: Text {
-        if promises.is_listed(before, id) and muster.open is not none {
-          promises.is_listed(after, id)
-        }
-      }
-
-      proved require every id: Text {
-        if muster.list.row(id) is some(:safe(tick)) {
-          before.muster.list.row(id) == muster.list.row(id)
-            or (tick.by == tx.user_id and tick.at == tx.now)
-        }
-      }
+      proved require every_area_keeps_a_way_out(before, after)
+      proved require everyone_inside_stays_listed(before, after)
+      proved require nobody_leaves_an_open_list(before, after)
+      proved require new_ticks_are_the_callers(before, after, tx)
     }
   }
 }
-
-pub proof fn new_state_traps_nobody() { claim promises.traps_nobody(State {}.plan) }
-
-pub proof fn new_state_lists_everyone() { claim promises.lists_everyone_inside(State {}) }
