@@ -101,8 +101,12 @@ fn main() {
 
     // A queue would let a swipe overtake a tick (turns.stet). So as many calls run as there are
     // connections and memory for, and the rest get 503. Swipes have slots of their own.
+    // `max_running` is meant to be out of reach, so expect each start to log that it was lowered.
     max_running: 1_000_000,
     max_queued: 0,
+
+    // Each core has its own ReadMark, and has to run `turns.follow_reading` to move it. Otherwise
+    // just one would, and the others would refuse every tick.
     background_per_core: true,
   }
 

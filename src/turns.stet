@@ -14,6 +14,13 @@ const longest_wait = 2s
 // How long a running core may need to get to a request that has arrived.
 const time_to_read = 1s
 
+// The mark moves in this many steps for each `time_to_read`, and stays as many behind.
+const steps_behind = 10
+
+// The mark is always `time_to_read` behind, so it's early enough for a request that was pipelined
+// behind a call of up to that length. A longer call is slow.
+const longest_quick_call = time_to_read
+
 // Whatever this core is reading now arrived after `time`. Each core has its own.
 pub shared type ReadMark { time: MonotonicTime }
 
@@ -25,13 +32,13 @@ pub fn ReadMark.arrived_after(self) -> MonotonicTime { @time }
 
 pub fn ReadMark.advance(edit self, time: MonotonicTime) { @time = time }
 
-// The mark stays ten steps behind, so it only passes a hold-up once the core has had the time and
-// the turns to read what came in meanwhile.
+// The mark lags by a count of steps, and not by the clock, so it only passes a hold-up once the
+// core has had the time and the turns to read what came in meanwhile.
 pub fn follow_reading() {
   var steps = Deque<MonotonicTime>()
-  while tasks.sleep(time_to_read / 10) is :woke {
+  while tasks.sleep(time_to_read / steps_behind) is :woke {
     steps.push_back(Clock.monotonic())
-    if steps.size > 10 and steps.pop_front() is some(oldest) { Reading.advance(oldest) }
+    if steps.size > steps_behind and steps.pop_front() is some(oldest) { Reading.advance(oldest) }
   }
 }
 
@@ -46,6 +53,11 @@ pub fn check_in_turn(arrived_after: MonotonicTime, now: MonotonicTime) {
   }
 }
 
+// Only `answer` knows how long a call took, but a failure becomes a response later, in
+// `coded_errors`, which is given just the request and the error. So the error carries the news, in
+// its log tag since a client never sees that.
+const slow_tag: Literal = "slow"
+
 // The server's usual order. Closing a connection drops any requests that are still unread on it.
 pub data CloseIfSlow {}
 
@@ -53,19 +65,19 @@ pub CloseIfSlow is Order<Text> {
   fn answer(self, edit arrived: http.Arrived<Text>, steps: http.OrderSteps<Text>) -> Response {
     began = Clock.monotonic()
     response = http.UsualOrder {}.answer(edit arrived, steps) catch e {
-      fail if is_slow(began) { error.with_log_tag(e, "slow") } else { e }
+      fail if is_slow(began) { error.with_log_tag(e, slow_tag) } else { e }
     }
 
     close_if(is_slow(began), response)
   }
 }
 
-// A failure only becomes a response here, after `answer` has ended.
+// The library's usual response to a failure, which also closes the connection after a slow call.
 pub fn coded_errors(request: Request, failure: error.Error) -> Response {
-  close_if(failure.log_tag() == "slow", http.coded_errors(request, failure))
+  close_if(failure.log_tag() == slow_tag, http.coded_errors(request, failure))
 }
 
-fn is_slow(began: MonotonicTime) -> Bool { Clock.monotonic() - began > time_to_read }
+fn is_slow(began: MonotonicTime) -> Bool { Clock.monotonic() - began > longest_quick_call }
 
 fn close_if(was_slow: Bool, take response: Response) -> Response {
   if was_slow { response.header("connection", "close") } else { response }
