@@ -10,8 +10,8 @@ import ./fire_log { Report }
 import ./people { Pass, Person }
 import ./state { State }
 
-// Each role includes those above it. An owner outranks the administrators, so that somebody can
-// dismiss them.
+// Each role may do all that those of a lower rank may. An owner outranks the administrators, so
+// that somebody can dismiss them.
 pub table Role | rank: Int {
   host         | 0
   reception    | 1

@@ -12,8 +12,9 @@ pub type Badge = Text where 1 <= it.size <= 200, "must have 1 to 200 bytes"
 pub data Person { name: Name, badge: Badge? = none, kind: Kind }
 pub type Kind = employee(Employee) | guest(Pass)
 
-// `invited_by` is who made their latest invitation, and is none for the owner. `was_invited_again`
-// says that it was made for an account that existed already.
+// `invited_by` is who made their latest invitation, and is none for an owner who was added from
+// ADMIN_NAME and has never been invited. `was_invited_again` says that the invitation was made for
+// an account that existed already.
 pub data Employee { invited_by: Text?, is_dismissed: Bool = false, was_invited_again: Bool = false }
 
 // A guest's record is for one visit. `host` is the employee who is responsible for them now, and

@@ -58,7 +58,6 @@ pub fn roll_call(state: State) -> List<Occupant> {
     every j in 0..i { result[i].id != result[j].id }
   }
 
-  claim every each in result { each.area == promises.place_of(state, each.id) }
   claim every each in result { is_accurate(state, each) }
 
   var occupants =

@@ -21,7 +21,7 @@ pub fn add_routes(edit router: http.Router<Text>) {
   router.write("POST /staff/:id/reinstate", reinstate)
 }
 
-// Adds the administrator whom the settings name, unless they were added before.
+// Adds an owner's account for ADMIN_NAME, unless an account has that login already.
 pub fn add_owner() {
   members.add_admin_from_env_with(
     "ADMIN_NAME",
