@@ -69,14 +69,10 @@ call $token GET /evacuations                        # the fire log
 - **A tick that can't be taken in its turn** gets 503 `out_of_turn`, and changes nothing. That's when
   it was held up for about a second or more, as when a save ahead of it fails, or a slow disk stops the
   server while it rewrites its files. It can go on for a second after the hold-up. A tick that only
-  waits for its own save isn't refused. Calls aren't queued, so a tick also gets 503 `unavailable`, as
-  any call may, if the server has no room to run it. That usually takes thousands at once.
+  waits for its own save isn't refused.
 - **After an error or no answer,** read the list, since a failing disk may have saved the tick. If they're
   missing and still with you, tick them again. Don't let a client retry by itself, because a new tick
   outlasts any swipe before it.
-- **Don't pipeline ticks, or let a proxy queue them,** since the server can't tell how long they waited
-  there. Send them on connections of their own, or each after the last one's answer. The server closes a
-  connection after any call that took over a second, which drops whatever was pipelined behind it.
 - **Closing** signs out everyone who is safe, and leaves passes, badges and offers alone. If anyone
   is missing it takes `{"force": true}`, and they stay where they're recorded. The evacuation is then
   kept for good, with its lines as they stood.
@@ -105,13 +101,13 @@ those that are checked out, so keep a note of their ids.
 - **At once,** their pass and any open evacuation say `Former guest`. The rest of the pass stays, so
   it's still known that there was a visit, on which day and to whom.
 - **The fire log keeps their name for good** if they were on the list of an evacuation that had
-  already been closed, as Gus was here. A closed one never changes, so reception and the roles over it
-  can still read the name there, and it stays in the data files. To find out, look for the pass's id in
-  the evacuations that were open at any time between their arrival and their check-out.
+  already been closed, as Gus was here. Forgetting still succeeds, but a closed one never changes. So
+  reception and the roles over it can still read the name there, and it stays in the data files. To find
+  out, look for the pass's id in the evacuations that were open at any time during their visit.
 - **Otherwise it can stay in the data files for up to two days.** It's one day, unless the pass was
   issued or an evacuation started with an `idempotency-key` in the day before. That takes a running
-  server with a working disk, so add any time without one. The disk blocks that the files no longer
-  use aren't wiped.
+  server with a working disk, so add any time without one. After a key, also add any time by which the
+  clock is set back. The disk blocks that the files no longer use aren't wiped.
 - **Backups keep it.** Any that was made before it left the files has it until that backup is deleted.
   Restoring one from before it was forgotten shows the name again, so forget it again then.
 
@@ -123,7 +119,7 @@ Bodies are JSON, and an error is `{"error": code, "message": text}`.
 |-|-|-|-|
 | anyone | `POST /join` | `code`, `password` | Accepts an invitation |
 | anyone | `POST /login` | `name`, `password` | Returns a bearer `token` |
-| anyone | `GET /healthz` | | Says whether the server is ready |
+| anyone | `GET /healthz` | | Says that the server is running, but not that it can save |
 | host | `POST /logout` | | Ends the session |
 | host | `PUT /password` | `old_password`, `password` | Changes it, and returns a new `token` |
 | host | `GET /roll-call` | | Everyone inside, by area and name |
@@ -152,26 +148,33 @@ Bodies are JSON, and an error is `{"error": code, "message": text}`.
 | admin | `POST /staff/:id/dismiss`, `/reinstate` | | Ends or restores their access |
 | a door's key | `POST /swipes` | `badge`, `direction` | Decides, and records, one badge |
 
-**Doors.** `inward` is from a door's `outer` side to its `inner` one, and `outward` is toward the
-exit. A door with `"is_sideways": true`, as between two labs, is an entry in both directions.
+**Doors.** The plan says which way is out, by naming each door's two sides. `inward` is from its `outer`
+side to its `inner` one, and `outward` is toward the exit. A door with `"is_sideways": true`, as between
+two labs, is an entry in both directions.
 
 **The plan's size.** Whatever `GET /plan` returns can be sent back unchanged. It has every door's
 `is_sideways`, so it may be larger than what was sent. A plan gets 413 `too_large`, and changes nothing,
 if it's over 2 MiB (2,097,152 bytes) either as it's sent or as it would be read. Any that's sent in
 1 MiB fits.
 
+**Passes.** A pass is good until midnight at the office. A guest is *stranded* if they're in a
+restricted area without an escort that they need, or are still inside on a pass that has expired or
+been canceled.
+
 **Escorts.** A guest who needs an escort enters a restricted area only within 120 seconds after
 their host's latest swipe, which has to have opened the same door in the same direction. One swipe
 serves all of that host's guests, and a host who is already in the room badges at the door again.
 The stranded list and handovers go by where people are recorded, with no time limit, so a long
-meeting strands nobody. **If a host slips out without badging while the guest is inside, the service
-can't tell,** and doesn't list the guest as stranded.
+meeting strands nobody.
 
 **Readers.** A swipe's answer is `{"open": …, "reason": …, "is_saved": …}`. The reason is `way_out`,
 `allowed`, `no_escort`, `pass_expired`, `pass_canceled`, `dismissed` or `unknown_badge`. Set up each
 reader so that, without a 200 within about 3 seconds, it opens toward the exit and stays shut
-otherwise: the service can't open a door while it's down or stalled, or for a reader whose key has
-been revoked.
+otherwise, since the service can't open a door while it's down or stalled.
+
+**Unsaved exits.** The way out opens even if the exit can't be saved within 2 seconds, and the answer
+then has `is_saved: false`. The server remembers such an *unsaved exit*, and the next swipe that can be
+saved, at any door, counts it first.
 
 ## For administrators
 The owner whom `ADMIN_NAME` names when the server starts is the *named owner*. They alone may
@@ -186,17 +189,56 @@ existing account never promotes or reinstates it.
   `POST /doors/:id/key`. Those keys go on working until you do. If you don't know which they are,
   replace them all.
 - **Keep a session open for the roll call,** since nobody can log in while the disk is failing.
-  A session ends after 30 days, so log in again before then.
+  It ends after 30 days, or once that account has 20 newer ones, so log in again before then.
 
 ## Limits
-- A tick that's pipelined behind other calls counts as arriving when the server reads it.
+**The service knows only what the readers tell it.**
+- A host who slips out without badging stays recorded in the room, until they badge again or reception
+  signs them out. Meanwhile their guest there isn't listed as stranded.
+- An unknown badge, such as that of a guest who has been checked out, opens the way out but puts nobody
+  on any list, even during an evacuation.
+- Nothing checks that a way out has a working reader. One whose key is revoked gets 401, so its door
+  opens only if the reader is set up to, and those exits aren't recorded.
+
+**A disk that's full or failing keeps nobody in, but stops most other things.**
+- Entries, logins and changes to an evacuation, including its start, get an error. The roll call and the
+  other lists can still be read in a session that's already open.
+- `GET /healthz` says `ok` even while nothing can be saved. A restart then loses the unsaved exits, so
+  mend the disk and swipe a badge before you restart.
+- A lost exit leaves its maker recorded where they were. That can hide a stranded guest, let a guest
+  follow the host's earlier entry for the rest of its 120 seconds, or bring back a tick that it had ended.
+- If the store's journal is cut short after a crash, the server starts without the lost records.
+
+**A slow disk can make the records wrong, or stall the server.**
+- An entry that's saved counts even if the reader gave up waiting. So a host can be recorded beyond a
+  door that stayed shut, and their guest can then go in alone without being listed as stranded.
+- The store rewrites its files a minute after each start, and then about every eight hours. If the disk
+  is slow just then, the server stalls and answers nothing, not even an exit or the roll call. It also
+  stalls if a write fails while an earlier save is still waiting, until that save ends.
 - If a sign-out and an exit both arrive while the server is stalled, they count in either order. So
   the sign-out can drop a later exit, or miss an earlier one.
+
+**The server's clock is trusted.**
+- Setting it back to the day of an expired pass makes that pass good again.
+- If an `idempotency-key` was used, a forgotten name can outstay its two days in the data files by as
+  long as the clock is set back.
+
+**Clients have to allow for these.**
+- A tick that's pipelined behind other calls, or queued in a proxy, counts as arriving when the server
+  reads it, so it can outlast a swipe that was made meanwhile. Send ticks on connections of their own, or
+  each after the last one's answer.
+- The server closes a connection after any call that took over a second, which drops whatever was
+  pipelined behind it.
+- Calls aren't queued, so any of them gets 503 `unavailable` if the server has no room to run it. That
+  usually takes thousands at once.
+- An account keeps 20 sessions, so more logins end the oldest early, even the spare one for the roll call.
+- If an evacuation's start was answered with over 1 MiB, repeating its `idempotency-key` gets 409
+  `already_done`. Read `GET /evacuations/current` instead.
 
 ## What's proved, and what isn't
 The proofs take the libraries at their word, including the store and sign-in. A proof about an
 answer covers the calls that return, and not one that panics or runs out of time. They go by where people
-are recorded, and NOTES.md says when that can differ from where they are.
+are recorded, and the limits above say when that can differ from where they are.
 
 **Proved of a swipe**
 - The decision at a door toward the exit is always to open.
@@ -300,5 +342,4 @@ caller's real role, and that the list of passes and the writes give no code away
   a pass or start of an evacuation.
 - That a host can't tell that a colleague has a guest who hasn't come in.
 - Opening the way out within seconds when the disk is full, broken or slow, and keeping the records
-  through crashes and races. A disk that stalls while the store rewrites its files does hold up the
-  way out, as NOTES.md says.
+  through crashes and races.
