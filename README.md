@@ -1,20 +1,27 @@
 # Escorted Visitor Passes
 
-An HTTP service for an office's front desk. Reception issues day passes, door readers report each
-badge, and the service decides each entry and follows who is in which area. Hosts hand guests over
-to each other, and any employee can get the list of stranded guests or the roll call, and tick people
-off in an evacuation. NOTES.md has the rules, and the choices made where SPEC.md is silent.
+This is an HTTP service for an office's front desk. It keeps a guest who needs an escort out of
+restricted areas unless their host leads the way, and it knows who is inside when the alarm sounds.
+
+Reception issues day passes, and door readers report each badge, which is called a *swipe*. The service
+decides each entry, never refuses a way out, and follows who is in which area. Hosts can hand guests over
+to each other. Any employee can read the roll call or the list of stranded guests, and can tick people
+off as safe in an evacuation. NOTES.md has the rules that must always hold, and the finer points.
 
 ## Running it
+Build the server and start it:
 
-    stet build
-    TIME_ZONE=Europe/Berlin ADMIN_NAME=olive ADMIN_PASSWORD='a long password' tmp/main
+```sh
+stet build
+TIME_ZONE=Europe/Berlin ADMIN_NAME=olive ADMIN_PASSWORD='a long password' tmp/main
+```
 
-`TIME_ZONE` is the office's, and says when a day ends. `ADMIN_NAME` is the named owner's login.
-If it's new, an owner's account is made for it, with `ADMIN_PASSWORD`. `HOST`, `PORT` and `DATA`
-default to 127.0.0.1, 8080 and data/.
+`TIME_ZONE` is the office's, and says when a day ends. `ADMIN_NAME` is an owner's login. If it's new,
+an account is made for it, with `ADMIN_PASSWORD`. `HOST`, `PORT` and `DATA` default to 127.0.0.1, 8080
+and data/. Each start logs a lower `max_running` than was set, which is expected.
 
-Here the owner describes a building, and then takes a guest into its lab:
+Then run this in another terminal, with bash, curl and python3. The owner describes a building, takes
+a guest into its lab, and leaves him there. Each comment says what that call's answer shows.
 
 ```sh
 call() { curl -s -X "$2" "127.0.0.1:8080$3" -H "Authorization: Bearer $1" ${4:+--json "$4"}; echo; }
@@ -235,111 +242,50 @@ existing account never promotes or reinstates it.
 - If an evacuation's start was answered with over 1 MiB, repeating its `idempotency-key` gets 409
   `already_done`. Read `GET /evacuations/current` instead.
 
-## What's proved, and what isn't
-The proofs take the libraries at their word, including the store and sign-in. A proof about an
-answer covers the calls that return, and not one that panics or runs out of time. They go by where people
-are recorded, and the limits above say when that can differ from where they are.
+## What's proved, and what's only tested
+The proofs take the libraries at their word, including the store, sign-in and HTTP. They cover calls
+that return, and not one that panics or runs out of time. They go by where people are recorded, which
+the limits above can make wrong.
 
-**Proved of a swipe**
-- The decision at a door toward the exit is always to open.
-- Any other door opens just for the badge of a current employee, or of a guest whose pass is good.
-  If that guest needs an escort and the area is restricted, their current host must also be a
-  current employee who is recorded there, by a swipe that opened that door in that direction from 0
-  to 120 seconds earlier, and who isn't safe in an evacuation.
-- A swipe records its holder on the side where they end up, with its time and the door and direction
-  that it opened, or none if it was refused. It changes no pass or part of the plan.
-- It moves someone else only to where an unsaved exit of theirs led. Once that exit is counted or
-  dropped by a swipe, no guest can follow their earlier entry.
-- Given each person's latest unsaved exit, it first puts them where that led, whatever has become of
-  their badge. It doesn't if the exit is marked as counted or dropped, they've been checked out, or the
-  area is gone. That the right exits are remembered, and that just a sign-out or a closing marks them
-  as dropped, is only tested.
-- The decision is on the badge and the direction that the reader sent, at the door that its key is
-  for. The reader is sent that decision, an error, or, only at its own way out, "open" with
-  `is_saved: false`. The exception is an exit whose badge has changed hands while it waited, or that
-  another change has allowed for. That one opens with no new decision, and counts as an unsaved exit does.
-- Once a swipe is known to be toward the exit, the reader is told to open, and never gets an error.
-  That the answer arrives whole and in time is only tested.
-
-These stop at the library, which finds a key's door, passes on a change's reply and sends it. The
-`reason` for a decision is only tested, as is giving each key to the right door.
-
-**Proved of the plan**
-- A plan passes its check just if no area is called outside, each door joins an area to another or
-  to outside, none that leads outside is sideways, and from every area each walk toward the exit
-  ends outside. It's then stored as it was drawn.
-- No route can leave a stored area without such a way out. Nothing checks that the doors along it
-  have readers with keys.
-
-**Proved of the reports**
-- The roll call has everyone recorded as inside exactly once, and nobody else. Each has their stored
-  name, area and time, and a guest has their current host's id and name.
-- The stranded list has just the guests who are inside without an escort that they need, or on a
-  pass that has ended, and who aren't safe in an evacuation. Each is there once, with those same
-  details, and `lacks_escort` and `pass` are right.
-- The two routes return those lists, with the right `count`. Their order and JSON are only tested.
-
-**Proved of an evacuation**
-- Whichever route is called, everyone recorded as inside is on the open evacuation's list, and nobody
-  leaves it until it's closed. That nobody else is put on it is only tested.
-- Whichever route is called, a new tick is in the caller's name, and has that call's time. That only
-  ticking someone off makes them safe, that it makes nobody else safe, and that undoing it works, is
-  only tested.
-- A swipe that leaves its holder recorded inside makes them missing, and one that leaves them outside
-  doesn't. That an exit which the disk missed is remembered, and counts in its turn among the ticks
-  and the closing, is only tested.
-- A tick is only made once it has passed the check that it's at most 2 seconds old. That its age is
-  counted from no later than its arrival, so that it never outlasts a later swipe, is only tested.
-- The open evacuation's report has everyone on the list exactly once and nobody else, with the right
-  status, area and counts. Its other fields, its order and that the routes send it are only tested.
-- Closing takes just those who are safe off the roll call, and changes no pass or badge. Closing the
-  open evacuation is refused just if someone is missing and it isn't forced. Finding that evacuation,
-  and reading `force`, are only tested.
-- The fire log gets the report that the closing returns. That this report has the list as it stood is
-  only tested.
-
-**Proved of forgetting a guest**
-- It works just for the pass of a guest who has been checked out. It then makes their stored name
-  `Former guest`, and changes no other record, so a closed evacuation keeps the old name. That the
-  route passes on the right id and does no more, and which error it sends, is only tested.
-
-**Proved of every route,** including any that's added later
-- A guest's host changes only if the caller is the colleague to whom the guest was offered, and only
-  the host or reception makes an offer. Only a current employee becomes a host.
-- A pass's day and its need for an escort never change, a cancellation or a check-out is never
-  undone, and nobody's record is removed.
-- Nobody's name ever changes, except a checked-out guest's, and that only to `Former guest`.
-- Only a reader's swipe puts someone on the roll call, and only that, a sign-out, a check-out or
-  closing an evacuation takes them off. A sign-out or a check-out moves only the person it's for, and
-  a check-out never takes anyone from a restricted area. This one stops at src/state.stet, where a
-  new method could edit the table directly, and then only the checks below would apply.
+**These are proved.**
+- A swipe that's known to be toward the exit is always told to open, and never gets an error. A stored
+  plan always has a way out of every area.
+- Any other door opens only for a current employee, or for a guest whose pass is good. A guest who needs
+  an escort enters a restricted area only within 120 seconds after their current host opened that door in
+  that direction.
+- A swipe is decided on what the reader sent, and that decision records the badge's holder on the side
+  where they end up. It moves anyone else only to where an unsaved exit of theirs led.
+- The roll call has everyone recorded as inside exactly once, and nobody else. The stranded list has just
+  the stranded guests who aren't safe in an evacuation.
+- Everyone recorded as inside is on the open evacuation's list, and stays there until it's closed. A
+  decision that leaves someone inside makes them missing, and closing signs out just those who are safe.
+- A guest's host changes only at the call of the colleague to whom they were offered. Accepting never
+  leaves the guest without an escort that they need.
+- A pass keeps its day and its need for an escort, and a cancellation or a check-out is final.
+- The only change to a name is a checked-out guest's becoming `Former guest`.
 - Staff can end or restore a login, change its role or end its password only for someone of a lower
-  role. Just the named owner gets past that rule, and never for their own account. That the right owner
-  is found at the start, that they really can do those things, and which invitations work, is only
-  tested. So is that the doors count someone as dismissed just when their login has been ended.
+  role. Just the named owner gets past that rule, and never for their own account.
+- For a host, no badge's code makes a difference to a pass, a line of the staff list or the stranded
+  list, the roll call or an evacuation's report.
 
-**Also proved:** accepting a handover never leaves the guest without an escort that they need. And
-for a host, nobody's badge makes a difference to a pass or its refusal, to a line of the staff list
-or the stranded list, or to the roll call or an evacuation's report. That the routes pass on the
-caller's real role, and that the list of passes and the writes give no code away, is only tested.
+**These are checked on every change,** as the server runs.
+- A badge has one holder. Only reception gives out a pass or a badge, has a name forgotten or closes an
+  evacuation, and only an administrator changes the plan.
+- Only a reader records someone as inside, and only a reader or reception records them as gone.
+- Nobody is in an area that doesn't exist, and a closed evacuation never changes.
 
-**Checked on every change,** as the server runs
-- A badge has one holder, and only reception gives out a pass or a badge, or has a name forgotten.
-- Only a reader records someone as inside. Only reception or a reader records them as gone. If they
-  have no badge, a reader does so only in counting an exit of theirs.
-- Only an administrator changes the plan, and nobody is in an area that doesn't exist.
-- Only reception closes an evacuation, which takes nobody who is missing off the roll call. A closed
-  one is never changed or removed.
+**These are only tested,** mostly by running the real server with simulated crashes, races and disk
+faults, and by comparing it with plain models of the office and its accounts.
+- Each route saves what it was asked to, and answers with the right reason, fields and order.
+- Each route is open to just the right roles, and passes the caller's real role to the views.
+- Each key is for the right door, a day ends at midnight, and invitations, dismissals and finding the
+  named owner work as described.
+- The way out's answer arrives whole and within seconds, and saved records survive a crash.
+- The right unsaved exits are remembered or dropped, and each counts in its turn among the ticks.
+- Only a tick makes someone safe, and one that was held up doesn't outlast a later swipe.
+- A forgotten name leaves the data files in time, and isn't in the answer to a repeated call.
+- Whatever `GET /plan` returns can be sent back, and each call of an evacuation of 10,000 people takes
+  under 2 seconds.
 
-**Only tested**
-- That issuing, canceling, dismissing and the other routes save what they were asked to. A plain
-  model of the office is compared with the server after each of thousands of steps.
-- That whatever `GET /plan` returns can be sent back, and that waiting ticks keep nobody in.
-- When a day ends, and the rest of accounts, invitations and who may call what. A second model says
-  who may change whose account, whoever is named at each start.
-- That each call of an evacuation takes under 2 seconds, with 10,000 people on its list.
-- That a forgotten name leaves the data files in time, and isn't in the answer to a repeated issue of
-  a pass or start of an evacuation.
-- That a host can't tell that a colleague has a guest who hasn't come in.
-- Opening the way out within seconds when the disk is full, broken or slow, and keeping the records
-  through crashes and races.
+To check all of this, run `stet prove --thorough` and then `stet test --thorough --scripts`.
+`stet prove --list-claims` prints the claims in full.
