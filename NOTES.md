@@ -6,20 +6,22 @@
    and their latest swipe opened the same door, in the same direction, from 0 to 120 seconds earlier.
 2. Nobody is locked in. Every area has a way out, and a door toward the exit opens for any badge,
    however many ticks are waiting.
-3. Everyone recorded as inside is on the roll call exactly once, and nobody else is. Nobody drops off it
-   by time: it takes their own badge, or reception's sign-out, check-out or closing of an evacuation.
+3. Everyone recorded as inside is on the roll call exactly once, and nobody else is. Nobody drops
+   off it by time: it takes their own badge, or reception's sign-out, check-out or closing of an
+   evacuation.
 4. Nobody is let in on an expired or canceled pass, an unknown badge, or after being dismissed.
 5. A guest always has exactly one host, who changes only when a colleague accepts a handover.
 6. A guest whom the records show alone in a restricted area is on the stranded list, unless
    they're safe in the open evacuation. A host who is safe in it is no escort.
-7. A badge stands for one person at a time, and only reception and the roles over it can learn its code.
+7. A badge stands for one person at a time, and only reception and the roles over it can learn its
+   code.
 8. A pass keeps the day and the need for an escort that it was issued with. A cancellation or a
    check-out is final.
 9. Only the named owner can change another owner's account, and nobody can remove the named owner.
 10. Everyone recorded as inside at any time during an evacuation is on its list exactly once.
 11. Someone is safe only if they've been ticked off since their last swipe that left them inside,
-    unless a restart lost that swipe. A tick that arrives within 2 seconds of a swipe may count as before
-    it or after it, and a pipelined tick has arrived once it's read.
+    unless a restart lost that swipe. A tick that arrives within 2 seconds of a swipe may count as
+    before it or after it, and a pipelined tick has arrived once it's read.
 12. Closing an evacuation never takes a missing person off the roll call.
 13. At most one evacuation is open, and a closed one is kept unchanged for good.
 14. Only reception and the roles over it can have a name forgotten, and only that of a guest who has
@@ -45,23 +47,24 @@ Doors
   that door is an occupied room's only exit.
 
 Unsaved exits
-- Until one is saved, it counts only for who is on an evacuation's list and who is safe. A line's `area`,
-  the roll call, the stranded list and handovers go by the old place.
+- Until one is saved, it counts only for who is on an evacuation's list and who is safe. A line's
+  `area`, the roll call, the stranded list and handovers go by the old place.
 - It counts from when it was made. If it led to an area, it ends an earlier tick but not a later one,
   even if the person then badged outside or was signed out. A restart brings that tick back only if no
   swipe or change to the evacuation was saved in between.
 - It counts for whoever held the badge when it was swiped, even if the badge has since been taken,
   replaced or given to someone else. A change of holder that's still waiting for the disk hasn't
   happened yet, unless nobody held the badge before it.
-- A sign-out drops the person's earlier ones, whether or not they're on the roll call, and no later one.
-  That's by the order in which the server reads them, even if the sign-out's save is slow. A closing
-  drops those of everyone who is safe.
+- A sign-out drops the person's earlier ones, whether or not they're on the roll call, and no later
+  one. That's by the order in which the server reads them, even if the sign-out's save is slow. A
+  closing drops those of everyone who is safe.
 - Once one is dropped, other than by a restart, no guest can follow the entry that came before it.
 
 Guests
 - A pass opens every area. Passes are kept for good, and so are their guests' names unless they're
   forgotten.
-- A guest can't be checked out while recorded in a restricted area. Sign them out first if they've gone.
+- A guest can't be checked out while recorded in a restricted area. Sign them out first if they've
+  gone.
 - A host's swipe counts for their guests across a restart, unless it was saved by a release that didn't
   keep its door.
 - A host's swipe doesn't count while the server's clock is set back to before it. But a step back of up

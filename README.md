@@ -3,10 +3,11 @@
 This is an HTTP service for an office's front desk. It keeps a guest who needs an escort out of
 restricted areas unless their host leads the way, and it knows who is inside when the alarm sounds.
 
-Reception issues day passes, and door readers report each badge, which is called a *swipe*. The service
-decides each entry, never refuses a way out, and follows who is in which area. Hosts can hand guests over
-to each other. Any employee can read the roll call or the list of stranded guests, and can tick people
-off as safe in an evacuation. NOTES.md has the rules that must always hold, and the finer points.
+Reception issues day passes, and door readers report each badge, which is called a *swipe*. The
+service decides each entry, never refuses a way out, and follows who is in which area. Hosts can
+hand guests over to each other. Any employee can read the roll call or the list of stranded guests,
+and can tick people off as safe in an evacuation. NOTES.md has the rules that must always hold, and
+the finer points.
 
 ## Running it
 Build the server and start it:
@@ -77,9 +78,9 @@ call $token GET /evacuations                        # the fire log
   it was held up for about a second or more, as when a save ahead of it fails, or a slow disk stops the
   server while it rewrites its files. It can go on for a second after the hold-up. A tick that only
   waits for its own save isn't refused.
-- **After an error or no answer,** read the list, since a failing disk may have saved the tick. If they're
-  missing and still with you, tick them again. Don't let a client retry by itself, because a new tick
-  outlasts any swipe before it.
+- **After an error or no answer,** read the list, since a failing disk may have saved the tick. If
+  they're missing and still with you, tick them again. Don't let a client retry by itself, because a
+  new tick outlasts any swipe before it.
 - **Closing** signs out everyone who is safe, and leaves passes, badges and offers alone. If anyone
   is missing it takes `{"force": true}`, and they stay where they're recorded. The evacuation is then
   kept for good, with its lines as they stood.
@@ -108,9 +109,10 @@ those that are checked out, so keep a note of their ids.
 - **At once,** their pass and any open evacuation say `Former guest`. The rest of the pass stays, so
   it's still known that there was a visit, on which day and to whom.
 - **The fire log keeps their name for good** if they were on the list of an evacuation that had
-  already been closed, as Gus was here. Forgetting still succeeds, but a closed one never changes. So
-  reception and the roles over it can still read the name there, and it stays in the data files. To find
-  out, look for the pass's id in the evacuations that were open at any time during their visit.
+  already been closed, as Gus was here. Forgetting still succeeds, but a closed one never changes.
+  So reception and the roles over it can still read the name there, and it stays in the data files.
+  To find out, look for the pass's id in the evacuations that were open at any time during their
+  visit.
 - **Otherwise it can stay in the data files for up to two days.** It's one day, unless the pass was
   issued or an evacuation started with an `idempotency-key` in the day before. That takes a running
   server with a working disk, so add any time without one. After a key, also add any time by which the
@@ -155,14 +157,14 @@ Bodies are JSON, and an error is `{"error": code, "message": text}`.
 | admin | `POST /staff/:id/dismiss`, `/reinstate` | | Ends or restores their access |
 | a door's key | `POST /swipes` | `badge`, `direction` | Decides, and records, one badge |
 
-**Doors.** The plan says which way is out, by naming each door's two sides. `inward` is from its `outer`
-side to its `inner` one, and `outward` is toward the exit. A door with `"is_sideways": true`, as between
-two labs, is an entry in both directions.
+**Doors.** The plan says which way is out, by naming each door's two sides. `inward` is from its
+`outer` side to its `inner` one, and `outward` is toward the exit. A door with
+`"is_sideways": true`, as between two labs, is an entry in both directions.
 
 **The plan's size.** Whatever `GET /plan` returns can be sent back unchanged. It has every door's
-`is_sideways`, so it may be larger than what was sent. A plan gets 413 `too_large`, and changes nothing,
-if it's over 2 MiB (2,097,152 bytes) either as it's sent or as it would be read. Any that's sent in
-1 MiB fits.
+`is_sideways`, so it may be larger than what was sent. A plan gets 413 `too_large`, and changes
+nothing, if it's over 2 MiB (2,097,152 bytes) either as it's sent or as it would be read. Any that's
+sent in 1 MiB fits.
 
 **Passes.** A pass is good until midnight at the office. A guest is *stranded* if they're in a
 restricted area without an escort that they need, or are still inside on a pass that has expired or
@@ -208,12 +210,13 @@ existing account never promotes or reinstates it.
   opens only if the reader is set up to, and those exits aren't recorded.
 
 **A disk that's full or failing keeps nobody in, but stops most other things.**
-- Entries, logins and changes to an evacuation, including its start, get an error. The roll call and the
-  other lists can still be read in a session that's already open.
+- Entries, logins and changes to an evacuation, including its start, get an error. The roll call and
+  the other lists can still be read in a session that's already open.
 - `GET /healthz` says `ok` even while nothing can be saved. A restart then loses the unsaved exits, so
   mend the disk and swipe a badge before you restart.
 - A lost exit leaves its maker recorded where they were. That can hide a stranded guest, let a guest
-  follow the host's earlier entry for the rest of its 120 seconds, or bring back a tick that it had ended.
+  follow the host's earlier entry for the rest of its 120 seconds, or bring back a tick that it had
+  ended.
 - If the store's journal is cut short after a crash, the server starts without the lost records.
 
 **A slow disk can make the records wrong, or stall the server.**
@@ -231,14 +234,15 @@ existing account never promotes or reinstates it.
   long as the clock is set back.
 
 **Clients have to allow for these.**
-- A tick that's pipelined behind other calls, or queued in a proxy, counts as arriving when the server
-  reads it, so it can outlast a swipe that was made meanwhile. Send ticks on connections of their own, or
-  each after the last one's answer.
+- A tick that's pipelined behind other calls, or queued in a proxy, counts as arriving when the
+  server reads it, so it can outlast a swipe that was made meanwhile. Send ticks on connections of
+  their own, or each after the last one's answer.
 - The server closes a connection after any call that took over a second, which drops whatever was
   pipelined behind it.
 - Calls aren't queued, so any of them gets 503 `unavailable` if the server has no room to run it. That
   usually takes thousands at once.
-- An account keeps 20 sessions, so more logins end the oldest early, even the spare one for the roll call.
+- An account keeps 20 sessions, so more logins end the oldest early, even the spare one for the roll
+  call.
 - If an evacuation's start was answered with over 1 MiB, repeating its `idempotency-key` gets 409
   `already_done`. Read `GET /evacuations/current` instead.
 
@@ -250,15 +254,16 @@ the limits above can make wrong.
 **These are proved.**
 - A swipe that's known to be toward the exit is always told to open, and never gets an error. A stored
   plan always has a way out of every area.
-- Any other door opens only for a current employee, or for a guest whose pass is good. A guest who needs
-  an escort enters a restricted area only within 120 seconds after their current host opened that door in
-  that direction.
+- Any other door opens only for a current employee, or for a guest whose pass is good. A guest who
+  needs an escort enters a restricted area only within 120 seconds after their current host opened
+  that door in that direction.
 - A swipe is decided on what the reader sent, and that decision records the badge's holder on the side
   where they end up. It moves anyone else only to where an unsaved exit of theirs led.
-- The roll call has everyone recorded as inside exactly once, and nobody else. The stranded list has just
-  the stranded guests who aren't safe in an evacuation.
+- The roll call has everyone recorded as inside exactly once, and nobody else. The stranded list has
+  just the stranded guests who aren't safe in an evacuation.
 - Everyone recorded as inside is on the open evacuation's list, and stays there until it's closed. A
-  decision that leaves someone inside makes them missing, and closing signs out just those who are safe.
+  decision that leaves someone inside makes them missing, and closing signs out just those who are
+  safe.
 - A guest's host changes only at the call of the colleague to whom they were offered. Accepting never
   leaves the guest without an escort that they need.
 - A pass keeps its day and its need for an escort, and a cancellation or a check-out is final.

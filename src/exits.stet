@@ -8,7 +8,8 @@
 // - `exits_counted` is how far the roll call has got. Only a swipe moves it, by `catch_up`, and
 //   once that's saved the log forgets those exits.
 // - `exits_listed` is how far an evacuation's list has got. The list can't wait for a swipe, so
-//   `read_list` and `change_list` move this one too. It's never behind `exits_counted`.
+//   `change_list` moves this one too, as `read_list` does in a copy. It's never behind
+//   `exits_counted`.
 // - `exits_settled` has a number for each person. An exit is *settled* once it has been counted, or
 //   has been dropped by a sign-out or a closing, and it then moves nobody.
 //
@@ -61,7 +62,8 @@ pub fn note(saved: State, door_id: Str, door: Door, code: Str, at: Moment) -> Un
   Exits.add(Exit { person, door_id, to: door.outer, at })
 }
 
-// Call this as a request arrives, so that its change allows for just the exits before it.
+// Call this as a request arrives, so that its change allows for just the exits before it. It's also
+// when the log is cleared of those that have been saved.
 pub fn unsaved() -> List<UnsavedExit> {
   Exits.forget_through(database.state().exits_counted)
   Exits.all()
